@@ -1,0 +1,157 @@
+// What is known about one lane under one obstacle, and how far each note can still be trusted.
+import json { Json }
+import time { Date }
+import ./heights { Height }
+
+pub type TripId = distinct Int
+
+pub table Kind | label: Str {
+  pass         | "Cleared"
+  strike       | "Touched"
+  measurement  | "Measured"
+}
+
+pub Kind is Json
+
+pub data Note { trip: TripId, day: Date, kind: Kind, height: Height }
+pub data Repaving { trip: TripId, day: Date }
+
+// The notes are one lane's, in any order. The repavings are the whole obstacle's.
+pub data Evidence { notes: List<Note>, repavings: List<Repaving> }
+
+// Whether this note shows that something so tall wouldn't fit.
+pub fn Note.rules_out(self, height: Int) -> Bool {
+  match @kind {
+    :pass => false
+    :strike => @height <= height
+    :measurement => @height < height
+  }
+}
+
+// Whether this note rules out a height at which the other found room.
+pub fn Note.contradicts(self, other: Note) -> Bool {
+  other.kind != :strike and @rules_out(other.height)
+}
+
+// A trip that reports a new surface drove on it, so its own notes are safe. Any other note from
+// that day might be from before the work, and is canceled. A strike is never canceled, since a new
+// surface usually leaves less room.
+pub fn Repaving.cancels(self, note: Note) -> Bool {
+  claim if note.kind == :pass and note.day < @day { result }
+  claim if note.kind == :strike or @day < note.day { not result }
+
+  note.kind != :strike and (note.day < @day or (note.day == @day and note.trip != @trip))
+}
+
+pub fn Evidence.is_canceled(self, note: Note) -> Bool {
+  @repavings.any(repaving => repaving.cancels(note))
+}
+
+pub fn Evidence.is_contradicted(self, note: Note) -> Bool {
+  @notes.any(other => other.contradicts(note))
+}
+
+// Whether a note still shows that there's room at its height. A pass that's contradicted shows
+// nothing, because the strike doesn't say how far below its pole the obstacle now hangs.
+pub fn Evidence.vouches(self, note: Note) -> Bool {
+  note.kind != :strike and not @is_canceled(note) and not @is_contradicted(note)
+}
+
+// The notes that set the known bounds. The clearance is at least `floor`, and at most `ceiling`.
+pub data Bracket { floor: Note?, ceiling: Note? }
+
+pub fn Evidence.bracket(self) -> Bracket {
+  // The floor is the highest note that still vouches for the lane.
+  claim match result.floor {
+    some(floor) => @notes.has(floor)
+      and @vouches(floor)
+      and @notes.all(note => not @vouches(note) or note.height <= floor.height)
+    none => not @notes.any(note => @vouches(note))
+  }
+
+  // The lowest strike or measurement governs, however old it is.
+  claim match result.ceiling {
+    some(ceiling) => @notes.has(ceiling)
+      and ceiling.kind != :pass
+      and @notes.all(note => note.kind == :pass or ceiling.height <= note.height)
+    none => @notes.all(note => note.kind == :pass)
+  }
+
+  // The bounds never cross.
+  claim if result.floor is some(floor) and result.ceiling is some(ceiling) {
+    floor.height <= ceiling.height
+  }
+
+  // Among equal heights, the latest note is the one to quote.
+  vouching = @notes.filter(note => @vouches(note))
+  limits = @notes.filter(note => note.kind != :pass)
+  Bracket {
+    floor: vouching.max_by(note => (note.height, note.day.day_number())),
+    ceiling: limits.min_by(note => (note.height, -note.day.day_number())),
+  }
+}
+
+// A strike or a measurement, and the higher notes that it contradicts. Repaving settles a conflict
+// once it has canceled all of those, but the conflict is still shown.
+pub data Conflict { lower: Note, higher: List<Note>, is_settled: Bool }
+
+pub fn Evidence.conflicts(self) -> List<Conflict> {
+  // Every strike at or below a pass is reported, whichever came first and whatever came after.
+  claim every strike in @notes {
+    every pass in @notes {
+      if strike.kind == :strike and pass.kind == :pass and strike.height <= pass.height {
+        result.any(conflict => conflict.lower == strike and conflict.higher.has(pass))
+      }
+    }
+  }
+
+  claim every conflict in result {
+    @notes.has(conflict.lower)
+      and not conflict.higher.is_empty()
+      and conflict.higher.all(note => @notes.has(note) and conflict.lower.contradicts(note))
+  }
+
+  @notes.map(note => @conflict_with(note)).filter(conflict => not conflict.higher.is_empty())
+}
+
+fn Evidence.conflict_with(self, lower: Note) -> Conflict {
+  higher = @notes.filter(note => lower.contradicts(note))
+  Conflict { lower, higher, is_settled: higher.all(note => @is_canceled(note)) }
+}
+
+// The evidence as it stood at the end of a day.
+pub fn Evidence.as_of(self, day: Date) -> Evidence {
+  Evidence {
+    notes: @notes.filter(note => note.day <= day),
+    repavings: @repavings.filter(repaving => repaving.day <= day),
+  }
+}
+
+// How long a note stays fresh, counting back from today.
+pub data ShelfLife { today: Date, days: Int }
+
+// A note that's dated in the future is a mistake, so it isn't fresh either.
+pub fn ShelfLife.is_fresh(self, note: Note) -> Bool {
+  0 <= @today.day_number() - note.day.day_number() <= @days
+}
+
+pub table Standing | label: Str {
+  fresh            | "Fresh"
+  stale            | "Stale"
+  canceled         | "Canceled by repaving"
+  contradicted     | "Contradicted"
+  limit            | "Upper limit"
+}
+
+// What a note counts for now.
+pub fn Evidence.standing(self, note: Note, shelf_life: ShelfLife) -> Standing {
+  claim (result is :fresh | :stale) == @vouches(note)
+
+  if note.kind == :strike { return :limit }
+  if @is_canceled(note) {
+    return if note.kind == :pass { :canceled } else { :limit }
+  }
+
+  if @is_contradicted(note) { return :contradicted }
+  if shelf_life.is_fresh(note) { :fresh } else { :stale }
+}
