@@ -1,0 +1,96 @@
+// What one lane's evidence says about a load.
+import ./evidence { Evidence, Kind, Note, ShelfLife }
+import ./heights { Height, Length, Margin }
+
+pub data Load { height: Height, margin: Margin }
+
+pub fn Load.need(self) -> Length { @height + @margin }
+
+// Each case but the last holds the note that decides it.
+pub type Verdict = cleared(Note) | measured(Note) | too_low(Note) | unproven
+
+// Why a lane should be surveyed again.
+pub table Doubt | label: Str                | is_decay: Bool {
+  conflict      | "Notes conflict"          | true
+  repaved       | "Repaved since"           | true
+  stale         | "Pass has gone stale"     | true
+  only_measured | "Measured, but not poled" | false
+  poled_lower   | "Only known lower"        | false
+  no_pass       | "No pass on record"       | false
+}
+
+pub fn verdict(lane: Evidence, load: Load) -> Verdict {
+  spec need = load.height + load.margin
+
+  // The rule: it takes a pass at the load's height plus the margin, and any such pass that's
+  // neither canceled nor contradicted is enough.
+  claim (result is :cleared(_))
+    == lane.notes.any(note => note.kind == :pass and note.height >= need and lane.vouches(note))
+  claim if result is :cleared(pass) {
+    lane.notes.has(pass) and pass.kind == :pass and pass.height >= need and lane.vouches(pass)
+  }
+
+  // The harm: a load is never sent where something as low has struck, or where less room was
+  // measured, or on a pass from before the road was raised.
+  claim (result is :too_low(_)) == lane.notes.any(note => {
+    (note.kind == :strike and note.height <= need)
+      or (note.kind == :measurement and note.height < need)
+  })
+
+  claim if result is :cleared(pass) { lane.repavings.all(repaving => repaving.day <= pass.day) }
+
+  limits = lane.notes.filter(note => note.rules_out(load.need()))
+  if limits.min_by(note => note.height) is some(lowest) { return :too_low(lowest) }
+  if latest_with_room(lane, :pass, load) is some(pass) { return :cleared(pass) }
+  if latest_with_room(lane, :measurement, load) is some(found) { return :measured(found) }
+  :unproven
+}
+
+fn latest_with_room(lane: Evidence, kind: Kind, load: Load) -> Note? {
+  lane.notes
+    .filter(note => note.kind == kind and note.height >= load.need() and lane.vouches(note))
+    .max_by(note => (note.day.day_number(), note.height))
+}
+
+// There's no doubt about a lane that's too low, or one whose pass can be relied on.
+pub fn doubt(lane: Evidence, load: Load, shelf_life: ShelfLife) -> Doubt? {
+  claim (result is none) == match verdict(lane, load) {
+    :too_low(_) => true
+    :cleared(pass) => shelf_life.is_fresh(pass) and not has_conflict_since(lane, pass)
+    else => false
+  }
+
+  match verdict(lane, load) {
+    :too_low(_) => none
+    :cleared(pass) if has_conflict_since(lane, pass) => Doubt.conflict
+    :cleared(pass) => if shelf_life.is_fresh(pass) { none } else { Doubt.stale }
+    :measured(_) => Doubt.only_measured
+    :unproven => why_unproven(lane, load)
+  }
+}
+
+// Something that has dropped below one pass may have dropped below this one too.
+fn has_conflict_since(lane: Evidence, pass: Note) -> Bool {
+  lane.conflicts().any(conflict => not conflict.is_settled and conflict.lower.day >= pass.day)
+}
+
+fn why_unproven(lane: Evidence, load: Load) -> Doubt {
+  found_room = lane.notes.filter(note => note.kind != :strike)
+  high_enough = found_room.filter(note => note.height >= load.need())
+
+  if high_enough.any(note => not lane.is_canceled(note)) { return :conflict }
+  if not high_enough.is_empty() { return :repaved }
+  if found_room.any(note => lane.vouches(note)) { return :poled_lower }
+  if found_room.any(note => not lane.is_canceled(note)) { return :conflict }
+  if found_room.is_empty() { :no_pass } else { :repaved }
+}
+
+// The highest pass that still counts, which is the most that a load and its margin can come to.
+pub fn highest_pass(lane: Evidence) -> Height? {
+  claim every load: Load {
+    (verdict(lane, load) is :cleared(_)) == (result is some(most) and load.need() <= most)
+  }
+
+  passes = lane.notes.filter(note => note.kind == :pass and lane.vouches(note))
+  passes.max_by(note => note.height)?.height
+}
