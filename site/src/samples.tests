@@ -2,6 +2,7 @@
 import time { Date }
 import ./evidence { Kind, Note, Repaving, TripId }
 import ./heights { Height, inch }
+import ./records { Lane, Obstacle, ObstacleId, Reading, Route, RouteId, Trip }
 
 pub fn day(number: Int) -> Date {
   Date { year: 2026, month: 1, day: 1 }.plus_days(number) else panic("no such day")
@@ -15,3 +16,26 @@ pub fn note(kind: Kind, height: Int, on_day: Int) -> Note {
 }
 
 pub fn repaving(on_day: Int) -> Repaving { Repaving { trip: TripId(on_day), day: day(on_day) } }
+
+pub fn bridge(id: Int, lanes: Lane) -> Obstacle {
+  Obstacle { id: ObstacleId(id), name: "Bridge {id}", place: "", structure: :bridge, lanes }
+}
+
+pub fn route(stops: [Int]) -> Route {
+  Route { id: RouteId(1), name: "Route", stops: stops.map(id => ObstacleId(id)) }
+}
+
+// Each finding is an obstacle, a lane and what happened there, at the pole's height.
+pub fn trip(on_day: Int, pole: Int, findings: [(Int, Lane, Kind)], repaved: [Int] = []) -> Trip {
+  Trip {
+    id: TripId(on_day),
+    day: day(on_day),
+    title: "Day {on_day}",
+    remarks: "",
+    pole: inches(pole),
+    readings: findings.map(((id, lane, kind)) => {
+      Reading { obstacle: ObstacleId(id), lane, kind, height: inches(pole) }
+    }),
+    repaved: repaved.map(id => ObstacleId(id)),
+  }
+}

@@ -1,0 +1,135 @@
+// The notebook, and every way to change it.
+import json { Json }
+import ./evidence { Evidence, Note, Repaving, TripId }
+import ./records { Lane, Obstacle, ObstacleId, Reading, Route, RouteId, Settings, Trip }
+
+// The claims are checked when a notebook is read from storage or a file, and proved for each
+// change. So a crib sheet can't skip an obstacle, and a strike can't be left in a lane that's gone.
+pub type Notebook {
+  pub readonly obstacles: Map<ObstacleId, Obstacle>,
+  pub readonly routes: Map<RouteId, Route>,
+  pub readonly trips: Map<TripId, Trip>,
+  pub settings: Settings,
+  pub is_example: Bool = false,
+}
+  claim every id, obstacle in @obstacles { obstacle.id == id }
+  // allow(slow-guard): it looks at each stop once.
+  claim every id, route in @routes { route.id == id and has_stops(@obstacles, route) }
+  // allow(slow-guard): it looks at each reading once.
+  claim every id, trip in @trips { trip.id == id and has_place_for(@obstacles, trip) }
+
+pub Notebook is Json
+
+pub fn Notebook.new(settings: Settings = Settings {}) -> Notebook {
+  Notebook { obstacles: Map(), routes: Map(), trips: Map(), settings }
+}
+
+fn has_stops(obstacles: Map<ObstacleId, Obstacle>, route: Route) -> Bool {
+  route.stops.all(id => obstacles.has(id))
+}
+
+fn has_place_for(obstacles: Map<ObstacleId, Obstacle>, trip: Trip) -> Bool {
+  trip.repaved.all(id => obstacles.has(id))
+    and trip.readings.all(it => obstacles.get(it.obstacle) is some(over) and it.lane <= over.lanes)
+}
+
+pub table Refusal | message: Str {
+  lane_has_notes  | "A lane that has notes can't be removed."
+  place_is_gone   | "An obstacle or a lane in this has since been removed."
+}
+
+// Each `save` adds a record, or replaces the one that has its id.
+pub fn Notebook.save_obstacle(edit self, obstacle: Obstacle) {
+  claim if succeeds { @obstacles.get(obstacle.id) == obstacle } else { identical(self, old self) }
+  claim identical(@trips, old @trips)
+
+  is_cut_off = @trips.any((_, trip) => {
+    trip.readings.any(reading => reading.obstacle == obstacle.id and reading.lane > obstacle.lanes)
+  })
+
+  if is_cut_off { fail Refusal.lane_has_notes }
+  @obstacles[obstacle.id] = obstacle
+}
+
+pub fn Notebook.save_route(edit self, route: Route) {
+  claim if succeeds { @routes.get(route.id) == route } else { identical(self, old self) }
+
+  if not has_stops(@obstacles, route) { fail Refusal.place_is_gone }
+  @routes[route.id] = route
+}
+
+pub fn Notebook.save_trip(edit self, trip: Trip) {
+  claim if succeeds { @trips.get(trip.id) == trip } else { identical(self, old self) }
+  claim every id, other in old @trips { id == trip.id or @trips.get(id) == other }
+
+  if not has_place_for(@obstacles, trip) { fail Refusal.place_is_gone }
+  @trips[trip.id] = trip
+}
+
+pub fn Notebook.remove_route(edit self, id: RouteId) { @routes.retain((other, _) => other != id) }
+
+pub fn Notebook.remove_trip(edit self, id: TripId) { @trips.retain((other, _) => other != id) }
+
+// Its notes go with it, and it leaves every route.
+pub fn Notebook.remove_obstacle(edit self, id: ObstacleId) {
+  var obstacles = @obstacles, routes = Map<RouteId, Route>(), trips = Map<TripId, Trip>()
+  obstacles.retain((other, _) => other != id)
+  prove every other: ObstacleId { other == id or obstacles.get(other) == @obstacles.get(other) }
+
+  for _, route in @routes {
+    invariant every key, kept in routes { kept.id == key and has_stops(obstacles, kept) }
+
+    shorter = route.without(id)
+    prove has_stops(obstacles, shorter)
+    routes[route.id] = shorter
+  }
+
+  for _, trip in @trips {
+    invariant every key, kept in trips { kept.id == key and has_place_for(obstacles, kept) }
+
+    shorter = trip.without(id)
+    prove has_place_for(obstacles, shorter)
+    trips[trip.id] = shorter
+  }
+
+  (@obstacles, @routes, @trips) = (obstacles, routes, trips)
+}
+
+pub fn Notebook.obstacles_on(self, route: Route) -> List<Obstacle> {
+  route.stops.map(id => @obstacles.get(id) else panic("a route names an obstacle that's gone"))
+}
+
+fn note_of(trip: Trip, reading: Reading) -> Note {
+  Note { trip: trip.id, day: trip.day, kind: reading.kind, height: reading.height }
+}
+
+// Gathers what every trip says about one lane.
+pub fn Notebook.evidence(self, id: ObstacleId, lane: Lane) -> Evidence {
+  // Each note is from this lane of this obstacle, and none from there is left out.
+  claim every note in result.notes {
+    any _, trip in @trips {
+      trip.readings.any(it => it.obstacle == id and it.lane == lane and note == note_of(trip, it))
+    }
+  }
+
+  claim every _, trip in @trips {
+    every it in trip.readings {
+      if it.obstacle == id and it.lane == lane { result.notes.has(note_of(trip, it)) }
+    }
+  }
+
+  claim every _, trip in @trips {
+    if trip.repaved.has(id) {
+      result.repavings.has(Repaving { trip: trip.id, day: trip.day })
+    }
+  }
+
+  var notes = List<Note>(), repavings = List<Repaving>()
+  for _, trip in @trips {
+    here = trip.readings.filter(it => it.obstacle == id and it.lane == lane)
+    notes.extend(here.map(reading => note_of(trip, reading)))
+    if trip.repaved.has(id) { repavings.push(Repaving { trip: trip.id, day: trip.day }) }
+  }
+
+  Evidence { notes, repavings }
+}
