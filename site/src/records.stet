@@ -26,6 +26,8 @@ pub Structure is Json
 pub data Obstacle { key id: ObstacleId, name: Text, place: Text, structure: Structure, lanes: Lane }
 pub Obstacle is Json
 
+pub fn Obstacle.lane_numbers(self) -> List<Lane> { List.filled_by(@lanes, index => index + 1) }
+
 // The stops are in driving order.
 pub data Route { key id: RouteId, name: Text, stops: List<ObstacleId> }
   where Set.of(stops).size == stops.size

@@ -1,0 +1,128 @@
+// The crib sheet: a call for every lane along a route, and the lane to take.
+import time { Date }
+import ./evidence { Bracket, Conflict, ShelfLife }
+import ./heights { Height }
+import ./notebook { Notebook }
+import ./records { Lane, Obstacle, ObstacleId, Route }
+import ./verdicts { Doubt, Load, Verdict }
+
+// From best to worst.
+pub table Status | label: Str           | is_cleared: Bool {
+  sure           | "Previously cleared" | true
+  doubtful       | "Cleared, recheck"   | true
+  measured       | "Measured only"      | false
+  unproven       | "Not proven"         | false
+  too_low        | "Too low"            | false
+}
+
+pub data Call {
+  key lane: Lane,
+  verdict: Verdict,
+  doubt: Doubt?,
+  bracket: Bracket,
+  conflicts: List<Conflict>,
+  highest_pass: Height?,
+}
+
+pub fn Call.status(self) -> Status {
+  claim result.is_cleared == (@verdict is :cleared(_))
+
+  match @verdict {
+    :cleared(_) => if @doubt is none { :sure } else { :doubtful }
+    :measured(_) => :measured
+    :unproven => :unproven
+    :too_low(_) => :too_low
+  }
+}
+
+// The notebook's promise, in terms of the trips as they were logged. A pole at least as high as the
+// load and its margin passed in this lane, with no repaving there on a later day. And in this lane,
+// nothing that low ever struck, and no less room was ever measured.
+spec fn is_borne_out(book: Notebook, id: ObstacleId, lane: Lane, load: Load) -> Bool {
+  need = load.height + load.margin
+  has_passed = any _, trip in book.trips {
+    trip.readings.any(it => {
+      it.obstacle == id and it.lane == lane and it.kind == :pass and it.height >= need
+    }) and (every _, other in book.trips { not other.repaved.has(id) or other.day <= trip.day })
+  }
+
+  has_no_warning = every _, trip in book.trips {
+    every it in trip.readings {
+      if it.obstacle == id and it.lane == lane {
+        (it.kind != :strike or it.height > need) and (it.kind != :measurement or it.height >= need)
+      }
+    }
+  }
+
+  has_passed and has_no_warning
+}
+
+pub fn shelf_life(book: Notebook, obstacle: Obstacle, today: Date) -> ShelfLife {
+  ShelfLife { today, days: book.settings.fresh_days(obstacle.structure) }
+}
+
+fn call(book: Notebook, obstacle: Obstacle, lane: Lane, load: Load, today: Date) -> Call {
+  claim result.lane == lane
+  claim if result.verdict is :cleared(_) { is_borne_out(book, obstacle.id, lane, load) }
+
+  found = book.evidence(obstacle.id, lane)
+  Call {
+    lane,
+    verdict: verdicts.verdict(found, load),
+    doubt: verdicts.doubt(found, load, shelf_life(book, obstacle, today)),
+    bracket: found.bracket(),
+    conflicts: found.conflicts(),
+    highest_pass: verdicts.highest_pass(found),
+  }
+}
+
+// Picks a cleared lane, and one that's in no doubt if there is one. Between equals it keeps to the
+// lane that the load is in already, and then goes for the most room.
+fn pick_lane(calls: [Call], current: Lane?) -> Lane? {
+  claim match result {
+    some(lane) => calls.any(it => it.lane == lane and it.verdict is :cleared(_))
+    none => not calls.any(it => it.verdict is :cleared(_))
+  }
+
+  claim if calls.any(it => it.status() == :sure) {
+    calls.any(it => result == it.lane and it.status() == :sure)
+  }
+
+  cleared = calls.filter(it => it.verdict is :cleared(_))
+  cleared.min_by(it => (Int(it.status()), current != it.lane, -(it.highest_pass else 0)))?.lane
+}
+
+pub data Stop { obstacle: Obstacle, calls: List<Call>, pick: Lane? }
+
+// An obstacle is as good as its best lane.
+pub fn Stop.status(self) -> Status {
+  claim result.is_cleared == @calls.any(it => it.verdict is :cleared(_))
+
+  @calls.min_by(it => Int(it.status()))?.status() else :unproven
+}
+
+spec fn is_sound(book: Notebook, stop: Stop, load: Load) -> Bool {
+  id = stop.obstacle.id
+  stop.calls.all(it => it.verdict is not :cleared(_) or is_borne_out(book, id, it.lane, load))
+    and (stop.pick is not some(lane) or is_borne_out(book, id, lane, load))
+}
+
+fn stop_at(book: Notebook, obstacle: Obstacle, load: Load, today: Date, current: Lane?) -> Stop {
+  claim result.obstacle == obstacle and is_sound(book, result, load)
+
+  calls = obstacle.lane_numbers().map(lane => call(book, obstacle, lane, load, today))
+  Stop { obstacle, calls, pick: pick_lane(calls, current) }
+}
+
+pub fn sheet(book: Notebook, route: Route, load: Load, today: Date) -> List<Stop> {
+  // No obstacle is left out or moved.
+  claim result.map(stop => stop.obstacle.id) == route.stops
+  claim every stop in result { is_sound(book, stop, load) }
+
+  var stops = List<Stop>()
+  for obstacle in book.obstacles_on(route) {
+    stops.push(stop_at(book, obstacle, load, today, stops.last()?.pick))
+  }
+
+  stops
+}

@@ -1,0 +1,70 @@
+import ./evidence { Kind }
+import ./records { Trip }
+import ./samples { bridge, day, inches, route, trip }
+
+// It needs 186 inches.
+const load = Load { height: 180 * 254, margin: 6 * 254 }
+
+fn three_bridges(trips: [Trip]) -> Notebook {
+  var book = Notebook()
+  for id in 1..=3 { book.save_obstacle(bridge(id, 2)) }
+  for each_trip in trips { book.save_trip(each_trip) }
+  book
+}
+
+fn picks(trips: [Trip]) -> List<Lane?> {
+  sheet(three_bridges(trips), route([1, 2, 3]), load, day(400)).map(stop => stop.pick)
+}
+
+test "a pass in one lane says nothing of the next" {
+  book = three_bridges([trip(399, 190, [(1, 2, :pass)])])
+  stops = sheet(book, route([2, 1]), load, day(400))
+  expect stops.map(stop => stop.calls.map(it => it.status()))
+    == [[:unproven, :unproven], [:unproven, :sure]]
+  expect stops.map(stop => stop.pick) == [none, some(2)]
+}
+
+test "the load starts where there's most room, and holds its lane while that's as sure" {
+  expect picks([
+    trip(398, 190, [(1, 1, :pass), (2, 2, :pass), (3, 1, :pass)]),
+    trip(399, 200, [(1, 2, :pass), (2, 1, :pass)]),
+    trip(1, 200, [(3, 2, :pass)]),
+  ]) == [some(2), some(2), some(1)]
+}
+
+// Few lanes, heights and days, so that notes often tie and collide.
+type Small = Int where 1 <= it <= 2
+type Spread = Int where 0 <= it <= 3
+data Outing { day: Spread, extra: Spread, found: (Small, Small, Kind), repaved: Small? }
+
+// The brief's rules, written out again over the outings, with none of the code above.
+fn is_cleared_by_model(outings: [Outing], id: Int, lane: Int) -> Bool {
+  for index, pass in outings {
+    if pass.found != (id, lane, Kind.pass) or 185 + pass.extra < 186 { continue }
+    var stands = true
+    for other_index, other in outings {
+      if other.repaved == id and other.day >= pass.day and other_index != index { stands = false }
+      if other.found == (id, lane, Kind.strike) and other.extra <= pass.extra { stands = false }
+      if other.found == (id, lane, Kind.measurement) and other.extra < pass.extra { stands = false }
+    }
+
+    if stands { return true }
+  }
+
+  false
+}
+
+test "the sheet clears just the lanes that a plain model does" (outings: List<Outing>) {
+  var trips = List<Trip>()
+  for index, outing in outings {
+    (id, lane, kind) = outing.found
+    repaved: List<Int> = if outing.repaved is some(at) { [at] } else { [] }
+    logged = trip(index, 185 + outing.extra, [(id, lane, kind)], repaved: repaved)
+    trips.push(Trip { ..logged, day: day(outing.day) })
+  }
+
+  for stop in sheet(three_bridges(trips), route([1, 2]), load, day(4)) {
+    expect stop.calls.map(it => it.status().is_cleared)
+      == [1, 2].map(lane => is_cleared_by_model(outings, Int(stop.obstacle.id), lane))
+  }
+}
