@@ -92,7 +92,8 @@ fn pick_lane(calls: [Call], current: Lane?) -> Lane? {
   cleared.min_by(it => (Int(it.status()), current != it.lane, -(it.highest_pass else 0)))?.lane
 }
 
-pub data Stop { obstacle: Obstacle, calls: List<Call>, pick: Lane? }
+// The number is its place on the route, from 1.
+pub data Stop { key number: Int, obstacle: Obstacle, calls: List<Call>, pick: Lane? }
 
 // An obstacle is as good as its best lane.
 pub fn Stop.status(self) -> Status {
@@ -107,11 +108,11 @@ spec fn is_sound(book: Notebook, stop: Stop, load: Load) -> Bool {
     and (stop.pick is not some(lane) or is_borne_out(book, id, lane, load))
 }
 
-fn stop_at(book: Notebook, obstacle: Obstacle, load: Load, today: Date, current: Lane?) -> Stop {
+fn next_stop(book: Notebook, earlier: [Stop], obstacle: Obstacle, load: Load, today: Date) -> Stop {
   claim result.obstacle == obstacle and is_sound(book, result, load)
 
   calls = obstacle.lane_numbers().map(lane => call(book, obstacle, lane, load, today))
-  Stop { obstacle, calls, pick: pick_lane(calls, current) }
+  Stop { number: earlier.size + 1, obstacle, calls, pick: pick_lane(calls, earlier.last()?.pick) }
 }
 
 pub fn sheet(book: Notebook, route: Route, load: Load, today: Date) -> List<Stop> {
@@ -121,7 +122,7 @@ pub fn sheet(book: Notebook, route: Route, load: Load, today: Date) -> List<Stop
 
   var stops = List<Stop>()
   for obstacle in book.obstacles_on(route) {
-    stops.push(stop_at(book, obstacle, load, today, stops.last()?.pick))
+    stops.push(next_stop(book, stops, obstacle, load, today))
   }
 
   stops

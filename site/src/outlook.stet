@@ -1,0 +1,48 @@
+// What a crib sheet adds up to: whether the load can go, and where to survey first.
+import ./crib { Call, Status, Stop }
+import ./heights { Height }
+
+// A route is as good as its worst obstacle. An empty one has no status, so it's never called clear.
+pub fn route_status(stops: [Stop]) -> Status? {
+  claim (result == Status.sure) == (stops.size > 0 and stops.all(stop => stop.status() == :sure))
+  claim (result == Status.too_low) == stops.any(stop => stop.status() == :too_low)
+
+  stops.max_by(stop => Int(stop.status()))?.status()
+}
+
+// The places where the load has no sure lane, but might yet have one.
+pub fn must_survey(stops: [Stop]) -> List<Stop> {
+  // Every obstacle has a sure lane, is too low in every lane, or is on this list.
+  claim every stop in stops {
+    result.has(stop)
+      != (stop.calls.any(it => it.status() == :sure)
+        or (stop.calls.size > 0 and stop.calls.all(it => it.status() == :too_low)))
+  }
+
+  stops.filter(stop => stop.status() is :doubtful | :measured | :unproven)
+}
+
+// The places that have a sure lane, but where another lane's evidence has decayed.
+pub fn could_survey(stops: [Stop]) -> List<Stop> {
+  stops.filter(stop => stop.status() == :sure and not lanes_to_survey(stop).is_empty())
+}
+
+// The likeliest lanes come first.
+pub fn lanes_to_survey(stop: Stop) -> List<Call> {
+  stop.calls
+    .filter(it => it.doubt is some(doubt) and (doubt.is_decay or stop.status() != :sure))
+    .sorted_by(it => Int(it.status()))
+}
+
+// The obstacle whose best pass is the lowest, and that pass if it has one.
+pub data Bottleneck { stop: Stop, pass: Height? }
+
+pub fn bottleneck(stops: [Stop]) -> Bottleneck? {
+  stop = try stops.min_by(it => best_pass(it) else 0)
+  Bottleneck { stop, pass: best_pass(stop) }
+}
+
+fn best_pass(stop: Stop) -> Height? {
+  passes: List<Height> = stop.calls.filter_map(it => it.highest_pass)
+  passes.max()
+}
