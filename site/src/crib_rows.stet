@@ -1,0 +1,55 @@
+// The lane-by-lane part of the crib sheet.
+import ./crib { Call, Stop }
+import ./marks { ConflictNote, StatusIcon, StructureIcon }
+import ./store
+import ./words
+
+pub view CribRows(stops: List<Stop>) {
+  <ol class="stops">
+    for stop in stops { <StopRow stop={stop}/> }
+  </ol>
+}
+
+view StopRow(stop: Stop) {
+  <li class="stop" data-status={stop.status()}>
+    <header>
+      <span class="stop-number">{stop.number}</span>
+      <div class="stop-name">
+        <h3>{stop.obstacle.name}</h3>
+        <small><StructureIcon structure={stop.obstacle.structure}/>{stop.obstacle.place}</small>
+      </div>
+      <strong class="order">{order(stop)}</strong>
+    </header>
+    <ul class="lanes">
+      for call in stop.calls {
+        <LaneTile call={call} is_picked={stop.pick == call.lane}/>
+      }
+    </ul>
+    for call in stop.calls {
+      for index, found in call.conflicts key index {
+        <ConflictNote lane={call.lane} conflict={found}/>
+      }
+    }
+  </li>
+}
+
+// What the escort calls over the radio.
+fn order(stop: Stop) -> Text {
+  match (stop.status(), stop.pick) {
+    (:sure, some(lane)) => "Take lane {lane}"
+    (_, some(lane)) => "Recheck lane {lane}"
+    (:too_low, _) => "Go around"
+    else => "Survey first"
+  }
+}
+
+view LaneTile(call: Call, is_picked: Bool) {
+  <li class="lane" class.picked={is_picked} data-status={call.status()}>
+    <div class="lane-head">
+      <span>"Lane {call.lane}"</span>
+      <span class="bounds">{words.bounds(call.bracket, store.units)}</span>
+    </div>
+    <strong><StatusIcon status={call.status()}/>{call.status().label}</strong>
+    <small>{words.reason(call, store.units, store.today)}</small>
+  </li>
+}

@@ -1,0 +1,11 @@
+.load-form {
+  display: grid;
+  grid-template-columns: 2fr 1fr 1fr;
+  align-items: start;
+  gap: 0.5rem 1rem;
+}
+
+@media (width < 48rem) {
+  .load-form { grid-template-columns: 1fr 1fr }
+  .load-form > :first-child { grid-column: 1 / -1 }
+}

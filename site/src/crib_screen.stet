@@ -1,0 +1,74 @@
+// The first screen: a load and a route go in, and the crib sheet comes out.
+import json { Json }
+import storage
+import ./crib
+import ./crib_rows { CribRows }
+import ./fields { HeightField }
+import ./frame { Frame }
+import ./heights { Height, Margin, foot, inch, read_height, read_margin }
+import ./records { Route, RouteId }
+import ./store
+import ./verdicts { Load }
+
+// What the last crib sheet was for.
+data Plan { route: RouteId? = none, height: Height = 15 * foot, margin: Margin = 6 * inch }
+Plan is Json
+
+live last_plan = storage.slot("plan", Plan {})
+
+view CribScreen() at "/" in Frame {
+  <title>"Crib sheet · Bridge Clearance Notebook"</title>
+
+  // A bare number means something else in other units, so the fields start over when those change.
+  <Planner key={store.units}/>
+}
+
+view Planner() {
+  var route_id = @last_plan.value.route
+  var height_text = store.units.exact_for(@last_plan.value.height).show(@last_plan.value.height)
+  var margin_text = store.units.exact_for(@last_plan.value.margin).show_gap(@last_plan.value.margin)
+
+  live routes = store.book.routes.values()
+  live route = @routes.first_where(it => @route_id == it.id) else @routes.first()
+  live height = read_height(@height_text, store.units)
+  live margin = read_margin(@margin_text, store.units)
+  live load = if @height is some(height) and @margin is some(margin) {
+    some(Load { height, margin })
+  } else {
+    none
+  }
+
+  task remember {
+    restart on @load, @route_id
+
+    if @load is some(load) {
+      @last_plan.set(Plan { route: @route_id, height: load.height, margin: load.margin })
+    }
+  }
+
+  <header><h1>"Crib sheet"</h1></header>
+  <div class="load-form">
+    <label>
+      "Route"
+      <select value={@route?.id} on.change={@route_id = value}>
+        for choice in @routes { <option value="{Int(choice.id)}">{choice.name}</option> }
+      </select>
+    </label>
+    <HeightField label="Load height" text={edit @height_text}/>
+    <label>
+      "Margin"
+      <input autocomplete="off" aria-invalid={@margin is none} value={edit @margin_text}/>
+    </label>
+  </div>
+  if @route is some(route) and @load is some(load) {
+    <Sheet route={route} load={load}/>
+  } else {
+    <p class="empty" role="status">"Enter the load's height and a margin to see its crib sheet."</p>
+  }
+}
+
+view Sheet(route: Route, load: Load) {
+  live stops = crib.sheet(store.book, route, load, store.today)
+
+  <CribRows stops={@stops}/>
+}

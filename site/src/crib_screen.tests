@@ -1,0 +1,64 @@
+// The answers here were worked out by hand from the trips in example.stet.
+import test_tabs { css, open_tab }
+
+with test_tabs
+
+test "the example's crib sheet calls each obstacle in driving order" {
+  tab = open_tab("/")
+  expect tab.texts(css(".stop h3")) == [
+    "Dock Road signals", "Canal Street arch", "Union rail bridge", "Exit 14 sign",
+    "Miller's Crossing", "Feed mill wires", "Quarry conveyor", "Ridge Road power line",
+  ]
+  expect tab.texts(css(".order")) == [
+    "Take lane 1", "Take lane 2", "Take lane 1", "Take lane 2",
+    "Survey first", "Take lane 1", "Recheck lane 1", "Take lane 1",
+  ]
+}
+
+test "each lane shows its bounds, its call and the note behind it" {
+  tab = open_tab("/")
+  expect tab.texts(css(".stop:nth-child(2) .lane")) == [
+    `Lane 1 15' 3" to 16' 5" Not proven Only known lower`,
+    `Lane 2 16' 5" to 17' 0" Previously cleared Cleared at 16' 5", 2 months ago`,
+    `Lane 3 14' 10" Too low Measured at 14' 10", 9 months ago`,
+  ]
+  expect tab.texts(css(".stop:nth-child(5) .lane small")) == ["Repaved since", "Only known lower"]
+}
+
+test "a conflict is shown whatever the load" {
+  tab = open_tab("/")
+  for height in ["12", "15", "19"] {
+    tab.type("Load height", height)
+    [shown] = tab.texts(css(".conflict")) else panic("there's one conflict")
+    expect shown.starts_with(`Conflict in lane 2: cleared at 16' 2" on `)
+    expect shown.contains(`, but touched at 15' 2" on `)
+  }
+}
+
+test "the margin counts, to the inch" {
+  tab = open_tab("/")
+  tab.type("Route", "Port to Millbrook substation")
+  tab.type("Load height", "16")
+  tab.type("Margin", "5")
+  expect tab.texts(css(".order")) == ["Take lane 2", "Take lane 2", "Take lane 1", "Take lane 1"]
+  tab.type("Margin", "6")
+  expect tab.texts(css(".order"))
+    == ["Recheck lane 1", "Survey first", "Survey first", "Survey first"]
+  expect tab.texts(css(".stop:nth-child(3) .lane strong")) == ["Not proven", "Measured only"]
+}
+
+test "a height or margin that can't be read takes the sheet away, and isn't remembered" {
+  tab = open_tab("/")
+  tab.type("Route", "Port to Millbrook substation")
+  tab.type("Load height", "14 2")
+  for (field, wrong, right) in [("Margin", "", "4"), ("Load height", "15.6", "14 2")] {
+    tab.type(field, wrong)
+    expect tab.count(css(".stop")) == 0
+    tab.type(field, right)
+  }
+
+  tab.type("Load height", "tall")
+  tab.reload()
+  expect (tab.value("Load height"), tab.value("Margin")) == (`14' 2"`, `4"`)
+  expect tab.count(css(".stop")) == 4
+}

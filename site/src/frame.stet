@@ -1,0 +1,21 @@
+// What's around every screen.
+import icons { Icon }
+import router
+
+pub view Frame(children: view()) {
+  <div class="shell">
+    <header>
+      <a class="brand" href="/"><img src="/icon.svg" alt=""/>"Bridge Clearance Notebook"</a>
+      <nav>
+        <Tab to="/" section=""><Icon name={icons.clipboard_list}/>"Crib sheet"</Tab>
+      </nav>
+    </header>
+    <main class="flow">children()</main>
+  </div>
+}
+
+view Tab(to: Href, section: Str, children: view()) {
+  <a href={to} aria-current={if (router.segments().first() else "") == section { "page" }}>
+    children()
+  </a>
+}

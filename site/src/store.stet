@@ -1,0 +1,22 @@
+// The notebook as it's kept in this browser, and today's date.
+import locale
+import storage
+import time { Date }
+import ./example { example_notebook }
+
+pub var today = local_today()
+
+live slot = storage.slot("notebook", example_notebook(@today), area: :unsent)
+
+pub live book = @slot.value
+pub live units = @book.settings.units
+
+fn local_today() -> Date { locale.local_date(Clock.now()) else time.date(Clock.now()) }
+
+// Evidence goes on aging in a tab that's left open.
+task follow_calendar {
+  loop {
+    await sleep(1m)
+    @today = local_today()
+  }
+}
