@@ -38,3 +38,6 @@ h1 { font-weight: 800; letter-spacing: -0.02em }
   & svg { flex: none; margin-top: 0.2em }
   &.settled { color: var(--muted-foreground) }
 }
+
+@media screen { .print-only { display: none } }
+@media print { .screen-only { display: none !important } }

@@ -9,3 +9,10 @@
   .load-form { grid-template-columns: 1fr 1fr }
   .load-form > :first-child { grid-column: 1 / -1 }
 }
+
+.sheet { display: grid; gap: 1.5rem 2rem; align-items: start }
+
+@media screen and (width >= 60rem) {
+  .sheet { grid-template-columns: 1fr 19rem }
+  .sheet > :global(aside) { order: 1; position: sticky; top: 4.5rem }
+}

@@ -1,13 +1,17 @@
 // The first screen: a load and a route go in, and the crib sheet comes out.
+import icons { Icon }
 import json { Json }
+import locale
 import storage
 import ./crib
 import ./crib_rows { CribRows }
 import ./fields { HeightField }
 import ./frame { Frame }
 import ./heights { Height, Margin, foot, inch, read_height, read_margin }
+import ./outlook
 import ./records { Route, RouteId }
 import ./store
+import ./summary { Sign, SurveyList }
 import ./verdicts { Load }
 
 // What the last crib sheet was for.
@@ -46,8 +50,16 @@ view Planner() {
     }
   }
 
-  <header><h1>"Crib sheet"</h1></header>
-  <div class="load-form">
+  <header>
+    <hgroup>
+      <h1>"Crib sheet"</h1>
+      <p class="screen-only">"What your pole has already proved for this load, lane by lane."</p>
+    </hgroup>
+    <button class="screen-only" on.click={Window.print()}>
+      <Icon name={icons.printer}/>"Print"
+    </button>
+  </header>
+  <div class="load-form screen-only">
     <label>
       "Route"
       <select value={@route?.id} on.change={@route_id = value}>
@@ -70,5 +82,22 @@ view Planner() {
 view Sheet(route: Route, load: Load) {
   live stops = crib.sheet(store.book, route, load, store.today)
 
-  <CribRows stops={@stops}/>
+  <p class="print-only">
+    <b>{route.name}</b>
+    " · load {store.units.exact_for(load.height).show(load.height)}"
+    " · margin {store.units.exact_for(load.margin).show_gap(load.margin)}"
+    " · as of {locale.date(store.today)}"
+  </p>
+  if outlook.route_status(@stops) is some(status) {
+    <Sign stops={@stops} status={status} load={load}/>
+    <div class="sheet">
+      <SurveyList stops={@stops} load={load}/>
+      <CribRows stops={@stops}/>
+    </div>
+    <p class="muted">
+      "Lanes count from the driver's left. A past pass is no guarantee, so run the pole ahead of the load."
+    </p>
+  } else {
+    <p class="empty">"This route has no obstacles yet, so nothing is known about it."</p>
+  }
 }

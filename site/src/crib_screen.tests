@@ -18,11 +18,12 @@ test "the example's crib sheet calls each obstacle in driving order" {
 test "each lane shows its bounds, its call and the note behind it" {
   tab = open_tab("/")
   expect tab.texts(css(".stop:nth-child(2) .lane")) == [
-    `Lane 1 15' 3" to 16' 5" Not proven Only known lower`,
+    `Lane 1 15' 3" to 16' 5" Not proven Needs a higher pole`,
     `Lane 2 16' 5" to 17' 0" Previously cleared Cleared at 16' 5", 2 months ago`,
     `Lane 3 14' 10" Too low Measured at 14' 10", 9 months ago`,
   ]
-  expect tab.texts(css(".stop:nth-child(5) .lane small")) == ["Repaved since", "Only known lower"]
+  expect tab.texts(css(".stop:nth-child(5) .lane small"))
+    == ["Repaved since", "Needs a higher pole"]
 }
 
 test "a conflict is shown whatever the load" {

@@ -15,7 +15,7 @@ pub table Doubt | label: Str                | is_decay: Bool {
   repaved       | "Repaved since"           | true
   stale         | "Pass has gone stale"     | true
   only_measured | "Measured, but not poled" | false
-  poled_lower   | "Only known lower"        | false
+  poled_lower   | "Needs a higher pole"     | false
   no_pass       | "No pass on record"       | false
 }
 
