@@ -7,6 +7,11 @@
   --radius: 8px;
   --asphalt: #23282d;
   --sign-yellow: #ffc91f;
+  --load: light-dark(#e8590c, #ff9248);
+  --room: light-dark(#9fd8b9, #1f5f45);
+  --stale-room: light-dark(#f3dc9b, #6b5520);
+  --hatch: light-dark(#b9bdc2, #555c64);
+  --structure: light-dark(#3d444c, #9aa3ad);
   --sure: light-dark(#0b6b45, #5fd6a0);
   --doubtful: light-dark(#8a5a00, #f5c044);
   --measured: light-dark(#1d5fa8, #82b9f5);
@@ -25,6 +30,17 @@ body { font-variant-numeric: tabular-nums }
 h1 { font-weight: 800; letter-spacing: -0.02em }
 .shell > header { border-bottom: 3px solid var(--sign-yellow) }
 .brand img { width: 2rem; height: 2rem }
+
+.panel {
+  display: grid;
+  grid-template-columns: minmax(0, 1fr);
+  gap: 0.6rem;
+  margin-inline: 0;
+  padding: 1rem;
+  border: 1px solid var(--border);
+  border-radius: var(--radius);
+  background: var(--card);
+}
 
 .conflict {
   display: flex;

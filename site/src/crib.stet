@@ -20,6 +20,7 @@ pub data Call {
   verdict: Verdict,
   doubt: Doubt?,
   bracket: Bracket,
+  fresh_floor: Height?,
   conflicts: List<Conflict>,
   highest_pass: Height?,
 }
@@ -66,11 +67,13 @@ fn call(book: Notebook, obstacle: Obstacle, lane: Lane, load: Load, today: Date)
   claim if result.verdict is :cleared(_) { is_borne_out(book, obstacle.id, lane, load) }
 
   found = book.evidence(obstacle.id, lane)
+  freshness = shelf_life(book, obstacle, today)
   Call {
     lane,
     verdict: verdicts.verdict(found, load),
-    doubt: verdicts.doubt(found, load, shelf_life(book, obstacle, today)),
+    doubt: verdicts.doubt(found, load, freshness),
     bracket: found.bracket(),
+    fresh_floor: found.fresh_floor(freshness),
     conflicts: found.conflicts(),
     highest_pass: verdicts.highest_pass(found),
   }

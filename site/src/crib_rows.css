@@ -39,7 +39,7 @@
 
 .lanes {
   display: grid;
-  grid-template-columns: repeat(auto-fill, minmax(12rem, 1fr));
+  grid-template-columns: repeat(auto-fill, minmax(14.5rem, 1fr));
   gap: 0.5rem;
   margin: 0;
   padding: 0;

@@ -1,11 +1,14 @@
 .load-form {
   display: grid;
-  grid-template-columns: 2fr 1fr 1fr;
+  grid-template-columns: 2fr 1fr 2fr 1fr;
   align-items: start;
   gap: 0.5rem 1rem;
 }
 
+.load-form > input { width: 100%; margin-top: 1.9rem }
+
 @media (width < 48rem) {
+  .load-form > input { grid-column: 1 / -1; order: 1; margin: 0 }
   .load-form { grid-template-columns: 1fr 1fr }
   .load-form > :first-child { grid-column: 1 / -1 }
 }

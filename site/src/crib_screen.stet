@@ -9,6 +9,7 @@ import ./fields { HeightField }
 import ./frame { Frame }
 import ./heights { Height, Margin, foot, inch, read_height, read_margin }
 import ./outlook
+import ./profile { Profile }
 import ./records { Route, RouteId }
 import ./store
 import ./summary { Sign, SurveyList }
@@ -67,6 +68,15 @@ view Planner() {
       </select>
     </label>
     <HeightField label="Load height" text={edit @height_text}/>
+    <input
+      type="range"
+      aria-label="Try other heights"
+      aria-valuetext={@height_text}
+      min={store.units.steps_down(12 * foot)}
+      max={store.units.steps_down(19 * foot)}
+      value={store.units.steps_up(@height else @last_plan.value.height)}
+      on.input={@height_text = store.units.show(value * store.units.step)}
+    />
     <label>
       "Margin"
       <input autocomplete="off" aria-invalid={@margin is none} value={edit @margin_text}/>
@@ -90,6 +100,7 @@ view Sheet(route: Route, load: Load) {
   </p>
   if outlook.route_status(@stops) is some(status) {
     <Sign stops={@stops} status={status} load={load}/>
+    <Profile stops={@stops} load={load}/>
     <div class="sheet">
       <SurveyList stops={@stops} load={load}/>
       <CribRows stops={@stops}/>

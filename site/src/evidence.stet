@@ -135,6 +135,12 @@ pub fn ShelfLife.is_fresh(self, note: Note) -> Bool {
   0 <= @today.day_number() - note.day.day_number() <= @days
 }
 
+// The part of the floor that rests on fresh notes.
+pub fn Evidence.fresh_floor(self, shelf_life: ShelfLife) -> Height? {
+  fresh = @notes.filter(note => shelf_life.is_fresh(note) and @vouches(note))
+  fresh.max_by(note => note.height)?.height
+}
+
 pub table Standing | label: Str {
   fresh            | "Fresh"
   stale            | "Stale"

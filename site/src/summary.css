@@ -33,16 +33,7 @@
 .need small { color: inherit; font-weight: 700; text-transform: uppercase }
 .need strong { font-size: 2.3rem; font-weight: 800; line-height: 1.1; white-space: nowrap }
 
-.survey {
-  display: grid;
-  gap: 0.6rem;
-  padding: 1rem 1.1rem;
-  border: 1px solid var(--border);
-  border-radius: var(--radius);
-  background: var(--card);
-  break-inside: avoid;
-}
-
+.survey { break-inside: avoid }
 .survey :is(h2, h3, p, ul, li) { margin: 0 }
 .survey h3 { padding-top: 0.7rem; border-top: 1px solid var(--border); font-size: 0.9rem }
 .survey ul { display: grid; gap: 0.7rem; padding: 0; list-style: none }

@@ -52,7 +52,7 @@ pub view SurveyList(stops: List<Stop>, load: Load) {
   live needed = outlook.must_survey(stops)
   live optional = outlook.could_survey(stops)
 
-  <aside class="survey" aria-label="Survey again">
+  <aside class="survey panel" aria-label="Survey again">
     <h2>"Survey again"</h2>
     if @needed.is_empty() {
       <p class="muted">"There's nowhere that a survey has to settle for this load."</p>
