@@ -30,7 +30,7 @@ view CribScreen() at "/" in Frame {
 
 view Planner() {
   var route_id = @last_plan.value.route
-  var height_text = store.units.exact_for(@last_plan.value.height).show(@last_plan.value.height)
+  var height_text = store.units.show_exactly(@last_plan.value.height)
   var margin_text = store.units.exact_for(@last_plan.value.margin).show_gap(@last_plan.value.margin)
 
   live routes = store.book.routes.values()
@@ -94,7 +94,7 @@ view Sheet(route: Route, load: Load) {
 
   <p class="print-only">
     <b>{route.name}</b>
-    " · load {store.units.exact_for(load.height).show(load.height)}"
+    " · load {store.units.show_exactly(load.height)}"
     " · margin {store.units.exact_for(load.margin).show_gap(load.margin)}"
     " · as of {locale.date(store.today)}"
   </p>

@@ -65,6 +65,8 @@ pub fn Units.exact_for(self, length: Length) -> Units {
   Units.all.first_where(units => length % units.step == 0) else self
 }
 
+pub fn Units.show_exactly(self, length: Length) -> Text { @exact_for(length).show(length) }
+
 // Reads a height such as 15' 6", 15 6, 15-6, 15 ft or 4.72 m. `units` is for one that names none.
 pub fn read_height(text: Str, units: Units) -> Height? {
   Height.of(try read_length(text, if units == :feet { "'" } else { "m" }))

@@ -56,7 +56,7 @@ test "every height that can be typed reads back from its field, in either units"
     for steps in typed_in.steps_up(min_height)..=typed_in.steps_down(max_height) {
       height = steps * typed_in.step
       for units in Units.all {
-        expect read_height(units.exact_for(height).show(height), units) == height
+        expect read_height(units.show_exactly(height), units) == height
       }
     }
   }

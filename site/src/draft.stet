@@ -1,0 +1,127 @@
+// A trip while it's being written up, and how it becomes a trip in the notebook.
+import time { Date }
+import ./evidence { Kind, TripId }
+import ./heights { Height, Units, read_height }
+import ./notebook { Notebook }
+import ./records { Lane, Obstacle, Reading, Trip }
+
+// Nothing is assumed. A lane counts as cleared only if someone marks it so.
+pub data Entry { key lane: Lane, outcome: Kind? = none, measured: Text = "" }
+pub data Visit { obstacle: Obstacle, entries: List<Entry>, is_repaved: Bool = false }
+
+pub fn Visit.new(obstacle: Obstacle) -> Visit {
+  Visit { obstacle, entries: obstacle.lane_numbers().map(lane => Entry { lane }) }
+}
+
+pub fn Visit.is_blank(self) -> Bool {
+  not @is_repaved and @entries.all(entry => entry.outcome is none and entry.measured.is_blank())
+}
+
+pub data Draft {
+  id: TripId,
+  day: Date?,
+  title: Text = "",
+  remarks: Text = "",
+  pole: Text = "",
+  visits: List<Visit> = [],
+}
+
+// Lists these obstacles in place of the ones before. Whatever has been filled in is kept.
+pub fn Draft.follow(edit self, obstacles: [Obstacle]) {
+  filled = @visits.filter(visit => not visit.is_blank())
+  @visits = obstacles.map(obstacle => {
+    filled.first_where(visit => visit.obstacle.id == obstacle.id) else Visit(obstacle)
+  })
+
+  @visits.extend(filled.filter(visit => not obstacles.any(it => it.id == visit.obstacle.id)))
+}
+
+pub fn Draft.add(edit self, obstacle: Obstacle) {
+  if not @visits.any(visit => visit.obstacle.id == obstacle.id) { @visits.push(Visit(obstacle)) }
+}
+
+pub fn Draft.of(trip: Trip, book: Notebook) -> Draft {
+  units = book.settings.units
+  var draft = Draft { id: trip.id, day: trip.day, title: trip.title, remarks: trip.remarks }
+  draft.pole = field_text(trip.pole, units)
+  for id in trip.readings.map(reading => reading.obstacle) + trip.repaved {
+    draft.add(book.obstacles.get(id) else panic("a trip names an obstacle that's gone"))
+  }
+
+  for edit visit in draft.visits {
+    here = trip.readings.filter(reading => reading.obstacle == visit.obstacle.id)
+    visit.entries = visit.obstacle.lane_numbers().map(lane => entry_of(here, lane, units))
+    visit.is_repaved = trip.repaved.has(visit.obstacle.id)
+  }
+
+  draft
+}
+
+// A file from elsewhere could have two readings for a lane. The form then shows the worse.
+fn entry_of(readings: [Reading], lane: Lane, units: Units) -> Entry {
+  here = readings.filter(reading => reading.lane == lane)
+  outcome = [Kind.strike, :pass].first_where(kind => here.any(reading => reading.kind == kind))
+  lowest = here.filter(reading => reading.kind == :measurement).min_by(reading => reading.height)
+  Entry { lane, outcome, measured: field_text(lowest?.height, units) }
+}
+
+fn field_text(height: Height?, units: Units) -> Text {
+  height.map(it => units.show_exactly(it)) else ""
+}
+
+pub type Problem =
+  | no_day
+  | future_day
+  | no_pole
+  | unreadable_measurement(name: Text, lane: Lane)
+  | nothing_found
+
+pub fn Problem.message(self) -> Text {
+  match self {
+    :no_day => "Give the date of the trip."
+    :future_day => "The date is in the future. Log a trip once it has been driven."
+    :no_pole => "Give the pole's height, from 5 to 39 feet or 1.5 to 12 meters."
+    :unreadable_measurement(name, lane) =>
+      "The measurement for lane {lane} at {name} can't be read."
+    :nothing_found =>
+      "Mark at least one lane as cleared or touched, or add a measurement or repaving."
+  }
+}
+
+pub fn Draft.finish(self, units: Units, today: Date) -> Trip {
+  // A pass from the future would outlast any repaving that's logged before then.
+  claim if succeeds { result.day <= today }
+
+  day = @day else fail Problem.no_day
+  if day > today { fail Problem.future_day }
+  pole = read_height(@pole, units)
+  if pole is none and not @pole.is_blank() { fail Problem.no_pole }
+  if @visits.all(visit => visit.is_blank()) { fail Problem.nothing_found }
+
+  Trip {
+    id: @id,
+    day,
+    title: if @title.is_blank() { "Trip" } else { @title.trim() },
+    remarks: @remarks.trim(),
+    pole,
+    readings: @visits.flat_map(visit => visit.readings(pole, units)),
+    repaved: @visits.filter(visit => visit.is_repaved).map(visit => visit.obstacle.id),
+  }
+}
+
+fn Visit.readings(self, pole: Height?, units: Units) -> List<Reading> {
+  var readings = List<Reading>()
+  for entry in @entries {
+    (obstacle, lane) = (@obstacle.id, entry.lane)
+    if entry.outcome is some(kind) {
+      readings.push(Reading { obstacle, lane, kind, height: pole else fail Problem.no_pole })
+    }
+
+    if entry.measured.is_blank() { continue }
+    height = read_height(entry.measured, units)
+      else fail Problem.unreadable_measurement(@obstacle.name, lane)
+    readings.push(Reading { obstacle, lane, kind: :measurement, height })
+  }
+
+  readings
+}
