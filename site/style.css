@@ -31,6 +31,9 @@ h1 { font-weight: 800; letter-spacing: -0.02em }
 .shell > header { border-bottom: 3px solid var(--sign-yellow) }
 .brand img { width: 2rem; height: 2rem }
 
+.titled { display: grid }
+.titled small { color: var(--muted-foreground); font-weight: 400 }
+
 .panel {
   display: grid;
   grid-template-columns: minmax(0, 1fr);

@@ -2,6 +2,8 @@
 import calls { CallError }
 import ./crib_screen
 import ./frame { Frame }
+import ./trip_form
+import ./trips_screen
 
 view Lost(error: CallError) at else in Frame {
   <title>"Not found · Bridge Clearance Notebook"</title>

@@ -5,7 +5,7 @@ import locale
 import storage
 import ./crib
 import ./crib_rows { CribRows }
-import ./fields { HeightField }
+import ./height_field { HeightField }
 import ./frame { Frame }
 import ./heights { Height, Margin, foot, inch, read_height, read_margin }
 import ./outlook
@@ -102,7 +102,7 @@ view Sheet(route: Route, load: Load) {
     <Sign stops={@stops} status={status} load={load}/>
     <Profile stops={@stops} load={load}/>
     <div class="sheet">
-      <SurveyList stops={@stops} load={load}/>
+      <SurveyList stops={@stops} route={route.id} load={load}/>
       <CribRows stops={@stops}/>
     </div>
     <p class="muted">

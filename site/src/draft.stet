@@ -3,7 +3,7 @@ import time { Date }
 import ./evidence { Kind, TripId }
 import ./heights { Height, Units, read_height }
 import ./notebook { Notebook }
-import ./records { Lane, Obstacle, Reading, Trip }
+import ./records { Lane, Obstacle, Reading, RouteId, Trip }
 
 // Nothing is assumed. A lane counts as cleared only if someone marks it so.
 pub data Entry { key lane: Lane, outcome: Kind? = none, measured: Text = "" }
@@ -23,17 +23,26 @@ pub data Draft {
   title: Text = "",
   remarks: Text = "",
   pole: Text = "",
+  route: RouteId? = none,
   visits: List<Visit> = [],
 }
 
 // Lists these obstacles in place of the ones before. Whatever has been filled in is kept.
-pub fn Draft.follow(edit self, obstacles: [Obstacle]) {
+fn Draft.follow(edit self, obstacles: [Obstacle]) {
   filled = @visits.filter(visit => not visit.is_blank())
   @visits = obstacles.map(obstacle => {
     filled.first_where(visit => visit.obstacle.id == obstacle.id) else Visit(obstacle)
   })
 
   @visits.extend(filled.filter(visit => not obstacles.any(it => it.id == visit.obstacle.id)))
+}
+
+// The trip is named after its route, unless someone has given it a name of their own.
+pub fn Draft.follow_route(edit self, book: Notebook, id: RouteId) {
+  route = book.routes.get(id) else return
+  if @title.is_blank() or book.routes.any((_, it) => it.name == @title) { @title = route.name }
+  @route = id
+  @follow(book.obstacles_on(route))
 }
 
 pub fn Draft.add(edit self, obstacle: Obstacle) {

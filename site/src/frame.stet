@@ -1,6 +1,7 @@
 // What's around every screen.
 import icons { Icon }
 import router
+import widgets/toasts
 
 pub view Frame(children: view()) {
   <div class="shell">
@@ -8,9 +9,11 @@ pub view Frame(children: view()) {
       <a class="brand" href="/"><img src="/icon.svg" alt=""/>"Bridge Clearance Notebook"</a>
       <nav>
         <Tab to="/" section=""><Icon name={icons.clipboard_list}/>"Crib sheet"</Tab>
+        <Tab to="/trips" section="trips"><Icon name={icons.notebook_pen}/>"Trips"</Tab>
       </nav>
     </header>
     <main class="flow">children()</main>
+    <toasts.ToastList/>
   </div>
 }
 

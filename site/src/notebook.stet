@@ -133,3 +133,14 @@ pub fn Notebook.evidence(self, id: ObstacleId, lane: Lane) -> Evidence {
 
   Evidence { notes, repavings }
 }
+
+// The obstacles where one of this trip's notes is part of a conflict that's still open.
+pub fn Notebook.conflicts_with(self, trip: Trip) -> List<Obstacle> {
+  disputed = trip.readings.filter(reading => {
+    @evidence(reading.obstacle, reading.lane).conflicts().any(conflict => {
+      not conflict.is_settled and ([conflict.lower] + conflict.higher).has(note_of(trip, reading))
+    })
+  })
+
+  @obstacles.values().filter(obstacle => disputed.any(reading => reading.obstacle == obstacle.id))
+}

@@ -3,6 +3,7 @@ import locale
 import storage
 import time { Date }
 import ./example { example_notebook }
+import ./records { Trip }
 
 pub var today = local_today()
 
@@ -20,3 +21,8 @@ task follow_calendar {
     @today = local_today()
   }
 }
+
+// Ids are random, so that two tabs don't hand out the same one.
+pub fn new_id() -> Int { Random.below(1_000_000_000_000) }
+
+pub fn save_trip(trip: Trip) { @slot.change(book => book.save_trip(trip)) }

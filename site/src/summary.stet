@@ -3,6 +3,7 @@ import locale
 import ./crib { Status, Stop }
 import ./marks { StatusIcon }
 import ./outlook
+import ./records { RouteId }
 import ./store
 import ./verdicts { Load }
 
@@ -48,7 +49,7 @@ fn limit(stops: [Stop], load: Load) -> Text {
   "With this margin, the route is cleared for loads up to {store.units.show(pass - load.margin)}, set by {name}."
 }
 
-pub view SurveyList(stops: List<Stop>, load: Load) {
+pub view SurveyList(stops: List<Stop>, route: RouteId, load: Load) {
   live needed = outlook.must_survey(stops)
   live optional = outlook.could_survey(stops)
 
@@ -68,6 +69,9 @@ pub view SurveyList(stops: List<Stop>, load: Load) {
         for stop in @optional { <Errand stop={stop}/> }
       </ul>
     }
+    <a class="button primary screen-only" href="/trips/new?route={Int(route)}">
+      "Log a trip on this route"
+    </a>
   </aside>
 }
 

@@ -1,21 +1,0 @@
-// Fields that several forms share.
-import ./heights { read_height }
-import ./store
-
-// It keeps what's typed as text, so a half-typed height is never mistaken for the one before it.
-pub view HeightField(label: Str, edit text: Text, ...input) {
-  live is_unreadable = not @text.is_blank() and read_height(@text, store.units) is none
-  live sample = if store.units == :feet { `15' 6"` } else { "4.70 m" }
-
-  <label>
-    {label}
-    <input
-      autocomplete="off"
-      aria-label={label}
-      aria-invalid={@is_unreadable}
-      value={edit @text}
-      ...
-    />
-    <small class.danger={@is_unreadable}>"Write it like {@sample}"</small>
-  </label>
-}

@@ -1,0 +1,137 @@
+// The form for logging a trip, or correcting one.
+import locale
+import router
+import widgets/dialog
+import widgets/toasts
+import ./draft { Draft }
+import ./evidence { TripId }
+import ./height_field { HeightField }
+import ./frame { Frame }
+import ./records { ObstacleId, RouteId, Trip }
+import ./store
+import ./visit_row { VisitRow }
+
+// A link can name the route or the one obstacle to start with.
+view NewTrip(route: Int? = none, obstacle: Int? = none) at "/trips/new" in Frame {
+  var id = TripId(store.new_id())
+
+  <title>"Log a trip · Bridge Clearance Notebook"</title>
+  <h1>"Log a trip"</h1>
+  <TripForm start={new_draft(@id, route, obstacle)}/>
+}
+
+fn new_draft(id: TripId, route: Int?, obstacle: Int?) -> Draft {
+  var draft = Draft { id, day: store.today }
+  if obstacle is some(number) and store.book.obstacles.get(ObstacleId(number)) is some(found) {
+    draft.title = "Visit to {found.name}"
+    draft.add(found)
+  } else if route is some(number) {
+    draft.follow_route(store.book, RouteId(number))
+  }
+
+  draft
+}
+
+view EditTrip(id: Int) at "/trips/{id}" in Frame {
+  <title>"Correct a trip · Bridge Clearance Notebook"</title>
+  <h1>"Correct a trip"</h1>
+  if store.book.trips.get(TripId(id)) is some(trip) {
+    <TripForm start={Draft.of(trip, store.book)}/>
+  } else {
+    <p class="empty">"This trip isn't in the notebook."</p>
+  }
+}
+
+view TripForm(start: Draft) {
+  var draft = start
+  var untouched = start
+  var problem: Text? = none
+
+  live leaving = router.hold_before_leaving(@draft != @untouched, "Leave without saving this trip?")
+
+  task forget_problem {
+    restart on @draft
+
+    @problem = none
+  }
+
+  fn save() {
+    trip = @draft.finish(store.units, store.today) catch lack {
+      @problem = lack.message()
+      return
+    }
+
+    store.save_trip(trip) catch refusal {
+      @problem = refusal.message
+      return
+    }
+
+    announce(trip)
+    router.push("/trips")
+  }
+
+  <form on.submit={save()}>
+    <div class="facts">
+      <label>"Date" <input type="date" value={edit @draft.day}/></label>
+      <HeightField label="Pole height" text={edit @draft.pole}/>
+      <label>"Name of trip" <input value={edit @draft.title}/></label>
+    </div>
+    <Pickers draft={edit @draft}/>
+    if @draft.visits.is_empty() {
+      <p class="empty">"Choose the route that you drove, or add obstacles one at a time."</p>
+    } else {
+      <p class="muted">
+        "Mark only the lanes that the pole went through. They count from the driver's left."
+      </p>
+      <ul class="visits">
+        for index, visit in @draft.visits key visit.obstacle.id {
+          <VisitRow visit={edit @draft.visits[index]}/>
+        }
+      </ul>
+    }
+    <label>"Remarks" <textarea value={edit @draft.remarks}></textarea></label>
+    if @problem is some(message) { <p class="alert danger" role="alert">{message}</p> }
+    <footer>
+      <button class="primary">"Save trip"</button>
+      <a class="button ghost" href="/trips">"Cancel"</a>
+    </footer>
+  </form>
+  if @leaving.is_held {
+    <dialog.AlertDialog aria-label="Unsaved trip" on.close={@leaving.cancel()}>
+      <h2>"Leave without saving this trip?"</h2>
+      <footer>
+        <button autofocus on.click={@leaving.cancel()}>"Keep writing"</button>
+        <button class="danger" on.click={@leaving.go_on()}>"Discard"</button>
+      </footer>
+    </dialog.AlertDialog>
+  }
+}
+
+view Pickers(edit draft: Draft) {
+  fn choose_route(id: RouteId) {
+    book = store.book
+    @draft.follow_route(book, id)
+  }
+
+  <div class="pickers">
+    <label>
+      "Route driven"
+      <select value={@draft.route} on.change={if value is some(id) { choose_route(id) }}>
+        <option value="">"Choose a route…"</option>
+        for _, route in store.book.routes { <option value="{Int(route.id)}">{route.name}</option> }
+      </select>
+    </label>
+  </div>
+}
+
+// A new conflict is worth hearing about at once, while the driver still remembers the place.
+fn announce(trip: Trip) {
+  conflicts = store.book.conflicts_with(trip)
+  if conflicts.is_empty() { return toasts.show("Trip saved.", kind: :success) }
+  places = locale.list(conflicts.map(obstacle => obstacle.name))
+  toasts.show(
+    "Trip saved. It conflicts with other notes at {places}, where the lower figure governs.",
+    kind: :warning,
+    duration: 12s,
+  )
+}

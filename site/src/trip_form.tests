@@ -1,0 +1,99 @@
+// A page test's first day is March 1, 2027.
+import test_tabs { css, open_tab, role }
+import ./driving { log_trip, orders, start_trip }
+
+with test_tabs
+
+test "surveying the listed places clears the route" {
+  tab = open_tab("/")
+  tab.click("Log a trip on this route")
+  tab.type("Pole height", "15 6")
+  tab.click("Cleared lane 2 at Miller's Crossing")
+  tab.click("Cleared lane 1 at Quarry conveyor")
+  tab.click("Save trip")
+  expect tab.texts(css("tbody tr:first-child td"))
+    == ["Port to Windy Ridge", "Mar 1, 2027", `15' 6"`, "2", "0", "0", "0"]
+  expect orders(tab)[4..7] == ["Take lane 2", "Take lane 1", "Take lane 1"]
+  expect tab.texts(css(".sign h2")) == ["Previously cleared all the way"]
+}
+
+test "a strike under an earlier pass is announced, and takes the lane away" {
+  tab = open_tab("/")
+  log_trip(tab, "15 6", ["Touched lane 1 at Ridge Road power line"])
+  expect tab.has_text(css(".toast"), "conflicts with other notes at Ridge Road power line,")
+  expect orders(tab)[7] == "Go around"
+  expect tab.texts(css(".sign h2")) == ["No lane fits at Ridge Road power line"]
+  expect tab.count(css(".conflict")) == 2
+}
+
+test "repaving cancels earlier passes in every lane, but not the same trip's" {
+  tab = open_tab("/")
+  log_trip(tab, "15 6", [
+    "Newly repaved at Dock Road signals",
+    "Cleared lane 2 at Dock Road signals",
+  ])
+  expect orders(tab)[0] == "Take lane 2"
+  expect tab.texts(css(".stop:first-child .lane small"))
+    == ["Repaved since", `Cleared at 15' 6", today`]
+}
+
+test "a pass that's logged late, from before a repaving, doesn't count" {
+  tab = open_tab("/")
+  start_trip(tab, "16", ["Cleared lane 1 at Miller's Crossing"])
+  tab.type("Date", "2027-02-11")
+  tab.click("Save trip")
+  expect orders(tab)[4] == "Survey first"
+}
+
+test "a mark can be changed or taken back, and mistakes keep the form" {
+  tab = open_tab("/")
+  mark = "Cleared lane 1 at Exit 14 sign"
+  log_trip(tab, "", [mark, mark])
+  expect tab.has_text(role(:alert), "Mark at least one lane")
+  tab.click(mark)
+  expect not tab.is_visible(role(:alert))
+  tab.click("Touched lane 1 at Exit 14 sign")
+  tab.click("Save trip")
+  expect tab.has_text(role(:alert), "Give the pole's height")
+  tab.type("Pole height", "18")
+  tab.type("Date", "2027-03-02")
+  tab.click("Save trip")
+  expect tab.has_text(role(:alert), "in the future")
+  tab.type("Date", "2027-03-01")
+  tab.double_click("Save trip")
+  expect tab.count(css("tbody tr")) == 8
+  expect tab.texts(css("tbody tr:first-child td"))[2..] == [`18' 0"`, "0", "1", "0", "0"]
+}
+
+test "correcting a trip replaces its notes" {
+  tab = open_tab("/trips")
+  tab.click("Control house to Windy Ridge")
+  expect tab.value("Pole height") == `15' 2"`
+  tab.click("Newly repaved at Miller's Crossing")
+  tab.click("Add measurements at Exit 14 sign")
+  tab.type("Measured in lane 2 at Exit 14 sign", "15 5")
+  tab.click("Save trip")
+  expect tab.count(css("tbody tr")) == 7
+  expect orders(tab)[3..5] == ["Recheck lane 1", "Take lane 1"]
+}
+
+test "leaving a half-written trip asks first" {
+  tab = open_tab("/trips/new")
+  tab.type("Route driven", "Port to Millbrook substation")
+  tab.click("Touched lane 1 at School footbridge")
+  tab.click("Cancel")
+  tab.click("Keep writing")
+  expect tab.attribute("Touched lane 1 at School footbridge", "aria-pressed") == "true"
+  tab.click("Cancel")
+  tab.click("Discard")
+  expect tab.count(css("tbody tr")) == 7
+}
+
+test "two tabs that each have a trip open both get theirs saved" {
+  (first, second) = (open_tab("/"), open_tab("/"))
+  start_trip(first, "15 6", ["Cleared lane 2 at Miller's Crossing"])
+  start_trip(second, "15 6", ["Touched lane 1 at Ridge Road power line"])
+  first.click("Save trip")
+  second.click("Save trip")
+  expect orders(first)[4..] == ["Take lane 2", "Take lane 1", "Recheck lane 1", "Go around"]
+}
