@@ -34,6 +34,16 @@ h1 { font-weight: 800; letter-spacing: -0.02em }
 .titled { display: grid }
 .titled small { color: var(--muted-foreground); font-weight: 400 }
 
+.tag {
+  padding: 0.15rem 0.55rem;
+  border-radius: 1rem;
+  background: var(--wash);
+  color: var(--tone);
+  font-size: 0.8rem;
+  font-weight: 700;
+  white-space: nowrap;
+}
+
 .panel {
   display: grid;
   grid-template-columns: minmax(0, 1fr);

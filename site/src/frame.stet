@@ -10,6 +10,7 @@ pub view Frame(children: view()) {
       <nav>
         <Tab to="/" section=""><Icon name={icons.clipboard_list}/>"Crib sheet"</Tab>
         <Tab to="/trips" section="trips"><Icon name={icons.notebook_pen}/>"Trips"</Tab>
+        <Tab to="/obstacles" section="obstacles"><Icon name={icons.utility_pole}/>"Obstacles"</Tab>
       </nav>
     </header>
     <main class="flow">children()</main>

@@ -32,3 +32,7 @@ pub view ConflictNote(lane: Lane, conflict: Conflict) {
     <span><b>"Conflict in lane {lane}: "</b>{words.conflict(conflict, store.units)}</span>
   </p>
 }
+
+pub view Badge(tone: Status, children: view()) {
+  <span class="tag" data-status={tone}>children()</span>
+}

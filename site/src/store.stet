@@ -3,7 +3,7 @@ import locale
 import storage
 import time { Date }
 import ./example { example_notebook }
-import ./records { Trip }
+import ./records { Obstacle, Trip }
 
 pub var today = local_today()
 
@@ -26,3 +26,5 @@ task follow_calendar {
 pub fn new_id() -> Int { Random.below(1_000_000_000_000) }
 
 pub fn save_trip(trip: Trip) { @slot.change(book => book.save_trip(trip)) }
+
+pub fn save_obstacle(obstacle: Obstacle) { @slot.change(book => book.save_obstacle(obstacle)) }

@@ -7,6 +7,7 @@ import ./draft { Draft }
 import ./evidence { TripId }
 import ./height_field { HeightField }
 import ./frame { Frame }
+import ./obstacle_picker { ObstaclePicker }
 import ./records { ObstacleId, RouteId, Trip }
 import ./store
 import ./visit_row { VisitRow }
@@ -121,6 +122,10 @@ view Pickers(edit draft: Draft) {
         for _, route in store.book.routes { <option value="{Int(route.id)}">{route.name}</option> }
       </select>
     </label>
+    <ObstaclePicker
+      listed={@draft.visits.map(visit => visit.obstacle.id)}
+      on.pick={@draft.add(value)}
+    />
   </div>
 }
 

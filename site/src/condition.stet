@@ -1,0 +1,54 @@
+// The state of an obstacle's evidence, apart from any load.
+import time { Date }
+import ./crib { Status }
+import ./evidence { Bracket, Conflict, Evidence, Note, ShelfLife }
+import ./heights { Height }
+import ./notebook { Notebook }
+import ./records { Lane, Obstacle }
+
+// From the most pressing. `tone` is the status whose color it borrows.
+pub table Condition | label: Str      | tone: Status {
+  conflict          | "Conflict"      | :too_low
+  repaved           | "Repaved since" | :doubtful
+  stale             | "Stale"         | :doubtful
+  no_pass           | "No pass"       | :unproven
+  partly_stale      | "Partly stale"  | :doubtful
+  fresh             | "Fresh"         | :sure
+}
+
+pub data LaneState {
+  key lane: Lane,
+  evidence: Evidence,
+  bracket: Bracket,
+  fresh_floor: Height?,
+  conflicts: List<Conflict>,
+}
+
+pub fn lane_states(book: Notebook, obstacle: Obstacle, today: Date) -> List<LaneState> {
+  shelf_life = crib.shelf_life(book, obstacle, today)
+  obstacle.lane_numbers().map(lane => state_of(lane, book.evidence(obstacle.id, lane), shelf_life))
+}
+
+fn state_of(lane: Lane, found: Evidence, shelf_life: ShelfLife) -> LaneState {
+  LaneState {
+    lane,
+    evidence: found,
+    bracket: found.bracket(),
+    fresh_floor: found.fresh_floor(shelf_life),
+    conflicts: found.conflicts(),
+  }
+}
+
+pub fn LaneState.condition(self) -> Condition {
+  if @conflicts.any(conflict => not conflict.is_settled) { return :conflict }
+  match (@bracket.floor, @fresh_floor) {
+    (none, _) if @evidence.notes.any(note => @evidence.is_canceled(note)) => :repaved
+    (none, _) => :no_pass
+    (some(_), none) => :stale
+    (some(floor), some(fresh)) => if fresh < floor.height { :partly_stale } else { :fresh }
+  }
+}
+
+pub fn worst(states: [LaneState]) -> Condition {
+  states.map(state => state.condition()).min_by(condition => Int(condition)) else :no_pass
+}
