@@ -2,6 +2,7 @@
 import calls { CallError }
 import ./crib_screen
 import ./frame { Frame }
+import ./obstacle_screen
 import ./obstacles_screen
 import ./trip_form
 import ./trips_screen

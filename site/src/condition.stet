@@ -52,3 +52,21 @@ pub fn LaneState.condition(self) -> Condition {
 pub fn worst(states: [LaneState]) -> Condition {
   states.map(state => state.condition()).min_by(condition => Int(condition)) else :no_pass
 }
+
+// A day on which something was learned about a lane, and the bounds at the end of it.
+pub data Step { key day: Date, notes: List<Note>, is_repaved: Bool, bracket: Bracket }
+
+// The latest steps, oldest first.
+pub fn history(lane: Evidence, most: Size) -> List<Step> {
+  days = lane.notes.map(note => note.day) + lane.repavings.map(repaving => repaving.day)
+  days.sorted().chunks_by(day => day).last_items(most).map(same => step_on(lane, same[0]))
+}
+
+fn step_on(lane: Evidence, day: Date) -> Step {
+  Step {
+    day,
+    notes: lane.notes.filter(note => note.day == day),
+    is_repaved: lane.repavings.any(repaving => repaving.day == day),
+    bracket: lane.as_of(day).bracket(),
+  }
+}

@@ -17,3 +17,14 @@ test "a lane's condition follows its floor" {
   expect state([old_pass, low_pass, note(:strike, 185, 90)]).condition() == :conflict
   expect worst([state([low_pass]), state([old_pass])]) == :stale
 }
+
+test "a lane's history has its latest days in order, each with what was known by then" {
+  (first, second, strike) = (note(:pass, 180, 1), note(:pass, 185, 2), note(:strike, 190, 2))
+  lane = Evidence { notes: [second, first, strike], repavings: [repaving(3)] }
+  expect history(lane, 9).map(step => (step.day, step.bracket.floor, step.bracket.ceiling)) == [
+    (day(1), some(first), none),
+    (day(2), some(second), some(strike)),
+    (day(3), none, some(strike)),
+  ]
+  expect history(lane, 2).map(step => step.is_repaved) == [false, true]
+}

@@ -12,6 +12,7 @@
 .stop > header { display: flex; align-items: center; gap: 0.7rem }
 .stop-name { flex: 1; min-width: 0; overflow-wrap: anywhere }
 .stop-name h3 { margin: 0; font-size: 1.05rem }
+.stop-name a { color: inherit; text-decoration-color: var(--hatch) }
 .stop-name small { display: flex; align-items: center; gap: 0.35rem; color: var(--muted-foreground) }
 
 .stop-number {

@@ -15,7 +15,7 @@ view StopRow(stop: Stop) {
     <header>
       <span class="stop-number">{stop.number}</span>
       <div class="stop-name">
-        <h3>{stop.obstacle.name}</h3>
+        <h3><a href="/obstacles/{Int(stop.obstacle.id)}">{stop.obstacle.name}</a></h3>
         <small><StructureIcon structure={stop.obstacle.structure}/>{stop.obstacle.place}</small>
       </div>
       <strong class="order">{order(stop)}</strong>

@@ -1,0 +1,2 @@
+.lane-cards { display: grid; grid-template-columns: repeat(auto-fit, minmax(min(20rem, 100%), 1fr)); gap: 1rem }
+h1 { overflow-wrap: anywhere }
