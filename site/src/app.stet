@@ -4,6 +4,7 @@ import ./crib_screen
 import ./frame { Frame }
 import ./obstacle_screen
 import ./obstacles_screen
+import ./routes_screen
 import ./trip_form
 import ./trips_screen
 

@@ -3,14 +3,21 @@ import time { Date }
 import ./evidence { Kind, TripId }
 import ./heights { Height, Units, read_height }
 import ./notebook { Notebook }
-import ./records { Lane, Obstacle, Reading, RouteId, Trip }
+import ./records { Lane, Obstacle, ObstacleId, Reading, RouteId, Trip }
 
 // Nothing is assumed. A lane counts as cleared only if someone marks it so.
 pub data Entry { key lane: Lane, outcome: Kind? = none, measured: Text = "" }
-pub data Visit { obstacle: Obstacle, entries: List<Entry>, is_repaved: Bool = false }
+
+pub data Visit {
+  key id: ObstacleId,
+  obstacle: Obstacle,
+  entries: List<Entry>,
+  is_repaved: Bool = false,
+}
 
 pub fn Visit.new(obstacle: Obstacle) -> Visit {
-  Visit { obstacle, entries: obstacle.lane_numbers().map(lane => Entry { lane }) }
+  entries = obstacle.lane_numbers().map(lane => Entry { lane })
+  Visit { id: obstacle.id, obstacle, entries }
 }
 
 pub fn Visit.is_blank(self) -> Bool {
@@ -31,10 +38,10 @@ pub data Draft {
 fn Draft.follow(edit self, obstacles: [Obstacle]) {
   filled = @visits.filter(visit => not visit.is_blank())
   @visits = obstacles.map(obstacle => {
-    filled.first_where(visit => visit.obstacle.id == obstacle.id) else Visit(obstacle)
+    filled.first_where(visit => visit.id == obstacle.id) else Visit(obstacle)
   })
 
-  @visits.extend(filled.filter(visit => not obstacles.any(it => it.id == visit.obstacle.id)))
+  @visits.extend(filled.filter(visit => not obstacles.any(it => it.id == visit.id)))
 }
 
 // The trip is named after its route, unless someone has given it a name of their own.
@@ -45,22 +52,30 @@ pub fn Draft.follow_route(edit self, book: Notebook, id: RouteId) {
   @follow(book.obstacles_on(route))
 }
 
+// The obstacles that have findings, but that the route driven doesn't list.
+pub fn Draft.strays(self, book: Notebook) -> List<Obstacle> {
+  route = book.routes.get(@route else return []) else return []
+  @visits
+    .filter(visit => not visit.is_blank() and not route.stops.has(visit.id))
+    .map(visit => visit.obstacle)
+}
+
 pub fn Draft.add(edit self, obstacle: Obstacle) {
-  if not @visits.any(visit => visit.obstacle.id == obstacle.id) { @visits.push(Visit(obstacle)) }
+  if not @visits.any(visit => visit.id == obstacle.id) { @visits.push(Visit(obstacle)) }
 }
 
 pub fn Draft.of(trip: Trip, book: Notebook) -> Draft {
   units = book.settings.units
   var draft = Draft { id: trip.id, day: trip.day, title: trip.title, remarks: trip.remarks }
   draft.pole = field_text(trip.pole, units)
-  for id in trip.readings.map(reading => reading.obstacle) + trip.repaved {
+  for id in trip.obstacles() {
     draft.add(book.obstacles.get(id) else panic("a trip names an obstacle that's gone"))
   }
 
   for edit visit in draft.visits {
-    here = trip.readings.filter(reading => reading.obstacle == visit.obstacle.id)
+    here = trip.readings.filter(reading => reading.obstacle == visit.id)
     visit.entries = visit.obstacle.lane_numbers().map(lane => entry_of(here, lane, units))
-    visit.is_repaved = trip.repaved.has(visit.obstacle.id)
+    visit.is_repaved = trip.repaved.has(visit.id)
   }
 
   draft
@@ -114,7 +129,7 @@ pub fn Draft.finish(self, units: Units, today: Date) -> Trip {
     remarks: @remarks.trim(),
     pole,
     readings: @visits.flat_map(visit => visit.readings(pole, units)),
-    repaved: @visits.filter(visit => visit.is_repaved).map(visit => visit.obstacle.id),
+    repaved: @visits.filter(visit => visit.is_repaved).map(visit => visit.id),
   }
 }
 

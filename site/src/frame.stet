@@ -11,6 +11,7 @@ pub view Frame(children: view()) {
         <Tab to="/" section=""><Icon name={icons.clipboard_list}/>"Crib sheet"</Tab>
         <Tab to="/trips" section="trips"><Icon name={icons.notebook_pen}/>"Trips"</Tab>
         <Tab to="/obstacles" section="obstacles"><Icon name={icons.utility_pole}/>"Obstacles"</Tab>
+        <Tab to="/routes" section="routes"><Icon name={icons.route}/>"Routes"</Tab>
       </nav>
     </header>
     <main class="flow">children()</main>

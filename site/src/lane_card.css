@@ -1,5 +1,5 @@
 .lane-card { --plot: 13rem; align-content: start }
-.lane-card header { display: flex; align-items: center; justify-content: space-between }
+.lane-card header { margin: 0; display: flex; align-items: center; justify-content: space-between }
 .lane-card h2 { margin: 0; font-size: 1rem }
 .figure { margin: 0; font-size: 1.6rem; font-weight: 800; line-height: 1.1 }
 .history { position: relative; display: flex; gap: 3px; padding-left: 3.2rem }

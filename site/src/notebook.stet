@@ -58,6 +58,12 @@ pub fn Notebook.save_route(edit self, route: Route) {
   @routes[route.id] = route
 }
 
+pub fn Notebook.extend_route(edit self, id: RouteId, stops: [ObstacleId]) {
+  var route = @routes.get(id) else return
+  for stop in stops { route = route.including(stop, route.stops.size) }
+  @save_route(route)
+}
+
 pub fn Notebook.save_trip(edit self, trip: Trip) {
   claim if succeeds { @trips.get(trip.id) == trip } else { identical(self, old self) }
   claim every id, other in old @trips { id == trip.id or @trips.get(id) == other }

@@ -34,6 +34,12 @@ pub data Route { key id: RouteId, name: Text, stops: List<ObstacleId> }
 
 pub Route is Json
 
+// A stop that's on the route already stays where it is.
+pub fn Route.including(take self, id: ObstacleId, place: Size) -> Route {
+  if not @stops.has(id) { @stops.insert(min(place, @stops.size), id) }
+  self
+}
+
 pub fn Route.without(self, id: ObstacleId) -> Route {
   claim result.id == @id and result.stops.all(stop => stop != id and @stops.has(stop))
 
@@ -62,6 +68,11 @@ pub fn Trip.without(self, id: ObstacleId) -> Trip {
 
   readings = @readings.filter(reading => reading.obstacle != id)
   Trip { ..self, readings, repaved: @repaved.filter(other => other != id) }
+}
+
+// An obstacle is listed once for each thing that was found there.
+pub fn Trip.obstacles(self) -> List<ObstacleId> {
+  @readings.map(reading => reading.obstacle) + @repaved
 }
 
 pub fn Trip.count(self, kind: Kind) -> Int { @readings.count(reading => reading.kind == kind) }

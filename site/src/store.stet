@@ -3,7 +3,7 @@ import locale
 import storage
 import time { Date }
 import ./example { example_notebook }
-import ./records { Obstacle, Trip }
+import ./records { Obstacle, Route, RouteId, Trip }
 
 pub var today = local_today()
 
@@ -25,6 +25,14 @@ task follow_calendar {
 // Ids are random, so that two tabs don't hand out the same one.
 pub fn new_id() -> Int { Random.below(1_000_000_000_000) }
 
-pub fn save_trip(trip: Trip) { @slot.change(book => book.save_trip(trip)) }
+// If a route is given, any of the trip's obstacles that it lacks are added to it.
+pub fn save_trip(trip: Trip, route: RouteId?) {
+  @slot.change(book => {
+    book.save_trip(trip)
+    if route is some(id) { book.extend_route(id, trip.obstacles()) }
+  })
+}
 
 pub fn save_obstacle(obstacle: Obstacle) { @slot.change(book => book.save_obstacle(obstacle)) }
+
+pub fn save_route(route: Route) { @slot.change(book => book.save_route(route)) }

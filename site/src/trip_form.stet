@@ -46,8 +46,10 @@ view EditTrip(id: Int) at "/trips/{id}" in Frame {
 view TripForm(start: Draft) {
   var draft = start
   var untouched = start
+  var adds_strays = true
   var problem: Text? = none
 
+  live strays = @draft.strays(store.book).map(obstacle => obstacle.name)
   live leaving = router.hold_before_leaving(@draft != @untouched, "Leave without saving this trip?")
 
   task forget_problem {
@@ -62,7 +64,7 @@ view TripForm(start: Draft) {
       return
     }
 
-    store.save_trip(trip) catch refusal {
+    store.save_trip(trip, if @adds_strays { @draft.route } else { none }) catch refusal {
       @problem = refusal.message
       return
     }
@@ -85,10 +87,16 @@ view TripForm(start: Draft) {
         "Mark only the lanes that the pole went through. They count from the driver's left."
       </p>
       <ul class="visits">
-        for index, visit in @draft.visits key visit.obstacle.id {
+        for index, visit in @draft.visits key visit.id {
           <VisitRow visit={edit @draft.visits[index]}/>
         }
       </ul>
+    }
+    if not @strays.is_empty() {
+      <label>
+        <input type="checkbox" checked={edit @adds_strays}/>
+        "Add {locale.list(@strays)} to the end of the route, so that its crib sheets cover that too"
+      </label>
     }
     <label>"Remarks" <textarea value={edit @draft.remarks}></textarea></label>
     if @problem is some(message) { <p class="alert danger" role="alert">{message}</p> }
@@ -122,10 +130,7 @@ view Pickers(edit draft: Draft) {
         for _, route in store.book.routes { <option value="{Int(route.id)}">{route.name}</option> }
       </select>
     </label>
-    <ObstaclePicker
-      listed={@draft.visits.map(visit => visit.obstacle.id)}
-      on.pick={@draft.add(value)}
-    />
+    <ObstaclePicker listed={@draft.visits.map(visit => visit.id)} on.pick={@draft.add(value)}/>
   </div>
 }
 
