@@ -1,12 +1,19 @@
 // Bridge Clearance Notebook. Each screen has its own file and its own address.
 import calls { CallError }
+import widgets/dialog
 import ./crib_screen
 import ./frame { Frame }
 import ./obstacle_screen
 import ./obstacles_screen
 import ./routes_screen
+import ./store
 import ./trip_form
 import ./trips_screen
+
+// Nothing is deleted without a yes.
+claim before store.remove_trip(_) { dialog.confirm returned true }
+claim before store.remove_obstacle(_) { dialog.confirm returned true }
+claim before store.remove_route(_) { dialog.confirm returned true }
 
 view Lost(error: CallError) at else in Frame {
   <title>"Not found · Bridge Clearance Notebook"</title>

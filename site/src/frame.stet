@@ -1,6 +1,7 @@
 // What's around every screen.
 import icons { Icon }
 import router
+import widgets/dialog
 import widgets/toasts
 
 pub view Frame(children: view()) {
@@ -15,6 +16,7 @@ pub view Frame(children: view()) {
       </nav>
     </header>
     <main class="flow">children()</main>
+    <dialog.ConfirmDialog/>
     <toasts.ToastList/>
   </div>
 }

@@ -2,6 +2,7 @@
 import icons { Icon }
 import ./condition
 import ./crib
+import ./deleting
 import ./frame { Frame }
 import ./gauge { GaugeKey }
 import ./lane_card { HistoryKey, LaneCard }
@@ -35,6 +36,13 @@ view Details(obstacle: Obstacle) {
       </p>
     </hgroup>
     <div class="row">
+      <button
+        class="ghost icon"
+        aria-label="Delete obstacle"
+        on.click={deleting.delete_obstacle(obstacle)}
+      >
+        <Icon name={icons.trash}/>
+      </button>
       <button on.click={@is_editing = true}><Icon name={icons.pencil}/>"Edit"</button>
       <a class="button primary" href="/trips/new?obstacle={Int(obstacle.id)}">
         "Log a finding here"

@@ -2,6 +2,7 @@
 import icons { Icon }
 import extra/sortable { Sortable }
 import widgets/toasts
+import ./deleting
 import ./frame { Frame }
 import ./marks { StructureIcon }
 import ./obstacle_picker { ObstaclePicker }
@@ -53,6 +54,13 @@ view RouteCard(route: Route) {
         value={route.name}
         on.change={if not value.is_blank() { save(Route { ..route, name: value.trim() }) }}
       />
+      <button
+        class="ghost icon"
+        aria-label="Delete {route.name}"
+        on.click={deleting.delete_route(route)}
+      >
+        <Icon name={icons.trash}/>
+      </button>
     </div>
     <Sortable
       items={store.book.obstacles_on(route)}

@@ -2,8 +2,9 @@
 import locale
 import storage
 import time { Date }
+import ./evidence { TripId }
 import ./example { example_notebook }
-import ./records { Obstacle, Route, RouteId, Trip }
+import ./records { Obstacle, ObstacleId, Route, RouteId, Trip }
 
 pub var today = local_today()
 
@@ -36,3 +37,9 @@ pub fn save_trip(trip: Trip, route: RouteId?) {
 pub fn save_obstacle(obstacle: Obstacle) { @slot.change(book => book.save_obstacle(obstacle)) }
 
 pub fn save_route(route: Route) { @slot.change(book => book.save_route(route)) }
+
+pub fn remove_trip(id: TripId) { @slot.change(book => book.remove_trip(id)) }
+
+pub fn remove_obstacle(id: ObstacleId) { @slot.change(book => book.remove_obstacle(id)) }
+
+pub fn remove_route(id: RouteId) { @slot.change(book => book.remove_route(id)) }

@@ -1,8 +1,10 @@
 // The form for logging a trip, or correcting one.
+import icons { Icon }
 import locale
 import router
 import widgets/dialog
 import widgets/toasts
+import ./deleting
 import ./draft { Draft }
 import ./evidence { TripId }
 import ./height_field { HeightField }
@@ -35,8 +37,13 @@ fn new_draft(id: TripId, route: Int?, obstacle: Int?) -> Draft {
 
 view EditTrip(id: Int) at "/trips/{id}" in Frame {
   <title>"Correct a trip · Bridge Clearance Notebook"</title>
-  <h1>"Correct a trip"</h1>
   if store.book.trips.get(TripId(id)) is some(trip) {
+    <header>
+      <h1>"Correct a trip"</h1>
+      <button class="ghost" on.click={deleting.delete_trip(trip)}>
+        <Icon name={icons.trash}/>"Delete trip"
+      </button>
+    </header>
     <TripForm start={Draft.of(trip, store.book)}/>
   } else {
     <p class="empty">"This trip isn't in the notebook."</p>
