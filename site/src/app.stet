@@ -6,6 +6,7 @@ import ./frame { Frame }
 import ./obstacle_screen
 import ./obstacles_screen
 import ./routes_screen
+import ./settings_screen
 import ./store
 import ./trip_form
 import ./trips_screen
@@ -14,6 +15,7 @@ import ./trips_screen
 claim before store.remove_trip(_) { dialog.confirm returned true }
 claim before store.remove_obstacle(_) { dialog.confirm returned true }
 claim before store.remove_route(_) { dialog.confirm returned true }
+claim before store.replace_notebook(_) { dialog.confirm returned true }
 
 view Lost(error: CallError) at else in Frame {
   <title>"Not found · Bridge Clearance Notebook"</title>

@@ -25,7 +25,30 @@ view CribScreen() at "/" in Frame {
   <title>"Crib sheet · Bridge Clearance Notebook"</title>
 
   // A bare number means something else in other units, so the fields start over when those change.
-  <Planner key={store.units}/>
+  if store.book.routes.is_empty() { <Welcome/> } else { <Planner key={store.units}/> }
+}
+
+view Welcome() {
+  <h1>"Three steps to your first crib sheet"</h1>
+  <ol class="welcome">
+    <li class="panel">
+      <h2>"Name a route"</h2>
+      <p>"List the bridges and wires that it passes under, in driving order."</p>
+      <a class="button primary" href="/routes">"Add a route"</a>
+    </li>
+    <li class="panel">
+      <h2>"Log each trip"</h2>
+      <p>
+        "Note the pole's height, and which lanes it cleared or touched. Each trip narrows the bounds."
+      </p>
+    </li>
+    <li class="panel">
+      <h2>"Enter a load"</h2>
+      <p>
+        "This screen then gives the lane to take at each obstacle, and the places to survey again."
+      </p>
+    </li>
+  </ol>
 }
 
 view Planner() {

@@ -3,6 +3,7 @@ import icons { Icon }
 import router
 import widgets/dialog
 import widgets/toasts
+import ./keeping { Notices }
 
 pub view Frame(children: view()) {
   <div class="shell">
@@ -13,8 +14,10 @@ pub view Frame(children: view()) {
         <Tab to="/trips" section="trips"><Icon name={icons.notebook_pen}/>"Trips"</Tab>
         <Tab to="/obstacles" section="obstacles"><Icon name={icons.utility_pole}/>"Obstacles"</Tab>
         <Tab to="/routes" section="routes"><Icon name={icons.route}/>"Routes"</Tab>
+        <Tab to="/settings" section="settings"><Icon name={icons.settings}/>"Settings"</Tab>
       </nav>
     </header>
+    <Notices/>
     <main class="flow">children()</main>
     <dialog.ConfirmDialog/>
     <toasts.ToastList/>

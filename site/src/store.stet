@@ -4,14 +4,20 @@ import storage
 import time { Date }
 import ./evidence { TripId }
 import ./example { example_notebook }
-import ./records { Obstacle, ObstacleId, Route, RouteId, Trip }
+import ./notebook { Notebook }
+import ./records { Obstacle, ObstacleId, Route, RouteId, Settings, Trip }
+
+const storage_key = "notebook"
 
 pub var today = local_today()
 
-live slot = storage.slot("notebook", example_notebook(@today), area: :unsent)
+// The `:unsent` area is the one that outlasts a browser's crash.
+live slot = storage.slot(storage_key, example_notebook(@today), area: :unsent, shows_notice: false)
 
 pub live book = @slot.value
 pub live units = @book.settings.units
+pub live has_save_failed = @slot.has_failed
+pub live is_unreadable = @slot.is_unreadable
 
 fn local_today() -> Date { locale.local_date(Clock.now()) else time.date(Clock.now()) }
 
@@ -43,3 +49,9 @@ pub fn remove_trip(id: TripId) { @slot.change(book => book.remove_trip(id)) }
 pub fn remove_obstacle(id: ObstacleId) { @slot.change(book => book.remove_obstacle(id)) }
 
 pub fn remove_route(id: RouteId) { @slot.change(book => book.remove_route(id)) }
+
+pub fn save_settings(settings: Settings) { @slot.change(book => book.settings = settings) }
+
+pub fn replace_notebook(book: Notebook) { @slot.set(book) }
+
+pub fn saved_text() -> Text { Storage.get(:unsent, storage_key) else "" }

@@ -76,7 +76,7 @@ view TripForm(start: Draft) {
       return
     }
 
-    announce(trip)
+    if not store.has_save_failed { announce(trip) }
     router.push("/trips")
   }
 

@@ -1,0 +1,78 @@
+// Keeping the notebook safe: backups, starting over, and the notices about where it stands.
+import browser
+import json
+import router
+import widgets/dialog
+import widgets/toasts
+import ./backup
+import ./example { example_notebook }
+import ./notebook { Notebook }
+import ./store
+
+pub fn download_backup() {
+  Files.download(File([json.encode(store.book)], "clearance-notebook-{store.today}.json"))
+}
+
+pub fn restore_backup(file: File) {
+  text = await Files.read_text(file)
+  book = backup.read_backup(text else "", store.today) catch problem {
+    return toasts.show(problem.message(), kind: :error, duration: 12s)
+  }
+
+  await replace_with(book, "Open this backup, which has {contents(book)}?")
+}
+
+pub action start_empty() {
+  skip if running
+
+  await replace_with(Notebook(settings: store.book.settings), "Start an empty notebook?")
+}
+
+pub action open_example() {
+  skip if running
+
+  await replace_with(example_notebook(store.today), "Open the example notebook?")
+}
+
+fn replace_with(book: Notebook, question: Str) {
+  detail = "It replaces the one that's here, which has {contents(store.book)}."
+  if await dialog.confirm(question, detail, accept: "Replace", is_destructive: true) {
+    store.replace_notebook(book)
+    router.push("/")
+  }
+}
+
+fn contents(book: Notebook) -> Text {
+  trips = book.trips.size.with_noun("trip", "trips")
+  "{trips} and {book.obstacles.size.with_noun("obstacle", "obstacles")}"
+}
+
+pub view Notices() {
+  if store.is_unreadable {
+    <div class="notice urgent" role="alert">
+      <span>
+        "The notebook that's saved here can't be read. Download it before you change anything."
+      </span>
+      <button
+        class="small"
+        on.click={Files.download(File([store.saved_text()], "unreadable-notebook.json"))}
+      >
+        "Download it"
+      </button>
+    </div>
+  }
+  if store.has_save_failed {
+    <div class="notice urgent" role="alert">
+      <span>
+        "This browser couldn't save your latest changes, so they'll be lost when you close the page."
+      </span>
+      <button class="small" on.click={download_backup()}>"Download them"</button>
+    </div>
+  }
+  if store.book.is_example {
+    <div class="notice">
+      <span><b>"This is a made-up example."</b> " Try anything, but don't drive by it."</span>
+      <button class="small screen-only" on.click={start_empty()}>"Start my own notebook"</button>
+    </div>
+  }
+}

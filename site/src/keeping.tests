@@ -1,0 +1,54 @@
+import test_tabs { BrowserTab, css, open_tab, role }
+import ./driving { log_trip, orders }
+import ./samples { day }
+
+with test_tabs
+
+fn open_backup(tab: BrowserTab, bytes: [u8]) {
+  tab.visit("/settings")
+  tab.add_file("backup.json", "application/json", bytes)
+  tab.type("Open a backup", "backup.json")
+}
+
+test "a backup carries the notebook to another browser" {
+  (office, cab) = (open_tab("/"), open_tab("/", browser: "phone"))
+  log_trip(office, "15", ["Touched lane 1 at Ridge Road power line"])
+  office.click("Settings")
+  office.click("Download a backup")
+  open_backup(cab, office.downloads()[0].body)
+  expect cab.has_text(css("dialog"), "which has 8 trips and 10 obstacles?")
+  cab.click("Replace")
+  expect orders(cab)[7] == "Go around"
+}
+
+test "a file that's damaged or from the future changes nothing" {
+  tab = open_tab("/")
+  before = orders(tab)
+  future = json.encode(example_notebook(day(900)))
+  for (text, complaint) in [
+    (future[..200], "isn't a notebook backup"),
+    (future[..], "in the future"),
+  ] {
+    open_backup(tab, text.bytes)
+    expect tab.has_text(css(".toast"), complaint)
+    expect orders(tab) == before
+  }
+}
+
+test "a trip that the browser couldn't keep isn't called saved" {
+  tab = open_tab("/")
+  log_trip(tab, "15", ["Cleared lane 1 at Quarry conveyor"])
+  expect tab.is_visible("Trip saved.")
+  tab.set_storage_full(true)
+  log_trip(tab, "15", ["Cleared lane 1 at Quarry conveyor"])
+  expect not tab.is_visible("Trip saved.")
+  expect tab.has_text(role(:alert), "couldn't save your latest changes")
+}
+
+test "a saved notebook that can't be read is offered for download" {
+  tab = open_tab("/")
+  tab.store(:unsent, "notebook", "garbled")
+  tab.reload()
+  tab.click("Download it")
+  expect tab.downloads()[0].body == "garbled".bytes
+}

@@ -1,0 +1,103 @@
+// Units, how long evidence stays fresh, backups, and the rules in brief.
+import icons { Icon }
+import ./frame { Frame }
+import ./heights { Units }
+import ./keeping
+import ./records { Settings }
+import ./store
+
+view SettingsScreen() at "/settings" in Frame {
+  <title>"Settings · Bridge Clearance Notebook"</title>
+  <h1>"Settings"</h1>
+  <div class="columns">
+    <Preferences settings={store.book.settings}/>
+    <Backups/>
+  </div>
+  <Rules/>
+}
+
+view Preferences(settings: Settings) {
+  <section>
+    <h2>"Heights and ages"</h2>
+    <label>
+      "Units"
+      <select
+        value={settings.units}
+        on.change={store.save_settings(Settings { ..settings, units: value })}
+      >
+        for units in Units.all { <option value={units.name}>{units.label}</option> }
+      </select>
+    </label>
+    <label>
+      "Days until a bridge or gantry goes stale"
+      <input
+        inputmode="numeric"
+        value={settings.rigid_days}
+        on.change={store.save_settings(Settings { ..settings, rigid_days: value })}
+      />
+    </label>
+    <label>
+      "Days until a wire or signal goes stale"
+      <input
+        inputmode="numeric"
+        value={settings.sagging_days}
+        on.change={store.save_settings(Settings { ..settings, sagging_days: value })}
+      />
+    </label>
+  </section>
+}
+
+view Backups() {
+  // A new key replaces the field, so that the same file can be chosen again. That waits for
+  // the answer, since a question is withdrawn if the element that asked it is replaced.
+  var files_chosen = 0
+
+  <section>
+    <h2>"Your notebook"</h2>
+    <p>
+      "It's kept in this browser alone. Download a backup to keep it safe, or to hand it to another driver."
+    </p>
+    <div class="row">
+      <button class="primary" on.click={keeping.download_backup()}>
+        <Icon name={icons.download}/>"Download a backup"
+      </button>
+    </div>
+    <label>
+      "Open a backup"
+      <input
+        type="file"
+        accept=".json"
+        key={@files_chosen}
+        on.change={
+          for file in event.files { await keeping.restore_backup(file) }
+          @files_chosen += 1
+        }
+      />
+    </label>
+    <div class="row">
+      <button on.click={keeping.start_empty()}>"Start an empty notebook"</button>
+      <button on.click={keeping.open_example()}>"Open the example"</button>
+    </div>
+  </section>
+}
+
+view Rules() {
+  <section>
+    <h2>"How lanes are judged"</h2>
+    <ul>
+      <li>
+        <b>"Previously cleared"</b>
+        " takes a pass in the same lane, with the pole at the load's height plus the margin or higher. A measurement alone is never enough."
+      </li>
+      <li>
+        <b>"Repaving"</b>
+        " cancels every earlier pass at that obstacle, in all lanes. Strikes and measurements remain as upper limits."
+      </li>
+      <li>
+        <b>"In a conflict"</b>
+        " the lower figure governs, and the higher note no longer counts. The conflict stays on show. If a note was a slip, correct its trip."
+      </li>
+      <li><b>"A stale pass"</b> " still counts, but its lane is marked for a recheck."</li>
+    </ul>
+  </section>
+}
