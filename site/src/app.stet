@@ -1,5 +1,6 @@
 // Bridge Clearance Notebook. Each screen has its own file and its own address.
 import calls { CallError }
+import site
 import widgets/dialog
 import ./crib_screen
 import ./frame { Frame }
@@ -10,6 +11,9 @@ import ./settings_screen
 import ./store
 import ./trip_form
 import ./trips_screen
+
+// Drivers are often out of signal, so the page keeps a copy of itself.
+const config = site.Config { offline: site.Offline { files: ["icon.svg"] } }
 
 // Nothing is deleted without a yes.
 claim before store.remove_trip(_) { dialog.confirm returned true }

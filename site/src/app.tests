@@ -1,9 +1,48 @@
-import test_tabs { open_tab }
+import json
+import test_tabs { css, open_tab }
+import ./notebook { Notebook }
+import ./samples { bridge, route, trip }
 
 with test_tabs
+
+const screens: [Str] = [
+  "/", "/trips", "/trips/280", "/obstacles", "/obstacles/2", "/routes", "/settings",
+]
 
 test "an unknown address offers a way back" {
   tab = open_tab("/nowhere")
   tab.click("Back to the crib sheet")
   expect tab.address() == "/"
+}
+
+test "every screen fits a phone" {
+  set_time_limit(120s)
+  tab = open_tab("/")
+  tab.resize(360, 740)
+  for address in screens {
+    tab.visit(address)
+    expect not tab.overflows_horizontally(css("html"))
+  }
+}
+
+test "no screen breaks under random use" {
+  set_time_limit(120s)
+  for index, address in screens { open_tab(address, browser: "b{index}").run_random_steps(30) }
+}
+
+test "a year of daily trips on a long route still gives a crib sheet" {
+  set_time_limit(120s)
+  ids = List.filled_by(25, index => index + 1)
+  var book = Notebook()
+  for id in ids { book.save_obstacle(bridge(id, 3)) }
+  book.save_route(route(ids))
+  for number in 0..365 {
+    book.save_trip(trip(number, 180 + number % 10, ids.map(id => (id, 2, :pass))))
+  }
+
+  tab = open_tab("/")
+  tab.store(:unsent, "notebook", json.encode(book))
+  expect tab.count(css(".order", text: "Take lane 2")) == 25
+  tab.type("Load height", "15 4")
+  expect tab.count(css(".order", text: "Survey first")) == 25
 }

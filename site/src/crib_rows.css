@@ -9,6 +9,7 @@
   break-inside: avoid;
 }
 
+.stop:first-child { padding-top: 0; border-top: 0 }
 .stop > header { display: flex; align-items: center; gap: 0.7rem }
 .stop-name { flex: 1; min-width: 0; overflow-wrap: anywhere }
 .stop-name h3 { margin: 0; font-size: 1.05rem }
@@ -63,3 +64,9 @@
 .lane-head { display: flex; justify-content: space-between; gap: 0.5rem; font-size: 0.8rem }
 .lane-head > :first-child { font-weight: 700 }
 .bounds, .lane small { color: var(--muted-foreground) }
+
+@media print {
+  .stop { gap: 0.3rem; padding: 0.45rem 0 }
+  .lanes { grid-template-columns: repeat(3, 1fr) }
+  .lane { gap: 0; padding: 0.2rem 0.5rem; border-color: var(--border) }
+}

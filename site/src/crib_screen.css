@@ -8,6 +8,7 @@
 .load-form > input { width: 100%; margin-top: 1.9rem }
 
 @media (width < 48rem) {
+  header { display: grid; grid-template-columns: 1fr auto; align-items: start }
   .load-form > input { grid-column: 1 / -1; order: 1; margin: 0 }
   .load-form { grid-template-columns: 1fr 1fr }
   .load-form > :first-child { grid-column: 1 / -1 }
@@ -24,7 +25,7 @@
 .welcome :is(h2, p) { margin: 0 }
 .welcome li::before { content: counter(step); color: var(--sure); font-size: 2.5rem; font-weight: 800 }
 
-.sheet { display: grid; gap: 1.5rem 2rem; align-items: start }
+.sheet { margin-top: 1.25rem; display: grid; gap: 1.5rem 2rem; align-items: start }
 
 @media screen and (width >= 60rem) {
   .sheet { grid-template-columns: 1fr 19rem }

@@ -54,7 +54,7 @@ view Welcome() {
 view Planner() {
   var route_id = @last_plan.value.route
   var height_text = store.units.show_exactly(@last_plan.value.height)
-  var margin_text = store.units.exact_for(@last_plan.value.margin).show_gap(@last_plan.value.margin)
+  var margin_text = store.units.show_margin(@last_plan.value.margin)
 
   live routes = store.book.routes.values()
   live route = @routes.first_where(it => @route_id == it.id) else @routes.first()
@@ -77,7 +77,9 @@ view Planner() {
   <header>
     <hgroup>
       <h1>"Crib sheet"</h1>
-      <p class="screen-only">"What your pole has already proved for this load, lane by lane."</p>
+      <p class="screen-only">
+        "What past trips with the height pole say about this load, lane by lane."
+      </p>
     </hgroup>
     <button class="screen-only" on.click={Window.print()}>
       <Icon name={icons.printer}/>"Print"
@@ -102,7 +104,19 @@ view Planner() {
     />
     <label>
       "Margin"
-      <input autocomplete="off" aria-invalid={@margin is none} value={edit @margin_text}/>
+      <input
+        autocomplete="off"
+        aria-label="Margin"
+        aria-invalid={@margin is none}
+        value={edit @margin_text}
+      />
+      if @margin is some(margin) {
+        <small>"Read as {store.units.show_margin(margin)}"</small>
+      } else {
+        <small class="danger">
+          "Write it like {store.units.show_margin(6 * store.units.step)}"
+        </small>
+      }
     </label>
   </div>
   if @route is some(route) and @load is some(load) {
@@ -118,7 +132,7 @@ view Sheet(route: Route, load: Load) {
   <p class="print-only">
     <b>{route.name}</b>
     " · load {store.units.show_exactly(load.height)}"
-    " · margin {store.units.exact_for(load.margin).show_gap(load.margin)}"
+    " · margin {store.units.show_margin(load.margin)}"
     " · as of {locale.date(store.today)}"
   </p>
   if outlook.route_status(@stops) is some(status) {

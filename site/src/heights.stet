@@ -43,11 +43,10 @@ pub fn Units.show(self, length: Length) -> Text { @write(@steps_down(length)) }
 
 pub fn Units.show_rounded_up(self, length: Length) -> Text { @write(@steps_up(length)) }
 
-// For a small length, such as a margin or the room to spare.
-pub fn Units.show_gap(self, length: Length) -> Text {
-  match self {
-    :feet => "{@steps_down(length)}\""
-    :meters => "{@steps_down(length)} cm"
+pub fn Units.show_margin(self, margin: Margin) -> Text {
+  match @exact_for(margin) {
+    :feet => "{margin / inch}\""
+    :meters => "{margin / centimeter} cm"
   }
 }
 
@@ -60,7 +59,7 @@ fn Units.write(self, steps: Int) -> Text {
 
 // These units, or else the others if only they can write the length exactly. A field is filled in
 // that way, so that saving it untouched doesn't round what was logged.
-pub fn Units.exact_for(self, length: Length) -> Units {
+fn Units.exact_for(self, length: Length) -> Units {
   if length % @step == 0 { return self }
   Units.all.first_where(units => length % units.step == 0) else self
 }

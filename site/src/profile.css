@@ -36,7 +36,7 @@ figcaption { display: flex; flex-wrap: wrap; gap: 0.2rem 1.1rem; color: var(--mu
 .truck { position: relative; flex: none; width: 6rem; height: var(--plot) }
 .truck svg { position: absolute; bottom: 0; width: 6rem; color: var(--structure) }
 .glass { fill: var(--card) }
-.wheel { fill: var(--asphalt); stroke: var(--card); stroke-width: 1.5 }
+.wheel { fill: var(--structure); stroke: var(--card); stroke-width: 1.5 }
 
 /* The cargo stands on the trailer, so the part that's below the deck is cut away. */
 .cargo {
@@ -67,5 +67,17 @@ figcaption { display: flex; flex-wrap: wrap; gap: 0.2rem 1.1rem; color: var(--mu
 }
 
 .lane-number.picked { background: white; color: var(--asphalt) }
+
+/* On a phone the columns are slim, so that a short route fits without scrolling. */
+@media (width < 48rem) {
+  .profile { --plot: 10rem; --gutter: 2.6rem; padding-inline: 0.6rem }
+  .road { gap: 0.35rem }
+  .truck { display: none }
+  .span { flex-basis: auto }
+  .span p { display: grid; justify-items: center }
+  .columns-of-lanes { gap: 1px }
+  .column { width: 0.75rem }
+  .lane-number { width: 0.75rem; border-radius: 3px; font-size: 0.65rem }
+}
 
 @media print { .profile { display: none } }

@@ -55,7 +55,11 @@ view Span(stop: Stop, axis: Scale) {
         </div>
       }
     </div>
-    <p><StatusIcon status={stop.status()}/>" {stop.obstacle.name}"</p>
+    <p>
+      <StatusIcon status={stop.status()}/>
+      <span class="wide-only">" {stop.obstacle.name}"</span>
+      <span class="narrow-only">" {stop.number}"</span>
+    </p>
   </div>
 }
 

@@ -25,11 +25,7 @@ view RoutesScreen() at "/routes" in Frame {
     </hgroup>
   </header>
   <form class="new-route" on.submit={add_route()}>
-    <input
-      aria-label="Name of a new route"
-      placeholder="Name a new route, such as Yard to Eastport"
-      value={edit @name}
-    />
+    <input aria-label="Name of a new route" placeholder="Name a new route" value={edit @name}/>
     <button class="primary" disabled={@name.is_blank()}>"Add route"</button>
   </form>
   if store.book.routes.is_empty() {

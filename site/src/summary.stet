@@ -46,7 +46,7 @@ fn limit(stops: [Stop], load: Load) -> Text {
   tightest = outlook.bottleneck(stops) else return ""
   name = tightest.stop.obstacle.name
   pass = tightest.pass else return "{name} has no pass that counts, for any load."
-  "With this margin, the route is cleared for loads up to {store.units.show(pass - load.margin)}, set by {name}."
+  "With this margin, past passes cover loads up to {store.units.show(pass - load.margin)}, set by {name}."
 }
 
 pub view SurveyList(stops: List<Stop>, route: RouteId, load: Load) {

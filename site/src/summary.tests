@@ -7,7 +7,7 @@ test "the sign counts what's cleared, and says how tall a load could be" {
   expect tab.texts(css(".need strong")) == [`15' 6"`]
   expect tab.texts(css(".sign h2")) == ["Survey 2 places before you go"]
   expect tab.texts(css(".sign p")) == [
-    `7 of 8 obstacles previously cleared, with 1 conflict on record. With this margin, the route is cleared for loads up to 14' 8", set by Miller's Crossing.`,
+    `7 of 8 obstacles previously cleared, with 1 conflict on record. With this margin, past passes cover loads up to 14' 8", set by Miller's Crossing.`,
   ]
 
   for (height, headline) in [

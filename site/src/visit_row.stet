@@ -68,7 +68,9 @@ view LaneEntry(edit entry: Entry, name: Str, is_measuring: Bool) {
       <input
         autocomplete="off"
         aria-label="Measured in lane {@entry.lane} at {name}"
-        placeholder="Measured, in {store.units.name}"
+        placeholder={
+          if store.units == :feet { "Measured, as 15' 6\"" } else { "Measured, as 4.70" }
+        }
         value={edit @entry.measured}
       />
     }
