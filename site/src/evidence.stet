@@ -57,6 +57,20 @@ pub fn Evidence.vouches(self, note: Note) -> Bool {
   note.kind != :strike and not @is_canceled(note) and not @is_contradicted(note)
 }
 
+// The strikes and measurements, which are few among the passes.
+fn Evidence.limits(self) -> List<Note> { @notes.filter(note => note.kind != :pass) }
+
+// A pass contradicts nothing, so this compares each note with the limits alone.
+pub fn Evidence.vouching(self) -> List<Note> {
+  claim result.all(note => @notes.has(note) and @vouches(note))
+  claim @notes.all(note => not @vouches(note) or result.has(note))
+
+  limits = @limits()
+  @notes.filter(note => {
+    note.kind != :strike and not @is_canceled(note) and not limits.any(it => it.contradicts(note))
+  })
+}
+
 // The notes that set the known bounds. The clearance is at least `floor`, and at most `ceiling`.
 pub data Bracket { floor: Note?, ceiling: Note? }
 
@@ -83,11 +97,9 @@ pub fn Evidence.bracket(self) -> Bracket {
   }
 
   // Among equal heights, the latest note is the one to quote.
-  vouching = @notes.filter(note => @vouches(note))
-  limits = @notes.filter(note => note.kind != :pass)
   Bracket {
-    floor: vouching.max_by(note => (note.height, note.day.day_number())),
-    ceiling: limits.min_by(note => (note.height, -note.day.day_number())),
+    floor: @vouching().max_by(note => (note.height, note.day.day_number())),
+    ceiling: @limits().min_by(note => (note.height, -note.day.day_number())),
   }
 }
 
@@ -111,7 +123,7 @@ pub fn Evidence.conflicts(self) -> List<Conflict> {
       and conflict.higher.all(note => @notes.has(note) and conflict.lower.contradicts(note))
   }
 
-  @notes.map(note => @conflict_with(note)).filter(conflict => not conflict.higher.is_empty())
+  @limits().map(note => @conflict_with(note)).filter(conflict => not conflict.higher.is_empty())
 }
 
 fn Evidence.conflict_with(self, lower: Note) -> Conflict {
@@ -137,8 +149,7 @@ pub fn ShelfLife.is_fresh(self, note: Note) -> Bool {
 
 // The part of the floor that rests on fresh notes.
 pub fn Evidence.fresh_floor(self, shelf_life: ShelfLife) -> Height? {
-  fresh = @notes.filter(note => shelf_life.is_fresh(note) and @vouches(note))
-  fresh.max_by(note => note.height)?.height
+  @vouching().filter(note => shelf_life.is_fresh(note)).max_by(note => note.height)?.height
 }
 
 pub table Standing | label: Str {

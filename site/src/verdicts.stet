@@ -47,8 +47,8 @@ pub fn verdict(lane: Evidence, load: Load) -> Verdict {
 }
 
 fn latest_with_room(lane: Evidence, kind: Kind, load: Load) -> Note? {
-  lane.notes
-    .filter(note => note.kind == kind and note.height >= load.need() and lane.vouches(note))
+  lane.vouching()
+    .filter(note => note.kind == kind and note.height >= load.need())
     .max_by(note => (note.day.day_number(), note.height))
 }
 
@@ -80,7 +80,7 @@ fn why_unproven(lane: Evidence, load: Load) -> Doubt {
 
   if high_enough.any(note => not lane.is_canceled(note)) { return :conflict }
   if not high_enough.is_empty() { return :repaved }
-  if found_room.any(note => lane.vouches(note)) { return :poled_lower }
+  if not lane.vouching().is_empty() { return :poled_lower }
   if found_room.any(note => not lane.is_canceled(note)) { return :conflict }
   if found_room.is_empty() { :no_pass } else { :repaved }
 }
@@ -91,6 +91,5 @@ pub fn highest_pass(lane: Evidence) -> Height? {
     (verdict(lane, load) is :cleared(_)) == (result is some(most) and load.need() <= most)
   }
 
-  passes = lane.notes.filter(note => note.kind == :pass and lane.vouches(note))
-  passes.max_by(note => note.height)?.height
+  lane.vouching().filter(note => note.kind == :pass).max_by(note => note.height)?.height
 }
