@@ -106,7 +106,7 @@ pub fn Problem.message(self) -> Text {
     :future_day => "The date is in the future. Log a trip once it has been driven."
     :no_pole => "Give the pole's height, from 5 to 39 feet or 1.5 to 12 meters."
     :unreadable_measurement(name, lane) =>
-      "The measurement for lane {lane} at {name} can't be read."
+      "The measurement for lane {lane} at {name} can't be read. Write it like 15' 6\" or 4.70 m."
     :nothing_found =>
       "Mark at least one lane as cleared or touched, or add a measurement or repaving."
   }

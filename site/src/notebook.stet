@@ -142,11 +142,17 @@ pub fn Notebook.evidence(self, id: ObstacleId, lane: Lane) -> Evidence {
 
 // The obstacles where one of this trip's notes is part of a conflict that's still open.
 pub fn Notebook.conflicts_with(self, trip: Trip) -> List<Obstacle> {
-  disputed = trip.readings.filter(reading => {
-    @evidence(reading.obstacle, reading.lane).conflicts().any(conflict => {
-      not conflict.is_settled and ([conflict.lower] + conflict.higher).has(note_of(trip, reading))
-    })
+  @obstacles_where(trip, (lane, note) => {
+    lane.conflicts().any(it => not it.is_settled and (it.lower == note or it.higher.has(note)))
   })
+}
 
-  @obstacles.values().filter(obstacle => disputed.any(reading => reading.obstacle == obstacle.id))
+// The obstacles where repaving has canceled one of this trip's passes.
+pub fn Notebook.repaved_since(self, trip: Trip) -> List<Obstacle> {
+  @obstacles_where(trip, (lane, note) => note.kind == :pass and lane.is_canceled(note))
+}
+
+fn Notebook.obstacles_where(self, trip: Trip, holds: fn(Evidence, Note) -> Bool) -> List<Obstacle> {
+  found = trip.readings.filter(it => holds(@evidence(it.obstacle, it.lane), note_of(trip, it)))
+  @obstacles.values().filter(obstacle => found.any(reading => reading.obstacle == obstacle.id))
 }

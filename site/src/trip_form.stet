@@ -10,7 +10,7 @@ import ./evidence { TripId }
 import ./height_field { HeightField }
 import ./frame { Frame }
 import ./obstacle_picker { ObstaclePicker }
-import ./records { ObstacleId, RouteId, Trip }
+import ./records { Obstacle, ObstacleId, RouteId, Trip }
 import ./store
 import ./visit_row { VisitRow }
 
@@ -53,6 +53,7 @@ view EditTrip(id: Int) at "/trips/{id}" in Frame {
 view TripForm(start: Draft) {
   var draft = start
   var untouched = start
+  var as_opened: Trip? = store.book.trips.get(start.id)
   var adds_strays = true
   var problem: Text? = none
 
@@ -66,6 +67,12 @@ view TripForm(start: Draft) {
   }
 
   fn save() {
+    // Saving over another tab's correction could erase a strike.
+    if store.book.trips.get(start.id) != @as_opened {
+      @problem = "This trip has been changed in another tab. Cancel, and open it again."
+      return
+    }
+
     trip = @draft.finish(store.units, store.today) catch lack {
       @problem = lack.message()
       return
@@ -141,14 +148,21 @@ view Pickers(edit draft: Draft) {
   </div>
 }
 
-// A new conflict is worth hearing about at once, while the driver still remembers the place.
+// A surprise is worth hearing about at once, while the driver still remembers the place.
 fn announce(trip: Trip) {
-  conflicts = store.book.conflicts_with(trip)
-  if conflicts.is_empty() { return toasts.show("Trip saved.", kind: :success) }
-  places = locale.list(conflicts.map(obstacle => obstacle.name))
-  toasts.show(
-    "Trip saved. It conflicts with other notes at {places}, where the lower figure governs.",
-    kind: :warning,
-    duration: 12s,
-  )
+  var warnings = ""
+  if names(store.book.conflicts_with(trip)) is some(places) {
+    warnings.add(" It conflicts with other notes at {places}, where the lower figure governs.")
+  }
+
+  if names(store.book.repaved_since(trip)) is some(places) {
+    warnings.add(" Its passes at {places} don't count, since repaving is logged that day or later.")
+  }
+
+  if warnings.is_empty() { return toasts.show("Trip saved.", kind: :success) }
+  toasts.show("Trip saved.{warnings}", kind: :warning, duration: 12s)
+}
+
+fn names(obstacles: [Obstacle]) -> Text? {
+  if obstacles.is_empty() { none } else { locale.list(obstacles.map(obstacle => obstacle.name)) }
 }

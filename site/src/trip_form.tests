@@ -42,6 +42,7 @@ test "a pass that's logged late, from before a repaving, doesn't count" {
   start_trip(tab, "16", ["Cleared lane 1 at Miller's Crossing"])
   tab.type("Date", "2027-02-11")
   tab.click("Save trip")
+  expect tab.has_text(css(".toast"), "Its passes at Miller's Crossing don't count")
   expect orders(tab)[4] == "Survey first"
 }
 
@@ -96,4 +97,14 @@ test "two tabs that each have a trip open both get theirs saved" {
   first.click("Save trip")
   second.click("Save trip")
   expect orders(first)[4..] == ["Take lane 2", "Take lane 1", "Recheck lane 1", "Go around"]
+}
+
+test "a correction doesn't overwrite one that another tab has made meanwhile" {
+  (first, second) = (open_tab("/trips/18"), open_tab("/trips/18"))
+  first.click("Touched lane 1 at Ridge Road power line")
+  second.type("Remarks", "Windy")
+  first.click("Save trip")
+  second.click("Save trip")
+  expect second.has_text(role(:alert), "changed in another tab")
+  expect orders(first)[7] == "Go around"
 }
