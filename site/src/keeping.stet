@@ -13,7 +13,9 @@ pub fn download_backup() {
   Files.download(File([json.encode(store.book)], "clearance-notebook-{store.today}.json"))
 }
 
-pub fn restore_backup(file: File) {
+pub action restore_backup(file: File) {
+  skip if running
+
   text = await Files.read_text(file)
   book = backup.read_backup(text else "", store.today) catch problem {
     return toasts.show(problem.message(), kind: :error, duration: 12s)

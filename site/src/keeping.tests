@@ -7,6 +7,9 @@ with test_tabs
 fn open_backup(tab: BrowserTab, bytes: [u8]) {
   tab.visit("/settings")
   tab.add_file("backup.json", "application/json", bytes)
+
+  // The chooser only opens from a press, and the question that follows belongs to that button.
+  tab.click("Open a backup")
   tab.type("Open a backup", "backup.json")
 }
 

@@ -1,5 +1,6 @@
 // Units, how long evidence stays fresh, backups, and the rules in brief.
 import icons { Icon }
+import uploads
 import ./frame { Frame }
 import ./heights { Units }
 import ./keeping
@@ -48,10 +49,6 @@ view Preferences(settings: Settings) {
 }
 
 view Backups() {
-  // A new key replaces the field, so that the same file can be chosen again. That waits for
-  // the answer, since a question is withdrawn if the element that asked it is replaced.
-  var files_chosen = 0
-
   <section>
     <h2>"Your notebook"</h2>
     <p>
@@ -61,19 +58,10 @@ view Backups() {
       <button class="primary" on.click={keeping.download_backup()}>
         <Icon name={icons.download}/>"Download a backup"
       </button>
+      <uploads.FileButton accept=".json" multiple={false} on.files={for file in value { keeping.restore_backup(file) }}>
+        <Icon name={icons.upload}/>"Open a backup"
+      </uploads.FileButton>
     </div>
-    <label>
-      "Open a backup"
-      <input
-        type="file"
-        accept=".json"
-        key={@files_chosen}
-        on.change={
-          for file in event.files { await keeping.restore_backup(file) }
-          @files_chosen += 1
-        }
-      />
-    </label>
     <div class="row">
       <button on.click={keeping.start_empty()}>"Start an empty notebook"</button>
       <button on.click={keeping.open_example()}>"Open the example"</button>

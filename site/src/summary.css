@@ -45,3 +45,5 @@
   .headline h2 { font-size: 1.15rem }
   .need { padding: 0 0 0.5rem; border-left: 0; border-bottom: 2.5px solid }
 }
+
+@media print { .survey ul { grid-template-columns: repeat(3, 1fr); align-items: start } }
