@@ -63,3 +63,13 @@ test "a height or margin that can't be read takes the sheet away, and isn't reme
   expect (tab.value("Load height"), tab.value("Margin")) == (`14' 2"`, `4"`)
   expect tab.count(css(".stop")) == 4
 }
+
+test "the outlined lane is the one to take, and the printout names the load" {
+  tab = open_tab("/")
+  expect tab.texts(css(".lane.picked .lane-head > :first-child"))
+    == ["Lane 1", "Lane 2", "Lane 1", "Lane 2", "Lane 1", "Lane 1", "Lane 1"]
+  expect not tab.is_visible(css(".print-only"))
+  tab.set_printing(true)
+  expect tab.texts(css(".print-only"))
+    == [`Port to Windy Ridge · load 15' 0" · margin 6" · as of Mar 1, 2027`]
+}

@@ -49,3 +49,10 @@ test "an obstacle can gain a lane, but can't lose one that has notes" {
   tab.click("Save obstacle")
   expect tab.texts(css(".figure")) == [`15' 3" to 16' 5"`, `16' 5" to 17' 0"`, `14' 10"`, "unknown"]
 }
+
+test "a lane whose best pass is old is drawn as stale above its fresh one" {
+  tab = open_tab("/obstacles/8")
+  expect tab.texts(css(".lane-card .tag")) == ["Partly stale"]
+  expect tab.attribute(css(".now .stale"), "style") == "height: 75%;"
+  expect tab.attribute(css(".now .fresh"), "style") == "height: 54.2%;"
+}

@@ -9,6 +9,8 @@ test "the drawing puts each bound and the load at its height" {
   margin = tab.attribute(css(".margin"), "style") else ""
   expect margin.contains("bottom: 25%") and margin.contains("top: 62.5%")
 
+  expect tab.attribute(css(".cargo"), "style") == "height: 25%;"
+
   // Lane 3 of the rail bridge has passed at 14' 6", long ago, and was touched at 15' 3".
   lane = ".span:nth-child(5) .column:nth-child(3)"
   expect tab.attribute(css("{lane} .room.stale"), "style") == "height: 12.5%;"

@@ -58,7 +58,11 @@ view Backups() {
       <button class="primary" on.click={keeping.download_backup()}>
         <Icon name={icons.download}/>"Download a backup"
       </button>
-      <uploads.FileButton accept=".json" multiple={false} on.files={for file in value { keeping.restore_backup(file) }}>
+      <uploads.FileButton
+        accept=".json"
+        multiple={false}
+        on.files={for file in value { keeping.restore_backup(file) }}
+      >
         <Icon name={icons.upload}/>"Open a backup"
       </uploads.FileButton>
     </div>

@@ -23,6 +23,9 @@ test "a strike under an earlier pass is announced, and takes the lane away" {
   expect tab.has_text(css(".toast"), "conflicts with other notes at Ridge Road power line,")
   expect orders(tab)[7] == "Go around"
   expect tab.texts(css(".sign h2")) == ["No lane fits at Ridge Road power line"]
+  expect tab.texts(css(".stop:last-child .conflict")) == [
+    `Conflict in lane 1: cleared at 17' 0" on Nov 16, 2025, but touched at 15' 6" on Mar 1, 2027. The lower figure governs.`,
+  ]
   expect tab.count(css(".conflict")) == 2
 }
 
