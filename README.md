@@ -55,7 +55,8 @@ Where the brief is silent, the page takes the safer reading. These are the owner
   on a later day, and in that lane nothing so low ever struck and no less room was ever measured
   (crib.stet).
 - The other way round, any such pass that isn't canceled or contradicted does clear its lane
-  (verdicts.stet). Which notes count as canceled on the day of a repaving is only tested.
+  (verdicts.stet). That claim shares the code's meaning of those two words, so that they don't
+  throw out too much is only tested.
 - A lane's upper bound is its lowest strike or measurement, and its lower bound is never above that.
   Every strike at or below a pass in the lane is in its list of conflicts (evidence.stet).
 - Every obstacle on a sheet has a lane that's cleared and in no doubt, or is too low in every lane,
