@@ -2,6 +2,7 @@
 import time { Date }
 import ./evidence { Bracket, Conflict, ShelfLife }
 import ./heights { Height }
+import ./logged
 import ./notebook { Notebook }
 import ./records { Lane, Obstacle, ObstacleId, Route }
 import ./verdicts { Doubt, Load, Verdict }
@@ -36,26 +37,11 @@ pub fn Call.status(self) -> Status {
   }
 }
 
-// The notebook's promise, in terms of the trips as they were logged. A pole at least as high as the
-// load and its margin passed in this lane, with no repaving there on a later day. And in this lane,
-// nothing that low ever struck, and no less room was ever measured.
-spec fn is_borne_out(book: Notebook, id: ObstacleId, lane: Lane, load: Load) -> Bool {
+// Whether a lane's verdict is the one that the trips call for.
+spec fn is_judged(book: Notebook, id: ObstacleId, call: Call, load: Load) -> Bool {
   need = load.height + load.margin
-  has_passed = any _, trip in book.trips {
-    trip.readings.any(it => {
-      it.obstacle == id and it.lane == lane and it.kind == :pass and it.height >= need
-    }) and (every _, other in book.trips { not other.repaved.has(id) or other.day <= trip.day })
-  }
-
-  has_no_warning = every _, trip in book.trips {
-    every it in trip.readings {
-      if it.obstacle == id and it.lane == lane {
-        (it.kind != :strike or it.height > need) and (it.kind != :measurement or it.height >= need)
-      }
-    }
-  }
-
-  has_passed and has_no_warning
+  (call.verdict is :cleared(_)) == logged.is_borne_out(book, id, call.lane, need)
+    and (call.verdict is :too_low(_)) == logged.is_ruled_out(book, id, call.lane, need)
 }
 
 pub fn shelf_life(book: Notebook, obstacle: Obstacle, today: Date) -> ShelfLife {
@@ -64,7 +50,7 @@ pub fn shelf_life(book: Notebook, obstacle: Obstacle, today: Date) -> ShelfLife 
 
 fn call(book: Notebook, obstacle: Obstacle, lane: Lane, load: Load, today: Date) -> Call {
   claim result.lane == lane
-  claim if result.verdict is :cleared(_) { is_borne_out(book, obstacle.id, lane, load) }
+  claim is_judged(book, obstacle.id, result, load)
 
   found = book.evidence(obstacle.id, lane)
   freshness = shelf_life(book, obstacle, today)
@@ -106,9 +92,11 @@ pub fn Stop.status(self) -> Status {
 }
 
 spec fn is_sound(book: Notebook, stop: Stop, load: Load) -> Bool {
-  id = stop.obstacle.id
-  stop.calls.all(it => it.verdict is not :cleared(_) or is_borne_out(book, id, it.lane, load))
-    and (stop.pick is not some(lane) or is_borne_out(book, id, lane, load))
+  (id, need) = (stop.obstacle.id, load.height + load.margin)
+  stop.calls.all(it => is_judged(book, id, it, load))
+    and (stop.pick is not some(lane)
+      or (logged.is_borne_out(book, id, lane, need)
+        and not logged.is_ruled_out(book, id, lane, need)))
 }
 
 fn next_stop(book: Notebook, earlier: [Stop], obstacle: Obstacle, load: Load, today: Date) -> Stop {

@@ -24,6 +24,13 @@ test "a pass in one lane says nothing of the next" {
   expect stops.map(stop => stop.pick) == [none, some(2)]
 }
 
+test "a pass doesn't count on the day of another trip's repaving, or over a strike that's above the load" {
+  pass = trip(399, 200, [(1, 1, :pass), (2, 1, :pass), (3, 1, :pass)], repaved: [3])
+  same_day = Trip { ..trip(1, 190, [(2, 1, :strike)], repaved: [1]), day: pass.day }
+  expect picks([pass]) == [some(1), some(1), some(1)]
+  expect picks([pass, same_day]) == [none, none, some(1)]
+}
+
 test "the load starts where there's most room, and holds its lane while that's as sure" {
   expect picks([
     trip(398, 190, [(1, 1, :pass), (2, 2, :pass), (3, 1, :pass)]),

@@ -124,6 +124,13 @@ pub fn Notebook.evidence(self, id: ObstacleId, lane: Lane) -> Evidence {
     }
   }
 
+  // So too for the obstacle's repavings.
+  claim every repaving in result.repavings {
+    any _, trip in @trips {
+      trip.repaved.has(id) and repaving == Repaving { trip: trip.id, day: trip.day }
+    }
+  }
+
   claim every _, trip in @trips {
     if trip.repaved.has(id) {
       result.repavings.has(Repaving { trip: trip.id, day: trip.day })
