@@ -3,6 +3,7 @@ import time { Date }
 import ./crib { Status }
 import ./evidence { Bracket, Conflict, Evidence, Note, ShelfLife }
 import ./heights { Height }
+import ./logged
 import ./notebook { Notebook }
 import ./records { Lane, Obstacle }
 
@@ -25,6 +26,15 @@ pub data LaneState {
 }
 
 pub fn lane_states(book: Notebook, obstacle: Obstacle, today: Date) -> List<LaneState> {
+  // An obstacle's own page has every lane too, with all of its notes, its bounds and its conflicts.
+  claim result.size == obstacle.lanes
+  claim every index, state in result {
+    state.lane == index + 1
+      and state.evidence.notes == logged.notes(book, obstacle.id, state.lane)
+      and logged.is_bracket(book, obstacle.id, state.lane, state.bracket)
+      and logged.are_conflicts(book, obstacle.id, state.lane, state.conflicts)
+  }
+
   shelf_life = crib.shelf_life(book, obstacle, today)
   obstacle.lane_numbers().map(lane => state_of(lane, book.evidence(obstacle.id, lane), shelf_life))
 }

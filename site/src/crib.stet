@@ -37,11 +37,27 @@ pub fn Call.status(self) -> Status {
   }
 }
 
-// Whether a lane's verdict is the one that the trips call for.
+// The lane has the verdict that the trips call for, and the note that it quotes is why.
 spec fn is_judged(book: Notebook, id: ObstacleId, call: Call, load: Load) -> Bool {
-  need = load.height + load.margin
-  (call.verdict is :cleared(_)) == logged.is_borne_out(book, id, call.lane, need)
-    and (call.verdict is :too_low(_)) == logged.is_ruled_out(book, id, call.lane, need)
+  (lane, need) = (call.lane, load.height + load.margin)
+  here = logged.notes(book, id, lane)
+  has_reason = match call.verdict {
+    :cleared(note) => here.has(note)
+      and note.kind == :pass
+      and note.height >= need
+      and logged.shows_room(book, id, lane, note)
+    :measured(note) => here.has(note)
+      and note.kind == :measurement
+      and note.height >= need
+      and logged.shows_room(book, id, lane, note)
+    :too_low(note) => here.has(note) and logged.leaves_no_room(note, need)
+    :unproven =>
+      not here.any(note => note.height >= need and logged.shows_room(book, id, lane, note))
+  }
+
+  has_reason
+    and (call.verdict is :cleared(_)) == logged.is_borne_out(book, id, lane, need)
+    and (call.verdict is :too_low(_)) == logged.is_ruled_out(book, id, lane, need)
 }
 
 pub fn shelf_life(book: Notebook, obstacle: Obstacle, today: Date) -> ShelfLife {
@@ -51,6 +67,8 @@ pub fn shelf_life(book: Notebook, obstacle: Obstacle, today: Date) -> ShelfLife 
 fn call(book: Notebook, obstacle: Obstacle, lane: Lane, load: Load, today: Date) -> Call {
   claim result.lane == lane
   claim is_judged(book, obstacle.id, result, load)
+  claim logged.is_bracket(book, obstacle.id, lane, result.bracket)
+  claim logged.are_conflicts(book, obstacle.id, lane, result.conflicts)
 
   found = book.evidence(obstacle.id, lane)
   freshness = shelf_life(book, obstacle, today)
@@ -91,25 +109,45 @@ pub fn Stop.status(self) -> Status {
   @calls.min_by(it => Int(it.status()))?.status() else :unproven
 }
 
-spec fn is_sound(book: Notebook, stop: Stop, load: Load) -> Bool {
+// Every lane has its own call, from left to right, with its verdict, its bounds and its conflicts.
+spec fn is_called(book: Notebook, stop: Stop, load: Load) -> Bool {
+  id = stop.obstacle.id
+  stop.calls.size == stop.obstacle.lanes and every index, call in stop.calls {
+    call.lane == index + 1
+      and is_judged(book, id, call, load)
+      and logged.is_bracket(book, id, call.lane, call.bracket)
+      and logged.are_conflicts(book, id, call.lane, call.conflicts)
+  }
+}
+
+// A lane is picked whenever one is cleared. The load is never sent where something as low has
+// struck, or where less room was measured.
+spec fn is_well_picked(book: Notebook, stop: Stop, load: Load) -> Bool {
   (id, need) = (stop.obstacle.id, load.height + load.margin)
-  stop.calls.all(it => is_judged(book, id, it, load))
-    and (stop.pick is not some(lane)
-      or (logged.is_borne_out(book, id, lane, need)
-        and not logged.is_ruled_out(book, id, lane, need)))
+  match stop.pick {
+    some(lane) =>
+      logged.is_borne_out(book, id, lane, need) and not logged.is_ruled_out(book, id, lane, need)
+    none => every lane in 1..=stop.obstacle.lanes { not logged.is_borne_out(book, id, lane, need) }
+  }
 }
 
 fn next_stop(book: Notebook, earlier: [Stop], obstacle: Obstacle, load: Load, today: Date) -> Stop {
-  claim result.obstacle == obstacle and is_sound(book, result, load)
+  claim result.obstacle == obstacle and result.number == earlier.size + 1
+  claim is_called(book, result, load) and is_well_picked(book, result, load)
 
   calls = obstacle.lane_numbers().map(lane => call(book, obstacle, lane, load, today))
   Stop { number: earlier.size + 1, obstacle, calls, pick: pick_lane(calls, earlier.last()?.pick) }
 }
 
 pub fn sheet(book: Notebook, route: Route, load: Load, today: Date) -> List<Stop> {
-  // No obstacle is left out or moved.
+  // No obstacle is left out or moved, and each is as the notebook has it.
   claim result.map(stop => stop.obstacle.id) == route.stops
-  claim every stop in result { is_sound(book, stop, load) }
+  claim every index, stop in result {
+    stop.number == index + 1 and book.obstacles.get(stop.obstacle.id) == stop.obstacle
+  }
+
+  claim every stop in result { is_called(book, stop, load) }
+  claim every stop in result { is_well_picked(book, stop, load) }
 
   var stops = List<Stop>()
   for obstacle in book.obstacles_on(route) {

@@ -1,6 +1,6 @@
 import ./evidence { Kind }
 import ./records { Trip }
-import ./samples { bridge, day, inches, route, trip }
+import ./samples { bridge, day, inches, note, route, trip }
 
 // It needs 186 inches.
 const load = Load { height: 180 * 254, margin: 6 * 254 }
@@ -29,6 +29,21 @@ test "a pass doesn't count on the day of another trip's repaving, or over a stri
   same_day = Trip { ..trip(1, 190, [(2, 1, :strike)], repaved: [1]), day: pass.day }
   expect picks([pass]) == [some(1), some(1), some(1)]
   expect picks([pass, same_day]) == [none, none, some(1)]
+}
+
+test "a lane that's too low still has its bounds, and each of its conflicts" {
+  book = three_bridges([
+    trip(1, 170, [(1, 2, :pass)]),
+    trip(2, 200, [(1, 2, :pass)]),
+    trip(3, 180, [(1, 2, :strike)]),
+    trip(4, 190, [(1, 2, :measurement)]),
+  ])
+  [untried, low] = sheet(book, route([1]), load, day(4))[0].calls else panic("it has two lanes")
+  expect untried.bracket == Bracket { floor: none, ceiling: none } and untried.conflicts.is_empty()
+  expect low.status() == :too_low
+  expect low.bracket == Bracket { floor: note(:pass, 170, 1), ceiling: note(:strike, 180, 3) }
+  expect low.conflicts.map(it => (it.lower.day, it.higher.map(higher => higher.day)))
+    == [(day(3), [day(2), day(4)]), (day(4), [day(2)])]
 }
 
 test "the load starts where there's most room, and holds its lane while that's as sure" {

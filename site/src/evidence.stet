@@ -117,6 +117,20 @@ pub fn Evidence.conflicts(self) -> List<Conflict> {
     }
   }
 
+  // So is any other contradiction, where one side is a measurement.
+  claim every lower in @notes {
+    every higher in @notes {
+      if lower.contradicts(higher) {
+        result.any(conflict => conflict.lower == lower and conflict.higher.has(higher))
+      }
+    }
+  }
+
+  claim every conflict in result {
+    conflict.is_settled
+      == @notes.all(note => not conflict.lower.contradicts(note) or @is_canceled(note))
+  }
+
   claim every conflict in result {
     @notes.has(conflict.lower)
       and not conflict.higher.is_empty()

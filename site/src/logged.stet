@@ -2,46 +2,96 @@
 //
 // Only claims use these. They call none of the code that works out a sheet, so that a slip there
 // can't change them too.
+import ./evidence { Bracket, Conflict, Note }
 import ./notebook { Notebook }
-import ./records { Lane, ObstacleId, Reading, Trip }
+import ./records { Lane, ObstacleId }
 
-// Whether any trip has a reading in this lane for which `holds` is true.
-pub spec fn any_in(
-  book: Notebook,
-  id: ObstacleId,
-  lane: Lane,
-  holds: fn(Trip, Reading) -> Bool,
-) -> Bool {
-  any _, trip in book.trips {
-    trip.readings.any(it => it.obstacle == id and it.lane == lane and holds(trip, it))
-  }
-}
-
-// Another trip reports a new surface there, on this trip's day or later.
-pub spec fn is_paved_over(book: Notebook, id: ObstacleId, trip: Trip) -> Bool {
-  any _, other in book.trips {
-    other.id != trip.id and other.repaved.has(id) and other.day >= trip.day
-  }
-}
-
-// A pole this high or lower has struck in this lane, or less room has been measured.
-pub spec fn is_ruled_out(book: Notebook, id: ObstacleId, lane: Lane, height: Int) -> Bool {
-  any_in(book, id, lane, (_, it) => {
-    (it.kind == :strike and it.height <= height) or (it.kind == :measurement and it.height < height)
+// Every reading in this lane, with the trip that logged it.
+pub spec fn notes(book: Notebook, id: ObstacleId, lane: Lane) -> [Note] {
+  book.trips.values().flat_map(trip => {
+    trip.readings
+      .filter(it => it.obstacle == id and it.lane == lane)
+      .map(it => Note { trip: trip.id, day: trip.day, kind: it.kind, height: it.height })
   })
+}
+
+// Another trip reports a new surface there, on this note's day or later.
+pub spec fn is_paved_over(book: Notebook, id: ObstacleId, note: Note) -> Bool {
+  any _, other in book.trips {
+    other.id != note.trip and other.repaved.has(id) and other.day >= note.day
+  }
+}
+
+// A pole this high or lower struck, or less room was measured.
+pub spec fn leaves_no_room(note: Note, height: Int) -> Bool {
+  (note.kind == :strike and note.height <= height)
+    or (note.kind == :measurement and note.height < height)
+}
+
+pub spec fn is_ruled_out(book: Notebook, id: ObstacleId, lane: Lane, height: Int) -> Bool {
+  notes(book, id, lane).any(note => leaves_no_room(note, height))
 }
 
 // A pass or a measurement that's neither canceled nor contradicted.
-pub spec fn shows_room(book: Notebook, trip: Trip, reading: Reading) -> Bool {
-  reading.kind != :strike
-    and not is_paved_over(book, reading.obstacle, trip)
-    and not is_ruled_out(book, reading.obstacle, reading.lane, reading.height)
+pub spec fn shows_room(book: Notebook, id: ObstacleId, lane: Lane, note: Note) -> Bool {
+  note.kind != :strike
+    and not is_paved_over(book, id, note)
+    and not is_ruled_out(book, id, lane, note.height)
 }
 
-// The notebook's promise: a pole at least this high passed in this lane, and that pass still
-// counts.
+// The notebook's promise: a pole at least this high passed in this lane, and that still counts.
 pub spec fn is_borne_out(book: Notebook, id: ObstacleId, lane: Lane, need: Int) -> Bool {
-  any_in(book, id, lane, (trip, it) => {
-    it.kind == :pass and it.height >= need and shows_room(book, trip, it)
+  notes(book, id, lane).any(note => {
+    note.kind == :pass and note.height >= need and shows_room(book, id, lane, note)
   })
+}
+
+// The floor is the highest note that shows room, and the ceiling is the lowest strike or
+// measurement. A bound is missing only if there's no such note.
+pub spec fn is_bracket(book: Notebook, id: ObstacleId, lane: Lane, bracket: Bracket) -> Bool {
+  here = notes(book, id, lane)
+  is_floor = match bracket.floor {
+    some(floor) => here.has(floor)
+      and shows_room(book, id, lane, floor)
+      and here.all(note => note.height <= floor.height or not shows_room(book, id, lane, note))
+    none => not here.any(note => shows_room(book, id, lane, note))
+  }
+
+  is_ceiling = match bracket.ceiling {
+    some(ceiling) => here.has(ceiling)
+      and ceiling.kind != :pass
+      and here.all(note => note.height >= ceiling.height or note.kind == :pass)
+    none => here.all(note => note.kind == :pass)
+  }
+
+  is_floor and is_ceiling
+}
+
+spec fn contradicts(lower: Note, higher: Note) -> Bool {
+  higher.kind != :strike and leaves_no_room(lower, higher.height)
+}
+
+// This note contradicts one that hasn't been paved over.
+spec fn opens_conflict(book: Notebook, id: ObstacleId, lane: Lane, lower: Note) -> Bool {
+  notes(book, id, lane).any(it => contradicts(lower, it) and not is_paved_over(book, id, it))
+}
+
+// Every two notes that contradict each other are listed, whichever came first and whatever came
+// after. Nothing else is listed, and only repaving settles a conflict.
+pub spec fn are_conflicts(book: Notebook, id: ObstacleId, lane: Lane, found: [Conflict]) -> Bool {
+  here = notes(book, id, lane)
+  has_all = every lower in here {
+    every higher in here {
+      if contradicts(lower, higher) { found.any(it => it.lower == lower and it.higher.has(higher)) }
+    }
+  }
+
+  has_no_more = every conflict in found {
+    here.has(conflict.lower)
+      and not conflict.higher.is_empty()
+      and conflict.higher.all(note => here.has(note) and contradicts(conflict.lower, note))
+      and conflict.is_settled != opens_conflict(book, id, lane, conflict.lower)
+  }
+
+  has_all and has_no_more
 }

@@ -1,6 +1,7 @@
 // The notebook, and every way to change it.
 import json { Json }
 import ./evidence { Evidence, Note, Repaving, TripId }
+import ./logged
 import ./records { Lane, Obstacle, ObstacleId, Reading, Route, RouteId, Settings, Trip }
 
 // The claims are checked when a notebook is read from storage or a file, and proved for each
@@ -111,6 +112,8 @@ fn note_of(trip: Trip, reading: Reading) -> Note {
 
 // Gathers what every trip says about one lane.
 pub fn Notebook.evidence(self, id: ObstacleId, lane: Lane) -> Evidence {
+  claim result.notes == logged.notes(self, id, lane)
+
   // Each note is from this lane of this obstacle, and none from there is left out.
   claim every note in result.notes {
     any _, trip in @trips {
@@ -135,6 +138,15 @@ pub fn Notebook.evidence(self, id: ObstacleId, lane: Lane) -> Evidence {
     if trip.repaved.has(id) {
       result.repavings.has(Repaving { trip: trip.id, day: trip.day })
     }
+  }
+
+  // So the evidence cancels and contradicts just the notes that the rules do.
+  claim every note in result.notes {
+    result.is_canceled(note) == (note.kind != :strike and logged.is_paved_over(self, id, note))
+  }
+
+  claim every note in result.notes {
+    result.vouches(note) == logged.shows_room(self, id, lane, note)
   }
 
   var notes = List<Note>(), repavings = List<Repaving>()
