@@ -32,6 +32,7 @@ pub fn lane_states(book: Notebook, obstacle: Obstacle, today: Date) -> List<Lane
     state.lane == index + 1
       and state.evidence.notes == logged.notes(book, obstacle.id, state.lane)
       and logged.is_bracket(book, obstacle.id, state.lane, state.bracket)
+      and logged.is_fresh_floor(book, obstacle, state.lane, today, state.fresh_floor)
       and logged.are_conflicts(book, obstacle.id, state.lane, state.conflicts)
   }
 
@@ -50,6 +51,14 @@ fn state_of(lane: Lane, found: Evidence, shelf_life: ShelfLife) -> LaneState {
 }
 
 pub fn LaneState.condition(self) -> Condition {
+  // Nothing hides an open conflict, and a lane is fresh only if all of its floor is.
+  claim (result == :conflict) == @conflicts.any(conflict => not conflict.is_settled)
+  claim if result != :conflict and @bracket.floor is some(floor) {
+    (result == :fresh) == (@fresh_floor is some(fresh) and fresh >= floor.height)
+  }
+
+  claim if @bracket.floor is none { result is :conflict | :repaved | :no_pass }
+
   if @conflicts.any(conflict => not conflict.is_settled) { return :conflict }
   match (@bracket.floor, @fresh_floor) {
     (none, _) if @evidence.notes.any(note => @evidence.is_canceled(note)) => :repaved

@@ -1,6 +1,6 @@
 // The crib sheet: a call for every lane along a route, and the lane to take.
 import time { Date }
-import ./evidence { Bracket, Conflict, ShelfLife }
+import ./evidence { Bracket, Conflict, Note, ShelfLife }
 import ./heights { Height }
 import ./logged
 import ./notebook { Notebook }
@@ -42,10 +42,7 @@ spec fn is_judged(book: Notebook, id: ObstacleId, call: Call, load: Load) -> Boo
   (lane, need) = (call.lane, load.height + load.margin)
   here = logged.notes(book, id, lane)
   has_reason = match call.verdict {
-    :cleared(note) => here.has(note)
-      and note.kind == :pass
-      and note.height >= need
-      and logged.shows_room(book, id, lane, note)
+    :cleared(note) => here.has(note) and logged.clears(book, id, lane, need, note)
     :measured(note) => here.has(note)
       and note.kind == :measurement
       and note.height >= need
@@ -60,18 +57,60 @@ spec fn is_judged(book: Notebook, id: ObstacleId, call: Call, load: Load) -> Boo
     and (call.verdict is :too_low(_)) == logged.is_ruled_out(book, id, lane, need)
 }
 
+// The lane is in no doubt just if it's too low or sure. A cleared lane that isn't sure says why.
+spec fn is_doubted(
+  book: Notebook,
+  obstacle: Obstacle,
+  call: Call,
+  load: Load,
+  today: Date,
+) -> Bool {
+  is_sure = logged.is_sure(book, obstacle, call.lane, load.height + load.margin, today)
+  has_reason = match (call.verdict, call.doubt) {
+    (:cleared(pass), some(:conflict)) =>
+      logged.predates_conflict(book, obstacle.id, call.lane, pass)
+    (:cleared(pass), some(:stale)) => not logged.is_fresh(book, obstacle, pass, today)
+    (:cleared(_) | :too_low(_), doubt) => doubt is none
+    (:measured(_) | :unproven, doubt) => doubt is not none
+  }
+
+  has_reason and (call.status() == :sure) == is_sure
+}
+
 pub fn shelf_life(book: Notebook, obstacle: Obstacle, today: Date) -> ShelfLife {
+  claim every note: Note {
+    result.is_fresh(note) == logged.is_fresh(book, obstacle, note, today)
+  }
+
   ShelfLife { today, days: book.settings.fresh_days(obstacle.structure) }
 }
 
 fn call(book: Notebook, obstacle: Obstacle, lane: Lane, load: Load, today: Date) -> Call {
   claim result.lane == lane
   claim is_judged(book, obstacle.id, result, load)
+  claim is_doubted(book, obstacle, result, load, today)
   claim logged.is_bracket(book, obstacle.id, lane, result.bracket)
+  claim logged.is_fresh_floor(book, obstacle, lane, today, result.fresh_floor)
   claim logged.are_conflicts(book, obstacle.id, lane, result.conflicts)
 
   found = book.evidence(obstacle.id, lane)
   freshness = shelf_life(book, obstacle, today)
+
+  // The verdict quotes the latest pass, so the lane is sure just if that one is.
+  prove if verdicts.verdict(found, load) is :cleared(pass) {
+    every note in found.notes {
+      if logged.clears(book, obstacle.id, lane, load.need(), note) {
+        note.day <= pass.day and note.day.day_number() <= pass.day.day_number()
+      }
+    }
+  }
+
+  prove if verdicts.verdict(found, load) is :cleared(pass) {
+    logged.is_sure(book, obstacle, lane, load.need(), today)
+      == (logged.is_fresh(book, obstacle, pass, today)
+        and not logged.predates_conflict(book, obstacle.id, lane, pass))
+  }
+
   Call {
     lane,
     verdict: verdicts.verdict(found, load),
@@ -109,13 +148,15 @@ pub fn Stop.status(self) -> Status {
   @calls.min_by(it => Int(it.status()))?.status() else :unproven
 }
 
-// Every lane has its own call, from left to right, with its verdict, its bounds and its conflicts.
-spec fn is_called(book: Notebook, stop: Stop, load: Load) -> Bool {
+// Every lane has its own call, from left to right, with its verdict, doubt, bounds and conflicts.
+spec fn is_called(book: Notebook, stop: Stop, load: Load, today: Date) -> Bool {
   id = stop.obstacle.id
   stop.calls.size == stop.obstacle.lanes and every index, call in stop.calls {
     call.lane == index + 1
       and is_judged(book, id, call, load)
+      and is_doubted(book, stop.obstacle, call, load, today)
       and logged.is_bracket(book, id, call.lane, call.bracket)
+      and logged.is_fresh_floor(book, stop.obstacle, call.lane, today, call.fresh_floor)
       and logged.are_conflicts(book, id, call.lane, call.conflicts)
   }
 }
@@ -133,7 +174,7 @@ spec fn is_well_picked(book: Notebook, stop: Stop, load: Load) -> Bool {
 
 fn next_stop(book: Notebook, earlier: [Stop], obstacle: Obstacle, load: Load, today: Date) -> Stop {
   claim result.obstacle == obstacle and result.number == earlier.size + 1
-  claim is_called(book, result, load) and is_well_picked(book, result, load)
+  claim is_called(book, result, load, today) and is_well_picked(book, result, load)
 
   calls = obstacle.lane_numbers().map(lane => call(book, obstacle, lane, load, today))
   Stop { number: earlier.size + 1, obstacle, calls, pick: pick_lane(calls, earlier.last()?.pick) }
@@ -146,7 +187,7 @@ pub fn sheet(book: Notebook, route: Route, load: Load, today: Date) -> List<Stop
     stop.number == index + 1 and book.obstacles.get(stop.obstacle.id) == stop.obstacle
   }
 
-  claim every stop in result { is_called(book, stop, load) }
+  claim every stop in result { is_called(book, stop, load, today) }
   claim every stop in result { is_well_picked(book, stop, load) }
 
   var stops = List<Stop>()

@@ -1,5 +1,5 @@
 import ./evidence { Kind }
-import ./records { Trip }
+import ./records { Structure, Trip }
 import ./samples { bridge, day, inches, note, route, trip }
 
 // It needs 186 inches.
@@ -44,6 +44,23 @@ test "a lane that's too low still has its bounds, and each of its conflicts" {
   expect low.bracket == Bracket { floor: note(:pass, 170, 1), ceiling: note(:strike, 180, 3) }
   expect low.conflicts.map(it => (it.lower.day, it.higher.map(higher => higher.day)))
     == [(day(3), [day(2), day(4)]), (day(4), [day(2)])]
+}
+
+test "in a new notebook, a pass is fresh for 365 days, or 180 under a wire or a signal" {
+  for (structure, limit) in [
+    (Structure.bridge, 365),
+    (:gantry, 365),
+    (:wire, 180),
+    (:signal, 180),
+  ] {
+    var book = three_bridges([trip(0, 190, [(1, 1, :pass)])])
+    book.save_obstacle(Obstacle { ..bridge(1, 1), structure })
+    doubts = [-1, 0, limit, limit + 1].map(today => {
+      sheet(book, route([1]), load, day(today))[0].calls[0].doubt
+    })
+
+    expect doubts == [some(Doubt.stale), none, none, some(:stale)]
+  }
 }
 
 test "the load starts where there's most room, and holds its lane while that's as sure" {

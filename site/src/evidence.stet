@@ -163,6 +163,16 @@ pub fn ShelfLife.is_fresh(self, note: Note) -> Bool {
 
 // The part of the floor that rests on fresh notes.
 pub fn Evidence.fresh_floor(self, shelf_life: ShelfLife) -> Height? {
+  claim every note in @notes {
+    if @vouches(note) and shelf_life.is_fresh(note) {
+      result is some(floor) and note.height <= floor
+    }
+  }
+
+  claim if result is some(floor) {
+    @notes.any(note => note.height == floor and @vouches(note) and shelf_life.is_fresh(note))
+  }
+
   @vouching().filter(note => shelf_life.is_fresh(note)).max_by(note => note.height)?.height
 }
 
@@ -177,6 +187,7 @@ pub table Standing | label: Str {
 // What a note counts for now.
 pub fn Evidence.standing(self, note: Note, shelf_life: ShelfLife) -> Standing {
   claim (result is :fresh | :stale) == @vouches(note)
+  claim (result == :fresh) == (@vouches(note) and shelf_life.is_fresh(note))
 
   if note.kind == :strike { return :limit }
   if @is_canceled(note) {

@@ -2,9 +2,11 @@
 //
 // Only claims use these. They call none of the code that works out a sheet, so that a slip there
 // can't change them too.
+import time { Date }
 import ./evidence { Bracket, Conflict, Note }
+import ./heights { Height }
 import ./notebook { Notebook }
-import ./records { Lane, ObstacleId }
+import ./records { Lane, Obstacle, ObstacleId }
 
 // Every reading in this lane, with the trip that logged it.
 pub spec fn notes(book: Notebook, id: ObstacleId, lane: Lane) -> [Note] {
@@ -39,11 +41,14 @@ pub spec fn shows_room(book: Notebook, id: ObstacleId, lane: Lane, note: Note) -
     and not is_ruled_out(book, id, lane, note.height)
 }
 
-// The notebook's promise: a pole at least this high passed in this lane, and that still counts.
+// A pole at least this high passed in this lane, and that pass still counts.
+pub spec fn clears(book: Notebook, id: ObstacleId, lane: Lane, need: Int, note: Note) -> Bool {
+  note.kind == :pass and note.height >= need and shows_room(book, id, lane, note)
+}
+
+// The notebook's promise about a lane that it calls previously cleared.
 pub spec fn is_borne_out(book: Notebook, id: ObstacleId, lane: Lane, need: Int) -> Bool {
-  notes(book, id, lane).any(note => {
-    note.kind == :pass and note.height >= need and shows_room(book, id, lane, note)
-  })
+  notes(book, id, lane).any(note => clears(book, id, lane, need, note))
 }
 
 // The floor is the highest note that shows room, and the ceiling is the lowest strike or
@@ -94,4 +99,60 @@ pub spec fn are_conflicts(book: Notebook, id: ObstacleId, lane: Lane, found: [Co
   }
 
   has_all and has_no_more
+}
+
+// A note is fresh from its own day to the last day of the limit for that kind of obstacle.
+pub spec fn is_fresh(book: Notebook, obstacle: Obstacle, note: Note, today: Date) -> Bool {
+  limit = match obstacle.structure {
+    :bridge | :gantry => book.settings.rigid_days
+    :wire | :signal => book.settings.sagging_days
+  }
+
+  note.day <= today and today.day_number() - note.day.day_number() <= limit
+}
+
+// The highest note that shows room and is fresh.
+pub spec fn is_fresh_floor(
+  book: Notebook,
+  obstacle: Obstacle,
+  lane: Lane,
+  today: Date,
+  floor: Height?,
+) -> Bool {
+  (id, here) = (obstacle.id, notes(book, obstacle.id, lane))
+  is_highest = every note in here {
+    if shows_room(book, id, lane, note) and is_fresh(book, obstacle, note, today) {
+      floor is some(height) and note.height <= height
+    }
+  }
+
+  is_highest
+    and (floor is none or here.any(note => {
+      floor == note.height
+        and shows_room(book, id, lane, note)
+        and is_fresh(book, obstacle, note, today)
+    }))
+}
+
+// A strike or a measurement from this pass's day or later is in a conflict that's still open.
+pub spec fn predates_conflict(book: Notebook, id: ObstacleId, lane: Lane, pass: Note) -> Bool {
+  notes(book, id, lane).any(it => it.day >= pass.day and opens_conflict(book, id, lane, it))
+}
+
+// A pass clears the lane, is fresh, and has had no conflict since. If one is dated after today,
+// then a date or the clock is wrong, and no age can be trusted.
+pub spec fn is_sure(
+  book: Notebook,
+  obstacle: Obstacle,
+  lane: Lane,
+  need: Int,
+  today: Date,
+) -> Bool {
+  (id, here) = (obstacle.id, notes(book, obstacle.id, lane))
+  here.all(pass => not clears(book, id, lane, need, pass) or pass.day <= today)
+    and here.any(pass => {
+      clears(book, id, lane, need, pass)
+        and is_fresh(book, obstacle, pass, today)
+        and not predates_conflict(book, id, lane, pass)
+    })
 }

@@ -30,6 +30,23 @@ pub fn verdict(lane: Evidence, load: Load) -> Verdict {
     lane.notes.has(pass) and pass.kind == :pass and pass.height >= need and lane.vouches(pass)
   }
 
+  // It quotes the latest such pass, so an old one never makes a lane stale.
+  claim if result is :cleared(pass) {
+    every note in lane.notes {
+      if note.kind == :pass and note.height >= need and lane.vouches(note) { note.day <= pass.day }
+    }
+  }
+
+  claim match result {
+    :cleared(_) => true
+    :measured(note) => lane.notes.has(note)
+      and note.kind == :measurement
+      and note.height >= need
+      and lane.vouches(note)
+    :too_low(note) => lane.notes.has(note) and note.rules_out(need)
+    :unproven => not lane.notes.any(note => note.height >= need and lane.vouches(note))
+  }
+
   // The harm: a load is never sent where something as low has struck, or where less room was
   // measured, or on a pass from before the road was raised.
   claim (result is :too_low(_)) == lane.notes.any(note => {
@@ -71,6 +88,11 @@ pub fn doubt(lane: Evidence, load: Load, shelf_life: ShelfLife) -> Doubt? {
 
 // Something that has dropped below one pass may have dropped below this one too.
 fn has_conflict_since(lane: Evidence, pass: Note) -> Bool {
+  claim result == lane.notes.any(lower => {
+    lower.day >= pass.day
+      and lane.notes.any(it => lower.contradicts(it) and not lane.is_canceled(it))
+  })
+
   lane.conflicts().any(conflict => not conflict.is_settled and conflict.lower.day >= pass.day)
 }
 
