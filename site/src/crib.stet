@@ -144,8 +144,22 @@ pub data Stop { key number: Int, obstacle: Obstacle, calls: List<Call>, pick: La
 // An obstacle is as good as its best lane.
 pub fn Stop.status(self) -> Status {
   claim result.is_cleared == @calls.any(it => it.verdict is :cleared(_))
+  claim (result == :sure) == @calls.any(it => it.status() == :sure)
+  claim (result == :too_low) == (@calls.size > 0 and @calls.all(it => it.verdict is :too_low(_)))
 
   @calls.min_by(it => Int(it.status()))?.status() else :unproven
+}
+
+// What the escort calls over the radio.
+pub type Order = take_lane(Lane) | recheck_lane(Lane) | survey_first | go_around
+
+pub fn Stop.order(self) -> Order {
+  match (@status(), @pick) {
+    (:sure, some(lane)) => :take_lane(lane)
+    (_, some(lane)) => :recheck_lane(lane)
+    (:too_low, _) => :go_around
+    else => :survey_first
+  }
 }
 
 // Every lane has its own call, from left to right, with its verdict, doubt, bounds and conflicts.
@@ -172,9 +186,31 @@ spec fn is_well_picked(book: Notebook, stop: Stop, load: Load) -> Bool {
   }
 }
 
+// The order is the best one that the trips allow, and no better.
+spec fn is_well_ordered(book: Notebook, stop: Stop, load: Load, today: Date) -> Bool {
+  (obstacle, need) = (stop.obstacle, load.height + load.margin)
+  has_sure = any lane in 1..=obstacle.lanes { logged.is_sure(book, obstacle, lane, need, today) }
+  has_cleared = any lane in 1..=obstacle.lanes {
+    logged.is_borne_out(book, obstacle.id, lane, need)
+  }
+
+  is_blocked = every lane in 1..=obstacle.lanes {
+    logged.is_ruled_out(book, obstacle.id, lane, need)
+  }
+
+  match stop.order() {
+    :take_lane(lane) => stop.pick == lane and logged.is_sure(book, obstacle, lane, need, today)
+    :recheck_lane(lane) =>
+      stop.pick == lane and logged.is_borne_out(book, obstacle.id, lane, need) and not has_sure
+    :survey_first => not has_cleared and not is_blocked
+    :go_around => is_blocked
+  }
+}
+
 fn next_stop(book: Notebook, earlier: [Stop], obstacle: Obstacle, load: Load, today: Date) -> Stop {
   claim result.obstacle == obstacle and result.number == earlier.size + 1
   claim is_called(book, result, load, today) and is_well_picked(book, result, load)
+  claim is_well_ordered(book, result, load, today)
 
   calls = obstacle.lane_numbers().map(lane => call(book, obstacle, lane, load, today))
   Stop { number: earlier.size + 1, obstacle, calls, pick: pick_lane(calls, earlier.last()?.pick) }
@@ -189,6 +225,7 @@ pub fn sheet(book: Notebook, route: Route, load: Load, today: Date) -> List<Stop
 
   claim every stop in result { is_called(book, stop, load, today) }
   claim every stop in result { is_well_picked(book, stop, load) }
+  claim every stop in result { is_well_ordered(book, stop, load, today) }
 
   var stops = List<Stop>()
   for obstacle in book.obstacles_on(route) {

@@ -18,7 +18,7 @@ view StopRow(stop: Stop) {
         <h3><a href="/obstacles/{Int(stop.obstacle.id)}">{stop.obstacle.name}</a></h3>
         <small><StructureIcon structure={stop.obstacle.structure}/>{stop.obstacle.place}</small>
       </div>
-      <strong class="order">{order(stop)}</strong>
+      <strong class="order">{words.order(stop.order())}</strong>
     </header>
     <ul class="lanes">
       for call in stop.calls {
@@ -31,16 +31,6 @@ view StopRow(stop: Stop) {
       }
     }
   </li>
-}
-
-// What the escort calls over the radio.
-fn order(stop: Stop) -> Text {
-  match (stop.status(), stop.pick) {
-    (:sure, some(lane)) => "Take lane {lane}"
-    (_, some(lane)) => "Recheck lane {lane}"
-    (:too_low, _) => "Go around"
-    else => "Survey first"
-  }
 }
 
 view LaneTile(call: Call, is_picked: Bool) {

@@ -1,7 +1,7 @@
 // The sentences that explain a call, kept apart from the views so that they agree everywhere.
 import locale
 import time { Date }
-import ./crib { Call }
+import ./crib { Call, Order }
 import ./evidence { Bracket, Conflict, Note }
 import ./heights { Units }
 
@@ -28,6 +28,15 @@ pub fn bounds(bracket: Bracket, units: Units) -> Text {
     (some(floor), none) => "at least {units.show(floor.height)}"
     (none, some(ceiling)) => "at most {units.show(ceiling.height)}"
     (none, none) => "unknown"
+  }
+}
+
+pub fn order(given: Order) -> Text {
+  match given {
+    :take_lane(lane) => "Take lane {lane}"
+    :recheck_lane(lane) => "Recheck lane {lane}"
+    :survey_first => "Survey first"
+    :go_around => "Go around"
   }
 }
 
