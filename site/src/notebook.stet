@@ -18,6 +18,16 @@ pub type Notebook {
   claim every id, route in @routes { route.id == id and has_stops(@obstacles, route) }
   // allow(slow-guard): it looks at each reading once.
   claim every id, trip in @trips { trip.id == id and has_place_for(@obstacles, trip) }
+  // No other change touches the trips or takes an obstacle away, even one that's added later.
+  claim every method except [save_trip, remove_trip, remove_obstacle] {
+    identical(@trips, old @trips)
+  }
+  claim every method except [save_obstacle, remove_obstacle] {
+    identical(@obstacles, old @obstacles)
+  }
+  claim every method except [save_route, extend_route, remove_route, remove_obstacle] {
+    identical(@routes, old @routes)
+  }
 
 pub Notebook is Json
 
@@ -43,6 +53,13 @@ pub table Refusal | message: Str {
 pub fn Notebook.save_obstacle(edit self, obstacle: Obstacle) {
   claim if succeeds { @obstacles.get(obstacle.id) == obstacle } else { identical(self, old self) }
   claim identical(@trips, old @trips)
+  claim every id: ObstacleId {
+    id == obstacle.id or @obstacles.get(id) == (old @obstacles).get(id)
+  }
+
+  claim fails == any _, trip in old @trips {
+    trip.readings.any(it => it.obstacle == obstacle.id and it.lane > obstacle.lanes)
+  }
 
   is_cut_off = @trips.any((_, trip) => {
     trip.readings.any(reading => reading.obstacle == obstacle.id and reading.lane > obstacle.lanes)
@@ -54,37 +71,102 @@ pub fn Notebook.save_obstacle(edit self, obstacle: Obstacle) {
 
 pub fn Notebook.save_route(edit self, route: Route) {
   claim if succeeds { @routes.get(route.id) == route } else { identical(self, old self) }
+  claim every id: RouteId { id == route.id or @routes.get(id) == (old @routes).get(id) }
+  claim succeeds == route.stops.all(id => (old @obstacles).has(id))
 
   if not has_stops(@obstacles, route) { fail Refusal.place_is_gone }
   @routes[route.id] = route
 }
 
 pub fn Notebook.extend_route(edit self, id: RouteId, stops: [ObstacleId]) {
+  claim every other: RouteId {
+    other == id or @routes.get(other) == (old @routes).get(other)
+  }
+
+  // The stops that it had come first, and then it has all of the new ones.
+  claim if succeeds and (old @routes).get(id) is some(before) {
+    @routes.get(id) is some(after)
+      and after.stops.size >= before.stops.size
+      and after.stops[..before.stops.size] == before.stops
+      and stops.all(stop => after.stops.has(stop))
+  }
+
   var route = @routes.get(id) else return
-  for stop in stops { route = route.including(stop, route.stops.size) }
+  spec before = route.stops
+  for at, stop in stops {
+    invariant route.stops.size >= before.size and route.stops[..before.size] == before
+    invariant stops[..at].all(added => route.stops.has(added))
+
+    route = route.including(stop, route.stops.size)
+  }
+
   @save_route(route)
 }
 
 pub fn Notebook.save_trip(edit self, trip: Trip) {
   claim if succeeds { @trips.get(trip.id) == trip } else { identical(self, old self) }
   claim every id, other in old @trips { id == trip.id or @trips.get(id) == other }
+  claim every id, _ in @trips { id == trip.id or (old @trips).has(id) }
+
+  // A trip is refused only if it names a place that isn't there.
+  claim succeeds
+    == (trip.repaved.all(id => (old @obstacles).has(id)) and trip.readings.all(it => {
+      (old @obstacles).get(it.obstacle) is some(over) and it.lane <= over.lanes
+    }))
 
   if not has_place_for(@obstacles, trip) { fail Refusal.place_is_gone }
   @trips[trip.id] = trip
 }
 
-pub fn Notebook.remove_route(edit self, id: RouteId) { @routes.retain((other, _) => other != id) }
+pub fn Notebook.remove_route(edit self, id: RouteId) {
+  claim not @routes.has(id)
+  claim every other: RouteId {
+    other == id or @routes.get(other) == (old @routes).get(other)
+  }
 
-pub fn Notebook.remove_trip(edit self, id: TripId) { @trips.retain((other, _) => other != id) }
+  @routes.retain((other, _) => other != id)
+}
+
+pub fn Notebook.remove_trip(edit self, id: TripId) {
+  claim not @trips.has(id)
+  claim every other: TripId { other == id or @trips.get(other) == (old @trips).get(other) }
+
+  @trips.retain((other, _) => other != id)
+}
 
 // Its notes go with it, and it leaves every route.
 pub fn Notebook.remove_obstacle(edit self, id: ObstacleId) {
+  claim not @obstacles.has(id)
+  claim every other: ObstacleId {
+    other == id or @obstacles.get(other) == (old @obstacles).get(other)
+  }
+
+  // Every route keeps its other stops in order, and every trip keeps all that it found elsewhere.
+  claim every key, before in old @routes {
+    @routes.get(key) is some(after) and after.stops == before.stops.filter(stop => stop != id)
+  }
+
+  claim every key, before in old @trips {
+    @trips.get(key) is some(after)
+      and after.day == before.day
+      and after.readings == before.readings.filter(it => it.obstacle != id)
+      and after.repaved == before.repaved.filter(other => other != id)
+  }
+
+  claim every key, _ in @routes { (old @routes).has(key) }
+  claim every key, _ in @trips { (old @trips).has(key) }
+
   var obstacles = @obstacles, routes = Map<RouteId, Route>(), trips = Map<TripId, Trip>()
   obstacles.retain((other, _) => other != id)
   prove every other: ObstacleId { other == id or obstacles.get(other) == @obstacles.get(other) }
 
   for _, route in @routes {
     invariant every key, kept in routes { kept.id == key and has_stops(obstacles, kept) }
+    invariant every key, before in @routes {
+      _rest.has(key)
+        or (routes.get(key) is some(after)
+          and after.stops == before.stops.filter(stop => stop != id))
+    }
 
     shorter = route.without(id)
     prove has_stops(obstacles, shorter)
@@ -93,6 +175,7 @@ pub fn Notebook.remove_obstacle(edit self, id: ObstacleId) {
 
   for _, trip in @trips {
     invariant every key, kept in trips { kept.id == key and has_place_for(obstacles, kept) }
+    invariant every key, before in @trips { _rest.has(key) or trips.get(key) == before.without(id) }
 
     shorter = trip.without(id)
     prove has_place_for(obstacles, shorter)

@@ -40,6 +40,15 @@ test "removing an obstacle takes its notes and its stops, and nobody else's" {
     == [trip(1, 190, [(1, 1, :pass), (1, 2, :strike)]), trip(2, 180, [(1, 2, :pass)])]
 }
 
+test "removing an obstacle keeps another's strike and repaving, and the settings" {
+  var book = two_bridges()
+  book.settings.rigid_days = 30
+  book.remove_obstacle(ObstacleId(1))
+  expect book.evidence(ObstacleId(2), 1)
+    == Evidence { notes: [note(:strike, 190, 1)], repavings: [repaving(2)] }
+  expect book.settings.rigid_days == 30
+}
+
 test "a notebook reads back, unless it has been made inconsistent" {
   text = json.encode(two_bridges())
   expect json.try_decode<Notebook>(text) == two_bridges()

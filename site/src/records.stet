@@ -36,12 +36,17 @@ pub Route is Json
 
 // A stop that's on the route already stays where it is.
 pub fn Route.including(take self, id: ObstacleId, place: Size) -> Route {
+  claim result.id == old @id and result.stops.has(id)
+  claim (old @stops).all(stop => result.stops.has(stop))
+  claim result.stops.filter(stop => stop != id) == (old @stops).filter(stop => stop != id)
+
   if not @stops.has(id) { @stops.insert(min(place, @stops.size), id) }
   self
 }
 
 pub fn Route.without(self, id: ObstacleId) -> Route {
   claim result.id == @id and result.stops.all(stop => stop != id and @stops.has(stop))
+  claim result.stops == @stops.filter(stop => stop != id)
 
   Route { ..self, stops: @stops.filter(stop => stop != id) }
 }
@@ -65,6 +70,11 @@ pub Trip is Json
 pub fn Trip.without(self, id: ObstacleId) -> Trip {
   claim result.id == @id and result.repaved.all(other => other != id and @repaved.has(other))
   claim result.readings.all(reading => reading.obstacle != id and @readings.has(reading))
+
+  // What the trip found anywhere else is kept, with its date.
+  claim result.day == @day and result.pole == @pole
+  claim @readings.all(reading => reading.obstacle == id or result.readings.has(reading))
+  claim @repaved.all(other => other == id or result.repaved.has(other))
 
   readings = @readings.filter(reading => reading.obstacle != id)
   Trip { ..self, readings, repaved: @repaved.filter(other => other != id) }
