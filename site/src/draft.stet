@@ -13,7 +13,7 @@ pub data Visit {
   obstacle: Obstacle,
   entries: List<Entry>,
   is_repaved: Bool = false,
-}
+} where id == obstacle.id
 
 pub fn Visit.new(obstacle: Obstacle) -> Visit {
   entries = obstacle.lane_numbers().map(lane => Entry { lane })
@@ -22,6 +22,10 @@ pub fn Visit.new(obstacle: Obstacle) -> Visit {
 
 pub fn Visit.is_blank(self) -> Bool {
   not @is_repaved and @entries.all(entry => entry.outcome is none and entry.measured.is_blank())
+}
+
+spec fn has_findings(visit: Visit) -> Bool {
+  visit.is_repaved or visit.entries.any(it => it.outcome is not none or not it.measured.is_blank())
 }
 
 pub data Draft {
@@ -112,9 +116,71 @@ pub fn Problem.message(self) -> Text {
   }
 }
 
+// Whether this lane of the form says what the reading does.
+spec fn gives(entry: Entry, pole: Height?, units: Units, reading: Reading) -> Bool {
+  is_marked = entry.outcome == reading.kind and pole == reading.height
+  is_measured = reading.kind == :measurement
+    and not entry.measured.is_blank()
+    and read_height(entry.measured, units) == reading.height
+  entry.lane == reading.lane and (is_marked or is_measured)
+}
+
+// Each mark and each measurement at this obstacle is among the readings.
+spec fn is_recorded(visit: Visit, pole: Height?, units: Units, readings: [Reading]) -> Bool {
+  every entry in visit.entries {
+    (entry.outcome is not some(kind)
+        or (pole is some(height)
+          and readings.has(Reading { obstacle: visit.id, lane: entry.lane, kind, height })))
+      and (entry.measured.is_blank()
+        or (read_height(entry.measured, units) is some(height) and readings.has(Reading {
+          obstacle: visit.id,
+          lane: entry.lane,
+          kind: :measurement,
+          height,
+        })))
+  }
+}
+
+spec fn is_readable(visit: Visit, pole: Height?, units: Units) -> Bool {
+  every entry in visit.entries {
+    (entry.outcome is none or pole is not none)
+      and (entry.measured.is_blank() or read_height(entry.measured, units) is not none)
+  }
+}
+
 pub fn Draft.finish(self, units: Units, today: Date) -> Trip {
   // A pass from the future would outlast any repaving that's logged before then.
   claim if succeeds { result.day <= today }
+  claim if succeeds { result.id == @id and result.day == @day }
+
+  // Every mark, measurement and repaving in the form reaches the trip, and nothing else does.
+  spec typed_pole = read_height(@pole, units)
+  claim if succeeds {
+    every visit in @visits { is_recorded(visit, typed_pole, units, result.readings) }
+  }
+
+  claim if succeeds {
+    every reading in result.readings {
+      @visits.any(
+        visit => visit.id == reading.obstacle
+          and visit.entries.any(it => gives(it, typed_pole, units, reading))
+      )
+    }
+  }
+
+  claim if succeeds {
+    every id: ObstacleId {
+      result.repaved.has(id) == @visits.any(it => it.id == id and it.is_repaved)
+    }
+  }
+
+  // A form that's complete is never refused.
+  claim succeeds
+    == (@day is some(date)
+      and date <= today
+      and (@pole.is_blank() or typed_pole is not none)
+      and @visits.any(visit => has_findings(visit))
+      and @visits.all(visit => is_readable(visit, typed_pole, units)))
 
   day = @day else fail Problem.no_day
   if day > today { fail Problem.future_day }
@@ -134,6 +200,14 @@ pub fn Draft.finish(self, units: Units, today: Date) -> Trip {
 }
 
 fn Visit.readings(self, pole: Height?, units: Units) -> List<Reading> {
+  claim succeeds == is_readable(self, pole, units)
+  claim if succeeds { is_recorded(self, pole, units, result) }
+  claim if succeeds {
+    every reading in result {
+      reading.obstacle == @id and @entries.any(it => gives(it, pole, units, reading))
+    }
+  }
+
   var readings = List<Reading>()
   for entry in @entries {
     (obstacle, lane) = (@obstacle.id, entry.lane)

@@ -68,11 +68,15 @@ pub fn Units.show_exactly(self, length: Length) -> Text { @exact_for(length).sho
 
 // Reads a height such as 15' 6", 15 6, 15-6, 15 ft or 4.72 m. `units` is for one that names none.
 pub fn read_height(text: Str, units: Units) -> Height? {
+  claim never panics
+
   Height.of(try read_length(text, if units == :feet { "'" } else { "m" }))
 }
 
 // Reads a margin. A bare number is in inches or centimeters.
 pub fn read_margin(text: Str, units: Units) -> Margin? {
+  claim never panics
+
   Margin.of(try read_length(text, if units == :feet { "\"" } else { "cm" }))
 }
 
@@ -113,8 +117,10 @@ fn read_feet_and_inches(text: Str) -> Int? {
   (try read_count(feet)) * foot + inches * inch
 }
 
-fn read_count(text: Str) -> Int? {
+type Count = Int where 0 <= it <= 9999
+
+fn read_count(text: Str) -> Count? {
   digits = text.trim()
   if digits.size > 4 { return none }
-  Int(try digits.parse_digits(10))
+  Count.of(try digits.parse_digits(10))
 }
