@@ -38,8 +38,21 @@ pub data Draft {
   visits: List<Visit> = [],
 }
 
+spec fn lists_each_once(visits: [Visit]) -> Bool { visits.all_distinct(visit => visit.id) }
+
+// Nothing that was filled in is lost, and nothing is made up.
+spec fn keeps_findings(before: [Visit], after: [Visit]) -> Bool {
+  before.all(visit => not has_findings(visit) or after.has(visit))
+    and after.all(visit => not has_findings(visit) or before.has(visit))
+}
+
 // Lists these obstacles in place of the ones before. Whatever has been filled in is kept.
 fn Draft.follow(edit self, obstacles: [Obstacle]) {
+  claim if lists_each_once(old @visits) { keeps_findings(old @visits, @visits) }
+  claim if lists_each_once(old @visits) and obstacles.all_distinct(it => it.id) {
+    lists_each_once(@visits)
+  }
+
   filled = @visits.filter(visit => not visit.is_blank())
   @visits = obstacles.map(obstacle => {
     filled.first_where(visit => visit.id == obstacle.id) else Visit(obstacle)
@@ -50,6 +63,10 @@ fn Draft.follow(edit self, obstacles: [Obstacle]) {
 
 // The trip is named after its route, unless someone has given it a name of their own.
 pub fn Draft.follow_route(edit self, book: Notebook, id: RouteId) {
+  claim if lists_each_once(old @visits) {
+    keeps_findings(old @visits, @visits) and lists_each_once(@visits)
+  }
+
   route = book.routes.get(id) else return
   if @title.is_blank() or book.routes.any((_, it) => it.name == @title) { @title = route.name }
   @route = id
@@ -65,20 +82,87 @@ pub fn Draft.strays(self, book: Notebook) -> List<Obstacle> {
 }
 
 pub fn Draft.add(edit self, obstacle: Obstacle) {
+  claim keeps_findings(old @visits, @visits) and @visits.any(visit => visit.id == obstacle.id)
+  claim if lists_each_once(old @visits) { lists_each_once(@visits) }
+
   if not @visits.any(visit => visit.id == obstacle.id) { @visits.push(Visit(obstacle)) }
 }
 
+// Whether this lane of the form shows the reading, or a worse one from the same trip.
+spec fn shows(entry: Entry, trip: Trip, units: Units, reading: Reading) -> Bool {
+  entry.lane == reading.lane and match reading.kind {
+    :strike => entry.outcome == Kind.strike
+    :pass => entry.outcome is not none
+    :measurement => trip.readings.any(it => {
+      (it.obstacle, it.lane, it.kind) == (reading.obstacle, reading.lane, reading.kind)
+        and it.height <= reading.height
+        and entry.measured == units.show_exactly(it.height)
+    })
+  }
+}
+
+// The visit shows all that the trip found there, and no lane is marked in a way that it didn't
+// find.
+spec fn is_filled_in(visit: Visit, trip: Trip, units: Units) -> Bool {
+  has_all = every reading in trip.readings {
+    if reading.obstacle == visit.id and reading.lane <= visit.obstacle.lanes {
+      visit.entries.any(entry => shows(entry, trip, units, reading))
+    }
+  }
+
+  has_no_more = every entry in visit.entries {
+    entry.outcome is none
+      or trip.readings.any(
+        it => it.obstacle == visit.id and it.lane == entry.lane and entry.outcome == it.kind
+      )
+  }
+
+  has_all and has_no_more and visit.is_repaved == trip.repaved.has(visit.id)
+}
+
 pub fn Draft.of(trip: Trip, book: Notebook) -> Draft {
+  claim result.id == trip.id and result.day == trip.day and lists_each_once(result.visits)
+  claim if trip.pole is some(height) { result.pole == book.settings.units.show_exactly(height) }
+
+  // A trip that's opened for correcting has all of its readings and repavings in the form.
+  claim every visit in result.visits {
+    book.obstacles.get(visit.id) == visit.obstacle
+      and is_filled_in(visit, trip, book.settings.units)
+  }
+
+  claim trip.readings.all(it => result.visits.any(visit => visit.id == it.obstacle))
+  claim trip.repaved.all(id => result.visits.any(visit => visit.id == id))
+
   units = book.settings.units
   var draft = Draft { id: trip.id, day: trip.day, title: trip.title, remarks: trip.remarks }
   draft.pole = field_text(trip.pole, units)
-  for id in trip.obstacles() {
+  ids = trip.obstacles()
+  for at, id in ids {
+    invariant lists_each_once(draft.visits)
+    invariant draft.visits.all(visit => book.obstacles.get(visit.id) == visit.obstacle)
+    invariant ids[..at].all(done => draft.visits.any(visit => visit.id == done))
+
     draft.add(book.obstacles.get(id) else panic("a trip names an obstacle that's gone"))
   }
 
-  for edit visit in draft.visits {
+  spec blank = draft.visits
+  for at, edit visit in draft.visits {
+    invariant draft.visits.size == blank.size
+    invariant every index in 0..blank.size {
+      draft.visits[index].id == blank[index].id
+        and draft.visits[index].obstacle == blank[index].obstacle
+    }
+
+    invariant every index in 0..at { is_filled_in(draft.visits[index], trip, units) }
+
     here = trip.readings.filter(reading => reading.obstacle == visit.id)
     visit.entries = visit.obstacle.lane_numbers().map(lane => entry_of(here, lane, units))
+    prove every reading in here {
+      if reading.lane <= visit.obstacle.lanes {
+        shows(visit.entries[reading.lane - 1], trip, units, reading)
+      }
+    }
+
     visit.is_repaved = trip.repaved.has(visit.id)
   }
 
@@ -87,6 +171,22 @@ pub fn Draft.of(trip: Trip, book: Notebook) -> Draft {
 
 // A file from elsewhere could have two readings for a lane. The form then shows the worse.
 fn entry_of(readings: [Reading], lane: Lane, units: Units) -> Entry {
+  claim result.lane == lane
+  claim every reading in readings {
+    if reading.lane == lane {
+      match reading.kind {
+        :strike => result.outcome == Kind.strike
+        :pass => result.outcome is not none
+        :measurement => readings.any(it => {
+          it.lane == lane
+            and it.kind == :measurement
+            and it.height <= reading.height
+            and result.measured == units.show_exactly(it.height)
+        })
+      }
+    }
+  }
+
   here = readings.filter(reading => reading.lane == lane)
   outcome = [Kind.strike, :pass].first_where(kind => here.any(reading => reading.kind == kind))
   lowest = here.filter(reading => reading.kind == :measurement).min_by(reading => reading.height)
