@@ -197,6 +197,16 @@ fn field_text(height: Height?, units: Units) -> Text {
   height.map(it => units.show_exactly(it)) else ""
 }
 
+// Whether saving this trip from an untouched form would drop or round a reading, and so might end a
+// conflict. The page writes no such trip, but a backup that was made elsewhere can hold one.
+pub fn alters_readings(trip: Trip, book: Notebook) -> Bool {
+  saved = Draft.of(trip, book).finish(book.settings.units, trip.day) catch _ {
+    return not trip.readings.is_empty()
+  }
+
+  not trip.readings.all(reading => saved.readings.has(reading))
+}
+
 pub type Problem =
   | no_day
   | future_day

@@ -46,7 +46,57 @@ test "opening a trip and saving it changes nothing, in either units" (units: Uni
   for _, logged in book.trips {
     saved = Draft.of(logged, book).finish(units, day(600))
     expect Trip { ..saved, readings: logged.readings } == logged
+    expect not alters_readings(logged, book)
     expect saved.readings.size == logged.readings.size
     expect logged.readings.all(reading => saved.readings.has(reading))
   }
+}
+
+fn holding(logged: Trip, units: Units) -> Notebook {
+  var book = Notebook()
+  book.settings.units = units
+  for id in 1..=2 { book.save_obstacle(bridge(id, 2)) }
+  book.save_trip(logged)
+  book
+}
+
+test "a trip that the form would drop or round a reading of is noticed" {
+  twice = trip(5, 186, [(1, 1, :pass), (1, 1, :strike)])
+  odd_pass = Reading { obstacle: ObstacleId(1), lane: 1, kind: :pass, height: inches(186) + 1 }
+  odd = Trip { ..twice, pole: odd_pass.height, readings: [odd_pass] }
+  expect [twice, odd, trip(5, 186, [])].map(it => alters_readings(it, holding(it, :feet)))
+    == [true, true, false]
+}
+
+type Small = Int where 1 <= it <= 2
+data Finding { obstacle: Small, lane: Small, kind: Kind, measured: Height }
+
+test "saving any trip again loses no warning and raises no figure" (
+  pole: Height,
+  findings: List<Finding>,
+  units: Units,
+) {
+  readings = findings.map(it => {
+    height = if it.kind == :measurement { it.measured } else { pole }
+    Reading { obstacle: ObstacleId(it.obstacle), lane: it.lane, kind: it.kind, height }
+  })
+
+  logged = Trip { ..trip(5, 186, [], repaved: [2]), pole, readings }
+  book = holding(logged, units)
+  saved = Draft.of(logged, book).finish(units, day(5)) catch _ {
+    // Under five feet, a height can round down to one that has to be typed again.
+    expect units == :feet and (pole < inches(60) or readings.any(it => it.height < inches(60)))
+    return
+  }
+
+  expect saved.repaved == logged.repaved
+  for reading in readings.filter(it => it.kind != :pass) {
+    expect saved.readings.any(it => is_no_higher(it, reading))
+  }
+
+  for reading in saved.readings { expect readings.any(it => is_no_higher(reading, it)) }
+}
+
+fn is_no_higher(saved: Reading, logged: Reading) -> Bool {
+  Reading { ..saved, height: logged.height } == logged and saved.height <= logged.height
 }

@@ -1,6 +1,9 @@
 // A page test's first day is March 1, 2027.
+import json
 import test_tabs { css, open_tab, role }
 import ./driving { log_trip, orders, start_trip }
+import ./notebook { Notebook }
+import ./samples { bridge, trip }
 
 with test_tabs
 
@@ -79,6 +82,18 @@ test "correcting a trip replaces its notes" {
   tab.click("Save trip")
   expect tab.count(css("tbody tr")) == 7
   expect orders(tab)[3..5] == ["Recheck lane 1", "Take lane 1"]
+}
+
+test "the form warns before it drops a pass that the same trip's strike contradicts" {
+  var book = Notebook()
+  book.save_obstacle(bridge(1, 1))
+  book.save_trip(trip(1, 186, [(1, 1, :pass), (1, 1, :strike)]))
+  book.save_trip(trip(2, 186, [(1, 1, :strike)]))
+  tab = open_tab("/trips/1")
+  tab.store(:unsent, "notebook", json.encode(book))
+  expect tab.has_text(role(:alert), "may take a conflict off the record")
+  tab.visit("/trips/2")
+  expect tab.is_visible("Save trip") and not tab.is_visible(role(:alert))
 }
 
 test "leaving a half-written trip asks first" {
