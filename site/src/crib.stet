@@ -1,7 +1,7 @@
 // The crib sheet: a call for every lane along a route, and the lane to take.
 import time { Date }
 import ./evidence { Bracket, Conflict, Note, ShelfLife }
-import ./heights { Height }
+import ./heights { Height, Length }
 import ./logged
 import ./notebook { Notebook }
 import ./records { Lane, Obstacle, ObstacleId, Route }
@@ -77,6 +77,14 @@ spec fn is_doubted(
   has_reason and (call.status() == :sure) == is_sure
 }
 
+// The highest pass is the most that a load and its margin can come to in this lane.
+spec fn is_topped(book: Notebook, id: ObstacleId, call: Call) -> Bool {
+  every need: Length {
+    logged.is_borne_out(book, id, call.lane, need)
+      == (call.highest_pass is some(most) and need <= most)
+  }
+}
+
 pub fn shelf_life(book: Notebook, obstacle: Obstacle, today: Date) -> ShelfLife {
   claim every note: Note {
     result.is_fresh(note) == logged.is_fresh(book, obstacle, note, today)
@@ -89,6 +97,7 @@ fn call(book: Notebook, obstacle: Obstacle, lane: Lane, load: Load, today: Date)
   claim result.lane == lane
   claim is_judged(book, obstacle.id, result, load)
   claim is_doubted(book, obstacle, result, load, today)
+  claim is_topped(book, obstacle.id, result)
   claim logged.is_bracket(book, obstacle.id, lane, result.bracket)
   claim logged.is_fresh_floor(book, obstacle, lane, today, result.fresh_floor)
   claim logged.are_conflicts(book, obstacle.id, lane, result.conflicts)
@@ -169,6 +178,7 @@ spec fn is_called(book: Notebook, stop: Stop, load: Load, today: Date) -> Bool {
     call.lane == index + 1
       and is_judged(book, id, call, load)
       and is_doubted(book, stop.obstacle, call, load, today)
+      and is_topped(book, id, call)
       and logged.is_bracket(book, id, call.lane, call.bracket)
       and logged.is_fresh_floor(book, stop.obstacle, call.lane, today, call.fresh_floor)
       and logged.are_conflicts(book, id, call.lane, call.conflicts)

@@ -1,11 +1,16 @@
 // What a crib sheet adds up to: whether the load can go, and where to survey first.
 import ./crib { Call, Status, Stop }
-import ./heights { Height }
+import ./heights { Height, Length }
 
 // A route is as good as its worst obstacle. An empty one has no status, so it's never called clear.
 pub fn route_status(stops: [Stop]) -> Status? {
   claim (result == Status.sure) == (stops.size > 0 and stops.all(stop => stop.status() == :sure))
   claim (result == Status.too_low) == stops.any(stop => stop.status() == :too_low)
+  claim match result {
+    some(status) => stops.size > 0
+      and status.is_cleared == stops.all(stop => stop.calls.any(it => it.verdict is :cleared(_)))
+    none => stops.size == 0
+  }
 
   stops.max_by(stop => Int(stop.status()))?.status()
 }
@@ -19,16 +24,31 @@ pub fn must_survey(stops: [Stop]) -> List<Stop> {
         or (stop.calls.size > 0 and stop.calls.all(it => it.status() == :too_low)))
   }
 
+  claim result.all(stop => stops.has(stop))
+
   stops.filter(stop => stop.status() is :doubtful | :measured | :unproven)
 }
 
+spec fn has_decayed(call: Call) -> Bool { call.doubt is some(:conflict | :repaved | :stale) }
+
 // The places that have a sure lane, but where another lane's evidence has decayed.
 pub fn could_survey(stops: [Stop]) -> List<Stop> {
+  claim every stop in stops {
+    result.has(stop)
+      == (stop.calls.any(it => it.status() == :sure) and stop.calls.any(it => has_decayed(it)))
+  }
+
   stops.filter(stop => stop.status() == :sure and not lanes_to_survey(stop).is_empty())
 }
 
 // The likeliest lanes come first.
 pub fn lanes_to_survey(stop: Stop) -> List<Call> {
+  spec has_sure_lane = stop.calls.any(it => it.status() == :sure)
+  claim result.all(call => stop.calls.has(call))
+  claim every call in stop.calls {
+    result.has(call) == if has_sure_lane { has_decayed(call) } else { call.doubt is not none }
+  }
+
   stop.calls
     .filter(it => it.doubt is some(doubt) and (doubt.is_decay or stop.status() != :sure))
     .sorted_by(it => Int(it.status()))
@@ -37,7 +57,22 @@ pub fn lanes_to_survey(stop: Stop) -> List<Call> {
 // The obstacle whose best pass is the lowest, and that pass if it has one.
 pub data Bottleneck { stop: Stop, pass: Height? }
 
+spec fn covers(stop: Stop, need: Int) -> Bool {
+  stop.calls.any(it => it.highest_pass is some(most) and need <= most)
+}
+
 pub fn bottleneck(stops: [Stop]) -> Bottleneck? {
+  claim (result is none) == stops.is_empty()
+
+  // Its pass covers just the heights that are covered everywhere, and it's the one that sets that.
+  claim if result is some(tightest) {
+    stops.has(tightest.stop) and every need: Length {
+      is_within = tightest.pass is some(most) and need <= most
+      is_within == stops.all(stop => covers(stop, need))
+        and is_within == covers(tightest.stop, need)
+    }
+  }
+
   stop = try stops.min_by(it => best_pass(it) else 0)
   Bottleneck { stop, pass: best_pass(stop) }
 }

@@ -113,5 +113,10 @@ pub fn highest_pass(lane: Evidence) -> Height? {
     (verdict(lane, load) is :cleared(_)) == (result is some(most) and load.need() <= most)
   }
 
+  claim every need: Length {
+    lane.notes.any(note => note.kind == :pass and note.height >= need and lane.vouches(note))
+      == (result is some(most) and need <= most)
+  }
+
   lane.vouching().filter(note => note.kind == :pass).max_by(note => note.height)?.height
 }
