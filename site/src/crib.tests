@@ -1,4 +1,5 @@
 import ./evidence { Kind }
+import ./model { Clash, Tile, World }
 import ./records { Structure, Trip }
 import ./samples { bridge, day, inches, note, route, trip }
 
@@ -106,4 +107,28 @@ test "the sheet clears just the lanes that a plain model does" (outings: List<Ou
     expect stop.calls.map(it => it.status().is_cleared)
       == [1, 2].map(lane => is_cleared_by_model(outings, Int(stop.obstacle.id), lane))
   }
+}
+
+fn in_inches(height: Height?) -> Int? { height.map(it => it / 254) }
+
+fn tile_of(found: Call) -> Tile {
+  Tile {
+    status: found.status(),
+    doubt: found.doubt,
+    floor: in_inches(found.bracket.floor?.height),
+    fresh_floor: in_inches(found.fresh_floor),
+    ceiling: in_inches(found.bracket.ceiling?.height),
+    highest_pass: in_inches(found.highest_pass),
+    clashes: found.conflicts.map(it => Clash {
+      lower: it.lower.height / 254,
+      higher: it.higher.map(higher => higher.height / 254),
+      is_settled: it.is_settled,
+    }),
+  }
+}
+
+test "every call, doubt, bound, conflict and order is a plain model's" (world: World) {
+  stop = sheet(world.notebook(), route([1]), load, day(model.page_day))[0]
+  expect stop.calls.map(tile_of) == [world.tile(1), world.tile(2)]
+  expect stop.order() == world.order()
 }

@@ -1,5 +1,8 @@
-// The answers here were worked out by hand from the trips in example.stet.
+// The example's answers were worked out by hand from the trips in example.stet.
+import json
 import test_tabs { css, open_tab }
+import ./model { Tile, World }
+import ./words
 
 with test_tabs
 
@@ -72,4 +75,41 @@ test "the outlined lane is the one to take, and the printout names the load" {
   tab.set_printing(true)
   expect tab.texts(css(".print-only"))
     == [`Port to Windy Ridge · load 15' 0" · margin 6" · as of Mar 1, 2027`]
+}
+
+fn feet(inches: Int) -> Text { "{inches / 12}' {inches % 12}\"" }
+
+fn bounds_of(tile: Tile) -> Text {
+  match (tile.floor.map(feet), tile.ceiling.map(feet)) {
+    (some(low), some(high)) => if low == high { low } else { "{low} to {high}" }
+    (some(low), none) => "at least {low}"
+    (none, some(high)) => "at most {high}"
+    (none, none) => "unknown"
+  }
+}
+
+test "the sheet and the obstacle's page show what a plain model does" (world: World) {
+  set_time_limit(120s)
+  tiles = [world.tile(1), world.tile(2)]
+  tab = open_tab("/")
+  tab.store(:unsent, "notebook", json.encode(world.notebook()))
+  expect tab.texts(css(".order")) == [words.order(world.order())]
+  expect tab.texts(css(".lane strong")) == tiles.map(tile => Text(tile.status.label))
+
+  for (address, bounds) in [("/", ".bounds"), ("/obstacles/1", ".figure")] {
+    tab.visit(address)
+    expect tab.texts(css(bounds)) == tiles.map(bounds_of)
+    var shown = tab.texts(css(".conflict"))
+    for index, tile in tiles {
+      for clash in tile.clashes {
+        text = shown.remove(0)
+        expect text.starts_with("Conflict in lane {index + 1}: ")
+        expect text.split_text(" at ").list()[1..].map(part => Text(part.cut_text(" on ").0))
+          == [feet(clash.higher.max() else 0), feet(clash.lower)]
+        expect text.contains("repaved since") == clash.is_settled
+      }
+    }
+
+    expect shown.is_empty()
+  }
 }
