@@ -3,7 +3,9 @@ import calls { CallError }
 import site
 import widgets/dialog
 import ./crib_screen
+import ./draft { Draft }
 import ./frame { Frame }
+import ./notebook { Notebook }
 import ./obstacle_screen
 import ./obstacles_screen
 import ./routes_screen
@@ -20,6 +22,14 @@ claim before store.remove_trip(_) { dialog.confirm returned true }
 claim before store.remove_obstacle(_) { dialog.confirm returned true }
 claim before store.remove_route(_) { dialog.confirm returned true }
 claim before store.replace_notebook(_) { dialog.confirm returned true }
+
+// Nor can a screen that's added later get around those.
+claim never uses Notebook.remove_trip except [store.remove_trip]
+claim never uses Notebook.remove_obstacle except [store.remove_obstacle]
+claim never uses Notebook.remove_route except [store.remove_route]
+
+// What's saved is the trip that a form gave, untouched.
+claim before store.save_trip(trip, _) { Draft.finish returned trip }
 
 view Lost(error: CallError) at else in Frame {
   <title>"Not found · Bridge Clearance Notebook"</title>

@@ -1,5 +1,5 @@
-// A slow, plain version of README.md's rules, for tests to compare the page with. It counts in whole
-// inches and days, and calls none of the page's rules.
+// A slow, plain version of README.md's rules, for tests to compare the page with. It counts in
+// whole inches and days, and calls none of the page's rules.
 import ./crib { Order, Status }
 import ./evidence { Kind }
 import ./notebook { Notebook }
@@ -16,13 +16,13 @@ type Day = Int where 1 <= it <= 5
 type Side = Int where 1 <= it <= 2
 
 // Passes come up most often, or nearly every lane would be too low.
-table Deed         | kind: Kind?  | repaves: Bool {
-  pass             | :pass        | false
-  second_pass      | :pass        | false
-  pass_and_repave  | :pass        | true
-  strike           | :strike      | false
-  measure          | :measurement | false
-  repave           | none         | true
+table Deed        | kind: Kind?  | repaves: Bool {
+  pass            | :pass        | false
+  second_pass     | :pass        | false
+  pass_and_repave | :pass        | true
+  strike          | :strike      | false
+  measure         | :measurement | false
+  repave          | none         | true
 }
 
 // One trip, under the one obstacle.
@@ -39,7 +39,10 @@ pub fn World.notebook(self) -> Notebook {
     repaved: List<Int> = if run.deed.repaves { [1] } else { [] }
     var findings = List<(Int, Lane, Kind)>()
     if run.deed.kind is some(kind) { findings.push((1, run.lane, kind)) }
-    book.save_trip(Trip { ..trip(index, run.height, findings, repaved: repaved), day: day(page_day + run.day - today) })
+    book.save_trip(Trip {
+      ..trip(index, run.height, findings, repaved: repaved),
+      day: day(page_day + run.day - today),
+    })
   }
 
   book
@@ -56,7 +59,9 @@ fn World.marks(self, lane: Int) -> List<Mark> {
       if other.deed.repaves and other.day >= run.day and other_index != index { is_canceled = true }
     }
 
-    if run.lane == lane { marks.push(Mark { kind, day: run.day, height: run.height, is_canceled }) }
+    if run.lane == lane {
+      marks.push(Mark { kind, day: run.day, height: run.height, is_canceled })
+    }
   }
 
   marks
