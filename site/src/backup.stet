@@ -19,6 +19,16 @@ pub fn read_backup(text: Str, today: Date) -> Notebook {
     every _, trip in result.trips { trip.day <= today }
   }
 
+  // Nothing in the file is dropped or changed, and nothing else gets a notebook refused.
+  claim match json.try_decode<Notebook>(text) {
+    some(found) => if succeeds {
+      result == found
+    } else {
+      found.trips.any((_, trip) => trip.day > today)
+    }
+    none => fails
+  }
+
   book = json.try_decode<Notebook>(text) else fail Unusable.not_a_notebook
   if book.trips.values().first_where(trip => trip.day > today) is some(trip) {
     fail Unusable.from_the_future(trip.title)

@@ -69,6 +69,9 @@ pub fn LaneState.condition(self) -> Condition {
 }
 
 pub fn worst(states: [LaneState]) -> Condition {
+  claim (result == :conflict) == states.any(state => state.condition() == :conflict)
+  claim (result == :fresh) == (states.size > 0 and states.all(state => state.condition() == :fresh))
+
   states.map(state => state.condition()).min_by(condition => Int(condition)) else :no_pass
 }
 
