@@ -28,6 +28,8 @@ pub data Call {
 
 pub fn Call.status(self) -> Status {
   claim result.is_cleared == (@verdict is :cleared(_))
+  claim (result == :too_low) == (@verdict is :too_low(_))
+  claim (result == :measured) == (@verdict is :measured(_))
 
   match @verdict {
     :cleared(_) => if @doubt is none { :sure } else { :doubtful }

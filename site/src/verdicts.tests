@@ -37,6 +37,12 @@ test "a pass from before a conflict is doubted until the lane is poled again" {
   expect judge(conflict + [after, before]) == (:cleared(after), none)
 }
 
+test "a conflict dates from its strike, even if the higher pass came later" {
+  conflict: List<Note> = [note(:strike, 190, 80), note(:pass, 200, 90)]
+  expect [79, 80, 81].map(on_day => judge(conflict + [note(:pass, 186, on_day)]).1)
+    == [some(Doubt.conflict), some(:conflict), none]
+}
+
 test "a recent low pass doesn't freshen an old high one" {
   old_pass = note(:pass, 190, 49)
   expect judge([old_pass, note(:pass, 170, 99)]) == (:cleared(old_pass), some(:stale))
