@@ -34,52 +34,97 @@ Where the brief is silent, the page takes the safer reading. These are the owner
 
 - A contradicted pass counts for nothing, even for a load that's under the strike, since a strike
   doesn't say how far the obstacle has dropped. A lower pass that isn't contradicted still counts,
-  but one from before the conflict is marked for a recheck.
+  but one from before the conflict, or from its day, is marked for a recheck. A conflict dates from
+  its strike or measurement, even if the higher pass came later.
 - Repaving covers every lane of the obstacle. It also cancels other trips' passes on the same day.
   The trip that reports it is taken to have driven on the new surface.
 - A measurement narrows the bounds, and can contradict a pass, but never clears a lane by itself.
   After repaving it's only an upper limit.
 - Strikes never expire. If a wire is raised or a bridge rebuilt, add it as a new obstacle.
 - A pass goes stale after 365 days, or 180 under a wire or a signal. It still clears the lane, which
-  is then marked for a recheck.
+  is then marked for a recheck. So is a lane with a pass dated after today, as when the clock is wrong.
 - Lanes count from the driver's left, and each direction of travel is its own obstacle.
 - A trip can't be dated in the future. Between feet and meters, evidence is shown rounded down and
   the height that's needed rounded up, and comparisons are exact.
+- A backup that was made elsewhere can hold what the form can't, such as a pass and a strike in one
+  lane on one trip. Correcting that trip keeps the worse note and rounds down, and the form warns first.
 
 ## What's proved
 
-`stet prove` proves these for every notebook and load, of the functions that work out the sheet.
+`stet prove` proves these for every notebook, load and date. The claims on the sheet are in terms of
+the trips as they were logged: logged.stet states the rules again, and calls none of the code that
+applies them.
 
-- The sheet has every obstacle of the route, in order. It calls a lane cleared, or picks it, only if
-  a logged trip passed in that lane at the load's height plus the margin, no repaving is logged there
-  on a later day, and in that lane nothing so low ever struck and no less room was ever measured
-  (crib.stet).
-- The other way round, any such pass that isn't canceled or contradicted does clear its lane
-  (verdicts.stet). That claim shares the code's meaning of those two words, so that they don't
-  throw out too much is only tested.
-- A lane's upper bound is its lowest strike or measurement, and its lower bound is never above that.
-  Every strike at or below a pass in the lane is in its list of conflicts (evidence.stet).
-- Every obstacle on a sheet has a lane that's cleared and in no doubt, or is too low in every lane,
-  or is on the survey list (outlook.stet). Which lanes are in doubt from age is only tested.
-- No route or trip names an obstacle or a lane that isn't there (notebook.stet).
-- Deleting a trip, an obstacle or a route, or replacing the notebook, follows a yes in a dialog
-  (app.stet). This one rests on Stet's experimental model of a page.
+**The crib sheet** (crib.stet)
+
+- It has every obstacle of the route, in order, and every lane of each.
+- A lane is cleared if, and only if, a trip passed in it at the load's height plus the margin, no
+  other trip reports repaving there on that day or later, and no strike or measurement in that lane
+  contradicts the pass. It's too low if, and only if, something that low struck or less room was
+  measured. The note that's quoted for it is a logged one that shows so.
+- The order is "Take lane" just when a lane has such a pass that's within the age limit for that kind
+  of obstacle, with no open conflict since and no such pass dated after today. Otherwise it's "Recheck
+  lane" if a lane is cleared, "Go around" if all are too low, and "Survey first" if neither. The lane
+  that it names is one that earned that order.
+- A lane's upper bound is its lowest strike or measurement, and its lower bound is the highest note
+  that still counts. The fresh part of that is the highest such note within the age limit.
+- Every two notes that contradict each other are in their lane's conflicts, whatever the load. Nothing
+  else is, and only repaving settles one.
+- An obstacle's own page gets the same bounds and conflicts, and an open conflict is always its
+  condition in the list (condition.stet).
+
+**What it adds up to** (outlook.stet)
+
+- A route is called clear only if it has obstacles, and each has a lane that's in no doubt.
+- Every obstacle has such a lane, or is too low in every lane, or is on the survey list, with each
+  lane that's in doubt. A spare lane is listed just if it's stale, repaved or in conflict.
+- The route's lowest best pass is exactly the most that's cleared at every obstacle.
+
+**Getting notes in, and keeping them** (draft.stet, notebook.stet, backup.stet)
+
+- A trip has every mark, measurement and repaving in its form, and no others. A form is refused just
+  if it's empty, undated, dated in the future, or lacks a height that can be read. These claims take
+  the reading of a typed height as given, and prove only that it can't panic.
+- A trip that's reopened has all of its strikes and repavings in the form, and each lane's pass and
+  lowest measurement, unless a strike stands in place of that pass. Changing the route or adding an
+  obstacle keeps what's filled in.
+- Saving or deleting one thing leaves the other trips, obstacles and routes as they were. Deleting an
+  obstacle takes out only its own readings, repavings and stops.
+- No route or trip names an obstacle or a lane that isn't there. That's proved of each change, and
+  checked at run time when a notebook is read from storage or a file.
+- A backup is opened just as it's decoded, or refused if it has a trip from the future.
+
+**The page** (app.stet), as far as Stet's experimental model of a page is right
+
+- The store's calls that delete a trip, an obstacle or a route, or replace the notebook, follow a yes
+  in a dialog. A trip that's passed to it for saving is one that a form gave. A new function in
+  store.stet that replaced the notebook would need a claim of its own.
 
 ## What's only tested
 
-Everything that's drawn or worded, including that conflicts show on the screen and that each lane
-gets its own tile. Also reading typed heights, turning the form into a trip, the choice among cleared
-lanes, the tallest load that a route covers, saving and backups. Page tests compare the figures and
-drawings with answers worked out by hand, and generated trips are compared with a plain model of the
-rules. Opening without a network was tried by hand in Chromium, and has no test.
+The proofs stop at the values that the screens are given. These are only tested:
+
+- Everything that's drawn or worded, including that each lane gets its tile and each conflict its
+  sentence, and taking the margin off the route's lowest best pass.
+- That the screens pass the rules the right notebook, load and date, and that the form's buttons mark
+  the right lanes.
+- Reading and writing heights as text, so also that a reopened trip keeps its figures. Every height
+  that can be typed is tried.
+- The choice between equally good lanes, the reason given for a lane that isn't proven, a lane's
+  history, the warning after a trip is saved, and the default limits of 365 and 180 days.
+- Saving in the browser, two tabs at once, and that a backup reads back as it was written.
+
+Page tests compare the figures and drawings with answers worked out by hand. Generated notebooks are
+compared with a plain model (model.tests), both in the sheet's calls and on the screen. Opening without
+a network was tried by hand in Chromium, and has no test.
 
     stet prove --thorough && stet test --thorough --scripts
 
 ## The code
 
 It's all in site/src. The rules have no vars or views: heights, evidence, verdicts, records,
-notebook, crib, outlook, condition, draft and backup. store.stet holds the saved notebook, and the
-rest draws it.
+notebook, crib, outlook, condition, draft and backup. logged.stet is only for claims. store.stet
+holds the saved notebook, and the rest draws it.
 
 The page uses Stet's look, data table, sortable list, combobox, dialogs, toasts, icons and file
 button. It leaves these parts:
