@@ -42,7 +42,8 @@ Where the brief is silent, the page takes the safer reading. These are the owner
   After repaving it's only an upper limit.
 - Strikes never expire. If a wire is raised or a bridge rebuilt, add it as a new obstacle.
 - A pass goes stale after 365 days, or 180 under a wire or a signal. It still clears the lane, which
-  is then marked for a recheck. So is a lane with a pass dated after today, as when the clock is wrong.
+  is then marked for a recheck. So is one that's cleared by a pass dated after today, which a wrong
+  clock can cause.
 - Lanes count from the driver's left, and each direction of travel is its own obstacle.
 - A trip can't be dated in the future. Between feet and meters, evidence is shown rounded down and
   the height that's needed rounded up, and comparisons are exact.
@@ -87,7 +88,7 @@ applies them.
   the reading of a typed height as given, and prove only that it can't panic.
 - A trip that's reopened has all of its strikes and repavings in the form, and each lane's pass and
   lowest measurement, unless a strike stands in place of that pass. Changing the route or adding an
-  obstacle keeps what's filled in.
+  obstacle keeps what's been marked or measured.
 - Saving or deleting one thing leaves the other trips, obstacles and routes as they were. Deleting an
   obstacle takes out only its own readings, repavings and stops.
 - No route or trip names an obstacle or a lane that isn't there. That's proved of each change, and

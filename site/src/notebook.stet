@@ -143,12 +143,15 @@ pub fn Notebook.remove_obstacle(edit self, id: ObstacleId) {
 
   // Every route keeps its other stops in order, and every trip keeps all that it found elsewhere.
   claim every key, before in old @routes {
-    @routes.get(key) is some(after) and after.stops == before.stops.filter(stop => stop != id)
+    @routes.get(key) is some(after)
+      and after.name == before.name
+      and after.stops == before.stops.filter(stop => stop != id)
   }
 
   claim every key, before in old @trips {
     @trips.get(key) is some(after)
-      and after.day == before.day
+      and (after.day, after.pole, after.title, after.remarks)
+        == (before.day, before.pole, before.title, before.remarks)
       and after.readings == before.readings.filter(it => it.obstacle != id)
       and after.repaved == before.repaved.filter(other => other != id)
   }
@@ -165,6 +168,7 @@ pub fn Notebook.remove_obstacle(edit self, id: ObstacleId) {
     invariant every key, before in @routes {
       _rest.has(key)
         or (routes.get(key) is some(after)
+          and after.name == before.name
           and after.stops == before.stops.filter(stop => stop != id))
     }
 
