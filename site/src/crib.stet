@@ -225,6 +225,12 @@ fn next_stop(book: Notebook, earlier: [Stop], obstacle: Obstacle, load: Load, to
   claim is_well_ordered(book, result, load, today)
 
   calls = obstacle.lane_numbers().map(lane => call(book, obstacle, lane, load, today))
+
+  // Naming each lane's call spares the prover a long search.
+  prove every lane in 1..=obstacle.lanes {
+    calls[lane - 1].lane == lane and is_judged(book, obstacle.id, calls[lane - 1], load)
+  }
+
   Stop { number: earlier.size + 1, obstacle, calls, pick: pick_lane(calls, earlier.last()?.pick) }
 }
 

@@ -89,7 +89,6 @@ fn bounds_of(tile: Tile) -> Text {
 }
 
 test "the sheet and the obstacle's page show what a plain model does" (world: World) {
-  set_time_limit(120s)
   tiles = [world.tile(1), world.tile(2)]
   tab = open_tab("/")
   tab.store(:unsent, "notebook", json.encode(world.notebook()))
@@ -97,7 +96,7 @@ test "the sheet and the obstacle's page show what a plain model does" (world: Wo
   expect tab.texts(css(".lane strong")) == tiles.map(tile => Text(tile.status.label))
 
   for (address, bounds) in [("/", ".bounds"), ("/obstacles/1", ".figure")] {
-    tab.visit(address)
+    if tab.address() != address { tab.visit(address) }
     expect tab.texts(css(bounds)) == tiles.map(bounds_of)
     var shown = tab.texts(css(".conflict"))
     for index, tile in tiles {
