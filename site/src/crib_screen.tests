@@ -67,6 +67,16 @@ test "a height or margin that can't be read takes the sheet away, and isn't reme
   expect tab.count(css(".stop")) == 4
 }
 
+test "in meters, a load that's typed as 5 10 isn't taken for five feet ten" {
+  tab = open_tab("/settings")
+  tab.type("Units", "Meters")
+  tab.click("Crib sheet")
+  tab.type("Load height", "5 10")
+  expect tab.texts(css(".sign h2")) == []
+  tab.type("Load height", "5.10")
+  expect tab.texts(css(".need strong")) == ["5.26 m"]
+}
+
 test "the outlined lane is the one to take, and the printout names the load" {
   tab = open_tab("/")
   expect tab.texts(css(".lane.picked .lane-head > :first-child"))
