@@ -34,6 +34,20 @@ test "a height that's unclear or absurd is refused" {
   }
 }
 
+test "figures that name no unit are read in the notebook's units, or else refused" {
+  gap = each(" ", "-", " - ", ".", ",")
+  for (units, large, small) in [(Units.feet, foot, inch), (:meters, meter, centimeter)] {
+    for whole in 0..=max_height / large {
+      for part in 0..large / small {
+        text = "{whole}{gap}{part.zero_pad(2)}"
+        meant = whole * large + part * small
+        expect (read_height(text, units) else meant) == meant
+        expect (read_margin(text, units) else meant) == meant
+      }
+    }
+  }
+}
+
 test "a bare margin is in inches or centimeters" {
   expect read_margin("6", :feet) == 1524
   expect read_margin("1'", :feet) == 3048
