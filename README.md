@@ -17,7 +17,8 @@ The first visit opens a made-up example. **Start my own notebook** empties it. T
 
 1. **Routes:** name a route, and list what it passes under.
 2. **Trips:** after each run, log the pole's height, the lanes that it cleared or touched, and any
-   measurements or repaving. Heights can be typed as `15' 6"`, `15 6` or `4.72 m`.
+   measurements or repaving. Heights can be typed as `15' 6"`, `15 6` or `4.72 m`. In a notebook
+   that's kept in meters, `5 10` is refused, since it could be either.
 3. **Crib sheet:** enter a load and a margin to get the lane to take at each obstacle. It prints.
 4. **Obstacles** shows how each lane's bounds narrowed, and which evidence is stale. **Settings** has
    the units, the age limits and backups. Opening a backup replaces the notebook, and doesn't merge.

@@ -70,14 +70,14 @@ pub fn Units.show_exactly(self, length: Length) -> Text { @exact_for(length).sho
 pub fn read_height(text: Str, units: Units) -> Height? {
   claim never panics
 
-  Height.of(try read_length(text, if units == :feet { "'" } else { "m" }))
+  Height.of(try read_length(text, units, if units == :feet { "'" } else { "m" }))
 }
 
 // Reads a margin. A bare number is in inches or centimeters.
 pub fn read_margin(text: Str, units: Units) -> Margin? {
   claim never panics
 
-  Margin.of(try read_length(text, if units == :feet { "\"" } else { "cm" }))
+  Margin.of(try read_length(text, units, if units == :feet { "\"" } else { "cm" }))
 }
 
 // Longer spellings come before the shorter ones that they contain.
@@ -87,14 +87,19 @@ const spellings: [(Str, Str)] = [
   ("''", "\""), (",", "."),
 ]
 
-fn read_length(typed: Str, usual_unit: Str) -> Int? {
+fn read_length(typed: Str, units: Units, usual_unit: Str) -> Int? {
   var text = typed.trim().lower_ascii()
   for (spelling, mark) in spellings { text = text.replace(spelling, mark) }
   if text.bytes.all(byte => byte is '0'..='9' | '.') { text.add(usual_unit) }
 
   if text.strip_suffix("cm") is some(number) { return (try read_count(number)) * centimeter }
   if text.strip_suffix("m") is some(number) { return read_meters(number) }
-  read_feet_and_inches(text)
+  length = try read_feet_and_inches(text)
+
+  // Someone who works in meters may mean 5.10 m by "5 10", but can't mean 15.06 m by "15 6".
+  is_unmarked = not text.has('\'') and not text.has('"')
+  if units == :meters and is_unmarked and length / foot <= max_height / meter { return none }
+  length
 }
 
 fn read_meters(text: Str) -> Int? {
