@@ -126,3 +126,11 @@ test "a correction doesn't overwrite one that another tab has made meanwhile" {
   expect second.has_text(role(:alert), "changed in another tab")
   expect orders(first)[7] == "Go around"
 }
+
+test "a pole of 12 feet doesn't become 12 meters when another tab changes the units" {
+  (writer, other) = (open_tab("/"), open_tab("/settings"))
+  start_trip(writer, "12", ["Cleared lane 2 at Miller's Crossing"])
+  other.type("Units", "Meters")
+  writer.click("Save trip")
+  expect orders(writer)[4] == "Survey first"
+}
