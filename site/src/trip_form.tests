@@ -2,6 +2,7 @@
 import json
 import test_tabs { css, open_tab, role }
 import ./driving { log_trip, orders, start_trip }
+import ./heights { Units, foot, meter }
 import ./notebook { Notebook }
 import ./samples { bridge, trip }
 
@@ -133,4 +134,22 @@ test "a pole of 12 feet doesn't become 12 meters when another tab changes the un
   other.type("Units", "Meters")
   writer.click("Save trip")
   expect orders(writer)[4] == "Survey first"
+}
+
+test "every height in a form is saved in the units that the form asked for" {
+  (asked, size, later) = each((Units.feet, foot, Units.meters), (:meters, meter, :feet))
+  figure = each(5, 12)  // These are the least and the most that are a height in both.
+  (writer, other) = (open_tab("/"), open_tab("/settings"))
+  other.type("Units", asked.label)
+  start_trip(writer, "{figure}", [
+    "Touched lane 1 at Exit 14 sign",
+    "Add measurements at Exit 14 sign",
+  ])
+  writer.type("Measured in lane 2 at Exit 14 sign", "{figure}")
+  other.type("Units", later.label)
+  expect writer.is_visible("Read as {asked.show(figure * size)}")
+  writer.click("Save trip")
+  book = json.decode<Notebook>(writer.stored(:unsent, "notebook") else "")
+  saved = book.trips.values().last() else panic("it has trips")
+  expect saved.readings.map(it => Int(it.height)) == [figure * size, figure * size]
 }
