@@ -92,7 +92,7 @@ view Planner() {
         for choice in @routes { <option value="{Int(choice.id)}">{choice.name}</option> }
       </select>
     </label>
-    <HeightField label="Load height" text={edit @height_text}/>
+    <HeightField label="Load height" units={store.units} text={edit @height_text}/>
     <input
       type="range"
       aria-label="Try other heights"

@@ -28,9 +28,11 @@ spec fn has_findings(visit: Visit) -> Bool {
   visit.is_repaved or visit.entries.any(it => it.outcome is not none or not it.measured.is_blank())
 }
 
+// Its heights are text, so it keeps the units that it began in, even if the notebook's change.
 pub data Draft {
   id: TripId,
   day: Date?,
+  units: Units,
   title: Text = "",
   remarks: Text = "",
   pole: Text = "",
@@ -122,6 +124,7 @@ spec fn is_filled_in(visit: Visit, trip: Trip, units: Units) -> Bool {
 
 pub fn Draft.of(trip: Trip, book: Notebook) -> Draft {
   claim result.id == trip.id and result.day == trip.day and lists_each_once(result.visits)
+  claim result.units == book.settings.units
   claim if trip.pole is some(height) { result.pole == book.settings.units.show_exactly(height) }
 
   // A trip that's opened for correcting has all of its readings and repavings in the form.
@@ -134,7 +137,7 @@ pub fn Draft.of(trip: Trip, book: Notebook) -> Draft {
   claim trip.repaved.all(id => result.visits.any(visit => visit.id == id))
 
   units = book.settings.units
-  var draft = Draft { id: trip.id, day: trip.day, title: trip.title, remarks: trip.remarks }
+  var draft = Draft { id: trip.id, day: trip.day, units, title: trip.title, remarks: trip.remarks }
   draft.pole = field_text(trip.pole, units)
   ids = trip.obstacles()
   for at, id in ids {
@@ -200,9 +203,7 @@ fn field_text(height: Height?, units: Units) -> Text {
 // Whether saving this trip from an untouched form would drop or round a reading, and so might end a
 // conflict. The page writes no such trip, but a backup that was made elsewhere can hold one.
 pub fn alters_readings(trip: Trip, book: Notebook) -> Bool {
-  saved = Draft.of(trip, book).finish(book.settings.units, trip.day) catch _ {
-    return not trip.readings.is_empty()
-  }
+  saved = Draft.of(trip, book).finish(trip.day) catch _ { return not trip.readings.is_empty() }
 
   not trip.readings.all(reading => saved.readings.has(reading))
 }
@@ -258,22 +259,22 @@ spec fn is_readable(visit: Visit, pole: Height?, units: Units) -> Bool {
   }
 }
 
-pub fn Draft.finish(self, units: Units, today: Date) -> Trip {
+pub fn Draft.finish(self, today: Date) -> Trip {
   // A pass from the future would outlast any repaving that's logged before then.
   claim if succeeds { result.day <= today }
   claim if succeeds { result.id == @id and result.day == @day }
 
   // Every mark, measurement and repaving in the form reaches the trip, and nothing else does.
-  spec typed_pole = read_height(@pole, units)
+  spec typed_pole = read_height(@pole, @units)
   claim if succeeds {
-    every visit in @visits { is_recorded(visit, typed_pole, units, result.readings) }
+    every visit in @visits { is_recorded(visit, typed_pole, @units, result.readings) }
   }
 
   claim if succeeds {
     every reading in result.readings {
       @visits.any(
         visit => visit.id == reading.obstacle
-          and visit.entries.any(it => gives(it, typed_pole, units, reading))
+          and visit.entries.any(it => gives(it, typed_pole, @units, reading))
       )
     }
   }
@@ -290,11 +291,11 @@ pub fn Draft.finish(self, units: Units, today: Date) -> Trip {
       and date <= today
       and (@pole.is_blank() or typed_pole is not none)
       and @visits.any(visit => has_findings(visit))
-      and @visits.all(visit => is_readable(visit, typed_pole, units)))
+      and @visits.all(visit => is_readable(visit, typed_pole, @units)))
 
   day = @day else fail Problem.no_day
   if day > today { fail Problem.future_day }
-  pole = read_height(@pole, units)
+  pole = read_height(@pole, @units)
   if pole is none and not @pole.is_blank() { fail Problem.no_pole }
   if @visits.all(visit => visit.is_blank()) { fail Problem.nothing_found }
 
@@ -304,7 +305,7 @@ pub fn Draft.finish(self, units: Units, today: Date) -> Trip {
     title: if @title.is_blank() { "Trip" } else { @title.trim() },
     remarks: @remarks.trim(),
     pole,
-    readings: @visits.flat_map(visit => visit.readings(pole, units)),
+    readings: @visits.flat_map(visit => visit.readings(pole, @units)),
     repaved: @visits.filter(visit => visit.is_repaved).map(visit => visit.id),
   }
 }

@@ -2,7 +2,7 @@ import ./example { example_notebook }
 import ./samples { bridge, day, inches, trip }
 
 fn started() -> Draft {
-  var draft = Draft { id: TripId(5), day: day(5), title: " Day 5 ", pole: "15 6" }
+  var draft = Draft { id: TripId(5), day: day(5), units: :feet, title: " Day 5 ", pole: "15 6" }
   draft.follow([bridge(1, 2), bridge(2, 2)])
   draft
 }
@@ -12,24 +12,24 @@ test "only the lanes that were marked become readings" {
   draft.visits[0].entries[1].outcome = :pass
   draft.visits[1].entries[0].outcome = :strike
   draft.visits[1].is_repaved = true
-  expect draft.finish(:feet, day(5)) == trip(5, 186, [(1, 2, :pass), (2, 1, :strike)], repaved: [2])
+  expect draft.finish(day(5)) == trip(5, 186, [(1, 2, :pass), (2, 1, :strike)], repaved: [2])
 }
 
 test "a measurement needs no pole, but a pass does" {
   var draft = Draft { ..started(), pole: "" }
   draft.visits[0].entries[0].measured = "16 1"
-  expect draft.finish(:feet, day(5)).readings.map(it => it.height) == [inches(193)]
+  expect draft.finish(day(5)).readings.map(it => it.height) == [inches(193)]
   draft.visits[0].entries[0].outcome = :pass
-  expect draft.finish(:feet, day(5)) fails :no_pole
+  expect draft.finish(day(5)) fails :no_pole
 }
 
 test "an unfinished draft says what it lacks" {
   var draft = started()
-  expect draft.finish(:feet, day(5)) fails :nothing_found
-  expect draft.finish(:feet, day(4)) fails :future_day
-  expect Draft { ..draft, day: none }.finish(:feet, day(5)) fails :no_day
+  expect draft.finish(day(5)) fails :nothing_found
+  expect draft.finish(day(4)) fails :future_day
+  expect Draft { ..draft, day: none }.finish(day(5)) fails :no_day
   draft.visits[1].entries[1].measured = "low"
-  expect draft.finish(:feet, day(5)) fails :unreadable_measurement("Bridge 2", 2)
+  expect draft.finish(day(5)) fails :unreadable_measurement("Bridge 2", 2)
 }
 
 test "changing the route keeps what was marked" {
@@ -44,7 +44,7 @@ test "opening a trip and saving it changes nothing, in either units" (units: Uni
   var book = example_notebook(day(600))
   book.settings.units = units
   for _, logged in book.trips {
-    saved = Draft.of(logged, book).finish(units, day(600))
+    saved = Draft.of(logged, book).finish(day(600))
     expect Trip { ..saved, readings: logged.readings } == logged
     expect not alters_readings(logged, book)
     expect saved.readings.size == logged.readings.size
@@ -83,7 +83,7 @@ test "saving any trip again loses no warning and raises no figure" (
 
   logged = Trip { ..trip(5, 186, [], repaved: [2]), pole, readings }
   book = holding(logged, units)
-  saved = Draft.of(logged, book).finish(units, day(5)) catch _ {
+  saved = Draft.of(logged, book).finish(day(5)) catch _ {
     // Under five feet, a height can round down to one that has to be typed again.
     expect units == :feet and (pole < inches(60) or readings.any(it => it.height < inches(60)))
     return

@@ -24,7 +24,7 @@ view NewTrip(route: Int? = none, obstacle: Int? = none) at "/trips/new" in Frame
 }
 
 fn new_draft(id: TripId, route: Int?, obstacle: Int?) -> Draft {
-  var draft = Draft { id, day: store.today }
+  var draft = Draft { id, day: store.today, units: store.units }
   if obstacle is some(number) and store.book.obstacles.get(ObstacleId(number)) is some(found) {
     draft.title = "Visit to {found.name}"
     draft.add(found)
@@ -78,7 +78,7 @@ view TripForm(start: Draft) {
       return
     }
 
-    trip = @draft.finish(store.units, store.today) catch lack {
+    trip = @draft.finish(store.today) catch lack {
       @problem = lack.message()
       return
     }
@@ -95,7 +95,7 @@ view TripForm(start: Draft) {
   <form on.submit={save()}>
     <div class="facts">
       <label>"Date" <input type="date" value={edit @draft.day}/></label>
-      <HeightField label="Pole height" text={edit @draft.pole}/>
+      <HeightField label="Pole height" units={@draft.units} text={edit @draft.pole}/>
       <label>"Name of trip" <input value={edit @draft.title}/></label>
     </div>
     <Pickers draft={edit @draft}/>
@@ -107,7 +107,7 @@ view TripForm(start: Draft) {
       </p>
       <ul class="visits">
         for index, visit in @draft.visits key visit.id {
-          <VisitRow visit={edit @draft.visits[index]}/>
+          <VisitRow visit={edit @draft.visits[index]} units={@draft.units}/>
         }
       </ul>
     }

@@ -2,10 +2,10 @@
 import icons { Icon }
 import ./draft { Entry, Visit }
 import ./evidence { Kind }
+import ./heights { Units }
 import ./marks { StructureIcon }
-import ./store
 
-pub view VisitRow(edit visit: Visit) {
+pub view VisitRow(edit visit: Visit, units: Units) {
   var is_measuring = @visit.entries.any(entry => not entry.measured.is_blank())
 
   live name = @visit.obstacle.name
@@ -17,7 +17,7 @@ pub view VisitRow(edit visit: Visit) {
     </div>
     <div class="entries">
       for index, entry in @visit.entries key entry.lane {
-        <LaneEntry entry={edit @visit.entries[index]} name={@name} is_measuring={@is_measuring}/>
+        <LaneEntry entry={edit @visit.entries[index]} name={@name} units={units} is_measuring={@is_measuring}/>
       }
     </div>
     <div class="extras">
@@ -48,7 +48,7 @@ pub view VisitRow(edit visit: Visit) {
   </li>
 }
 
-view LaneEntry(edit entry: Entry, name: Str, is_measuring: Bool) {
+view LaneEntry(edit entry: Entry, name: Str, units: Units, is_measuring: Bool) {
   <div class="entry">
     <span>"Lane {@entry.lane}"</span>
     <div class="outcomes">
@@ -69,7 +69,7 @@ view LaneEntry(edit entry: Entry, name: Str, is_measuring: Bool) {
         autocomplete="off"
         aria-label="Measured in lane {@entry.lane} at {name}"
         placeholder={
-          if store.units == :feet { "Measured, as 15' 6\"" } else { "Measured, as 4.70" }
+          if units == :feet { "Measured, as 15' 6\"" } else { "Measured, as 4.70" }
         }
         value={edit @entry.measured}
       />
