@@ -1,0 +1,66 @@
+import test_tabs { BrowserTab, css, open_tab, role }
+
+with test_tabs
+
+fn saved(tab: BrowserTab) -> Text { tab.stored(:unsent, storage_key) else "" }
+
+// A tab that's frozen in the background doesn't hear what the others save.
+fn miss_change(tab: BrowserTab, address: Str, steps: fn(BrowserTab)) {
+  other = open_tab(address, browser: "other")
+  steps(other)
+  tab.store(:unsent, storage_key, saved(other), is_heard: false)
+}
+
+test "renaming an obstacle doesn't undo another tab's change to it" {
+  (first, second) = (open_tab("/obstacles/3"), open_tab("/obstacles/3"))
+  for tab in [first, second] { tab.click("Edit") }
+  first.type("Kind of obstacle", "Wire")
+  second.type("Name", "Union crossing")
+  for tab in [first, second] { tab.click("Save obstacle") }
+  expect first.texts(css("hgroup p")) == ["Wire · Hwy 9 north, mile 6.8"]
+  expect second.has_text(role(:alert), "changed in another tab")
+}
+
+test "a tab that's behind doesn't take a stop off a route" {
+  (name, picker) =
+    (css(".route:first-child .heading input"), css(".route:first-child [role=combobox]"))
+  tab = open_tab("/routes")
+  miss_change(tab, "/routes", other => {
+    other.type(picker, "quarry")
+    other.press("enter")
+  })
+
+  tab.type(name, "Millbrook")
+  tab.press("enter")
+  expect tab.texts(css(".route:first-child .titled span")).last() == "Quarry conveyor"
+  expect tab.has_text(css(".toast"), "changed in another tab")
+  tab.type(name, "Millbrook")
+  tab.press("enter")
+  expect tab.is_visible("Take Quarry conveyor off Millbrook")
+}
+
+test "a tab that's behind doesn't erase a strike" {
+  tab = open_tab("/trips/18")
+  miss_change(tab, "/trips/18", other => {
+    other.click("Touched lane 1 at Ridge Road power line")
+    other.click("Save trip")
+  })
+
+  before = saved(tab)
+  tab.type("Remarks", "Windy")
+  tab.click("Save trip")
+  expect saved(tab) == before
+  expect tab.has_text(role(:alert), "changed in another tab")
+}
+
+test "a tab that's behind doesn't put an age limit back" {
+  limit = "Days until a wire or signal goes stale"
+  tab = open_tab("/settings")
+  miss_change(tab, "/settings", other => {
+    other.type(limit, "30")
+    other.press("enter")
+  })
+
+  tab.type("Units", "Meters")
+  expect (tab.value("Units"), tab.value(limit)) == ("meters", "30")
+}
