@@ -49,8 +49,10 @@ pub table Refusal | message: Str {
   place_is_gone   | "An obstacle or a lane in this has since been removed."
 }
 
-// Each `save` adds a record, or replaces the one that has its id.
-pub fn Notebook.save_obstacle(edit self, obstacle: Obstacle) {
+// Each `save` adds a record, or replaces `seen`, which is that record as the screen last had it. So
+// nobody saves over a change that they haven't seen.
+pub fn Notebook.save_obstacle(edit self, obstacle: Obstacle, seen: Obstacle? = none) {
+  claim if succeeds { (old @obstacles).get(obstacle.id) == seen }
   claim if succeeds { @obstacles.get(obstacle.id) == obstacle } else { identical(self, old self) }
   claim identical(@trips, old @trips)
   claim every id: ObstacleId {
@@ -69,7 +71,8 @@ pub fn Notebook.save_obstacle(edit self, obstacle: Obstacle) {
   @obstacles[obstacle.id] = obstacle
 }
 
-pub fn Notebook.save_route(edit self, route: Route) {
+pub fn Notebook.save_route(edit self, route: Route, seen: Route? = none) {
+  claim if succeeds { (old @routes).get(route.id) == seen }
   claim if succeeds { @routes.get(route.id) == route } else { identical(self, old self) }
   claim every id: RouteId { id == route.id or @routes.get(id) == (old @routes).get(id) }
   claim succeeds == route.stops.all(id => (old @obstacles).has(id))
@@ -103,7 +106,8 @@ pub fn Notebook.extend_route(edit self, id: RouteId, stops: [ObstacleId]) {
   @save_route(route)
 }
 
-pub fn Notebook.save_trip(edit self, trip: Trip) {
+pub fn Notebook.save_trip(edit self, trip: Trip, seen: Trip? = none) {
+  claim if succeeds { (old @trips).get(trip.id) == seen }
   claim if succeeds { @trips.get(trip.id) == trip } else { identical(self, old self) }
   claim every id, other in old @trips { id == trip.id or @trips.get(id) == other }
   claim every id, _ in @trips { id == trip.id or (old @trips).has(id) }
