@@ -29,7 +29,7 @@ claim never uses Notebook.remove_obstacle except [store.remove_obstacle]
 claim never uses Notebook.remove_route except [store.remove_route]
 
 // What's saved is the trip that a form gave, untouched.
-claim before store.save_trip(trip, _) { Draft.finish returned trip }
+claim before store.save_trip(trip, _, _) { Draft.finish returned trip }
 
 view Lost(error: CallError) at else in Frame {
   <title>"Not found · Bridge Clearance Notebook"</title>

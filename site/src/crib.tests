@@ -55,7 +55,7 @@ test "in a new notebook, a pass is fresh for 365 days, or 180 under a wire or a 
     (:signal, 180),
   ] {
     var book = three_bridges([trip(0, 190, [(1, 1, :pass)])])
-    book.save_obstacle(Obstacle { ..bridge(1, 1), structure })
+    book.save_obstacle(Obstacle { ..bridge(1, 1), structure }, seen: bridge(1, 2))
     doubts = [-1, 0, limit, limit + 1].map(today => {
       sheet(book, route([1]), load, day(today))[0].calls[0].doubt
     })

@@ -47,22 +47,25 @@ fn has_place_for(obstacles: Map<ObstacleId, Obstacle>, trip: Trip) -> Bool {
 pub table Refusal | message: Str {
   lane_has_notes  | "A lane that has notes can't be removed."
   place_is_gone   | "An obstacle or a lane in this has since been removed."
+  is_outdated     | "This has been changed in another tab. Start again from what's saved now."
 }
 
 // Each `save` adds a record, or replaces `seen`, which is that record as the screen last had it. So
 // nobody saves over a change that they haven't seen.
-pub fn Notebook.save_obstacle(edit self, obstacle: Obstacle, seen: Obstacle? = none) {
-  claim if succeeds { (old @obstacles).get(obstacle.id) == seen }
+pub fn Notebook.save_obstacle(edit self, obstacle: Obstacle, seen: read Obstacle? = none) {
   claim if succeeds { @obstacles.get(obstacle.id) == obstacle } else { identical(self, old self) }
   claim identical(@trips, old @trips)
   claim every id: ObstacleId {
     id == obstacle.id or @obstacles.get(id) == (old @obstacles).get(id)
   }
 
-  claim fails == any _, trip in old @trips {
+  spec loses_notes = any _, trip in old @trips {
     trip.readings.any(it => it.obstacle == obstacle.id and it.lane > obstacle.lanes)
   }
 
+  claim succeeds == ((old @obstacles).get(obstacle.id) == seen and not loses_notes)
+
+  if @obstacles.get(obstacle.id) != seen { fail Refusal.is_outdated }
   is_cut_off = @trips.any((_, trip) => {
     trip.readings.any(reading => reading.obstacle == obstacle.id and reading.lane > obstacle.lanes)
   })
@@ -71,12 +74,13 @@ pub fn Notebook.save_obstacle(edit self, obstacle: Obstacle, seen: Obstacle? = n
   @obstacles[obstacle.id] = obstacle
 }
 
-pub fn Notebook.save_route(edit self, route: Route, seen: Route? = none) {
-  claim if succeeds { (old @routes).get(route.id) == seen }
+pub fn Notebook.save_route(edit self, route: Route, seen: read Route? = none) {
   claim if succeeds { @routes.get(route.id) == route } else { identical(self, old self) }
   claim every id: RouteId { id == route.id or @routes.get(id) == (old @routes).get(id) }
-  claim succeeds == route.stops.all(id => (old @obstacles).has(id))
+  claim succeeds
+    == ((old @routes).get(route.id) == seen and route.stops.all(id => (old @obstacles).has(id)))
 
+  if @routes.get(route.id) != seen { fail Refusal.is_outdated }
   if not has_stops(@obstacles, route) { fail Refusal.place_is_gone }
   @routes[route.id] = route
 }
@@ -94,7 +98,8 @@ pub fn Notebook.extend_route(edit self, id: RouteId, stops: [ObstacleId]) {
       and stops.all(stop => after.stops.has(stop))
   }
 
-  var route = @routes.get(id) else return
+  seen = copy (@routes.get(id) else return)
+  var route = seen
   spec before = route.stops
   for at, stop in stops {
     invariant route.stops.size >= before.size and route.stops[..before.size] == before
@@ -103,21 +108,21 @@ pub fn Notebook.extend_route(edit self, id: RouteId, stops: [ObstacleId]) {
     route = route.including(stop, route.stops.size)
   }
 
-  @save_route(route)
+  @save_route(route, seen: seen)
 }
 
-pub fn Notebook.save_trip(edit self, trip: Trip, seen: Trip? = none) {
-  claim if succeeds { (old @trips).get(trip.id) == seen }
+pub fn Notebook.save_trip(edit self, trip: Trip, seen: read Trip? = none) {
   claim if succeeds { @trips.get(trip.id) == trip } else { identical(self, old self) }
   claim every id, other in old @trips { id == trip.id or @trips.get(id) == other }
   claim every id, _ in @trips { id == trip.id or (old @trips).has(id) }
 
-  // A trip is refused only if it names a place that isn't there.
-  claim succeeds
-    == (trip.repaved.all(id => (old @obstacles).has(id)) and trip.readings.all(it => {
-      (old @obstacles).get(it.obstacle) is some(over) and it.lane <= over.lanes
-    }))
+  spec has_places = trip.repaved.all(id => (old @obstacles).has(id)) and trip.readings.all(it => {
+    (old @obstacles).get(it.obstacle) is some(over) and it.lane <= over.lanes
+  })
 
+  claim succeeds == ((old @trips).get(trip.id) == seen and has_places)
+
+  if @trips.get(trip.id) != seen { fail Refusal.is_outdated }
   if not has_place_for(@obstacles, trip) { fail Refusal.place_is_gone }
   @trips[trip.id] = trip
 }

@@ -19,17 +19,19 @@ test "a lane's evidence has its own notes, and its obstacle's repavings" {
 
 test "saving a trip again corrects it" {
   var book = two_bridges()
-  book.save_trip(trip(1, 188, [(1, 1, :strike)]))
+  seen: Trip? = book.trips.get(TripId(1))
+  book.save_trip(trip(1, 188, [(1, 1, :strike)]), seen: seen)
+  expect book.save_trip(trip(1, 188, []), seen: seen) fails :is_outdated
   expect book.evidence(ObstacleId(1), 1).notes == [note(:strike, 188, 1)]
 }
 
 test "nothing can name a lane or an obstacle that isn't there" {
   var book = two_bridges()
-  expect book.save_obstacle(bridge(1, 1)) fails :lane_has_notes
+  expect book.save_obstacle(bridge(1, 1), seen: bridge(1, 2)) fails :lane_has_notes
   expect book.save_trip(trip(3, 190, [(1, 3, :pass)])) fails :place_is_gone
   expect book.save_trip(trip(3, 190, [], repaved: [3])) fails :place_is_gone
-  expect book.save_route(route([1, 3])) fails :place_is_gone
-  book.save_obstacle(bridge(2, 1))
+  expect book.save_route(route([1, 3]), seen: route([2, 1])) fails :place_is_gone
+  book.save_obstacle(bridge(2, 1), seen: bridge(2, 2))
 }
 
 test "removing an obstacle takes its notes and its stops, and nobody else's" {

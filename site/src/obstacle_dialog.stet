@@ -9,9 +9,10 @@ pub fn blank(name: Str) -> Obstacle {
 
 pub view ObstacleDialog(start: Obstacle, on.save: Obstacle, on.close) {
   var obstacle = start
+  var as_opened: Obstacle? = store.book.obstacles.get(start.id)
   var problem: Text? = none
 
-  live heading = if store.book.obstacles.has(start.id) { "Edit obstacle" } else { "New obstacle" }
+  live heading = if @as_opened is none { "New obstacle" } else { "Edit obstacle" }
 
   fn save() {
     if @obstacle.name.is_blank() {
@@ -20,7 +21,7 @@ pub view ObstacleDialog(start: Obstacle, on.save: Obstacle, on.close) {
     }
 
     tidy = Obstacle { ..@obstacle, name: @obstacle.name.trim(), place: @obstacle.place.trim() }
-    store.save_obstacle(tidy) catch refusal {
+    store.save_obstacle(tidy, @as_opened) catch refusal {
       @problem = refusal.message
       return
     }

@@ -13,7 +13,7 @@ view RoutesScreen() at "/routes" in Frame {
   var name = ""
 
   fn add_route() {
-    save(Route { id: RouteId(store.new_id()), name: @name.trim(), stops: [] })
+    save(Route { id: RouteId(store.new_id()), name: @name.trim(), stops: [] }, none)
     @name = ""
   }
 
@@ -40,7 +40,7 @@ view RouteCard(route: Route) {
   fn reorder(move: sortable.Move<ObstacleId>) {
     var stops = route.stops
     move.apply(edit stops, id => id)
-    save(Route { ..route, stops })
+    save(Route { ..route, stops }, route)
   }
 
   <article class="route panel" aria-label={route.name}>
@@ -48,7 +48,7 @@ view RouteCard(route: Route) {
       <input
         aria-label="Name of {route.name}"
         value={route.name}
-        on.change={if not value.is_blank() { save(Route { ..route, name: value.trim() }) }}
+        on.change={if not value.is_blank() { save(Route { ..route, name: value.trim() }, route) }}
       />
       <button
         class="ghost icon"
@@ -81,22 +81,30 @@ view RouteCard(route: Route) {
     </Sortable>
     <ObstaclePicker
       listed={route.stops}
-      on.pick={save(route.including(value.id, route.stops.size))}
+      on.pick={save(route.including(value.id, route.stops.size), route)}
     />
   </article>
 }
 
-fn save(route: Route) {
-  store.save_route(route) catch refusal { toasts.show(refusal.message, kind: :error) }
+// Returns false if it was refused.
+fn save(route: Route, seen: read Route?) -> ignorable Bool {
+  store.save_route(route, seen) catch refusal {
+    toasts.show(refusal.message, kind: :error)
+    return false
+  }
+
+  true
 }
 
 action take_off(route: Route, obstacle: Obstacle) {
   overlap if running
 
   place = route.stops.find(obstacle.id) else return
-  save(route.without(obstacle.id))
+  if not save(route.without(obstacle.id), route) { return }
   if not await toasts.show_with_button("{obstacle.name} is off {route.name}.", "Undo") { return }
 
   // The route may have changed again while the toast was up.
-  if store.book.routes.get(route.id) is some(latest) { save(latest.including(obstacle.id, place)) }
+  if store.book.routes.get(route.id) is some(latest) {
+    save(latest.including(obstacle.id, place), latest)
+  }
 }

@@ -22,10 +22,7 @@ view Preferences(settings: Settings) {
     <h2>"Heights and ages"</h2>
     <label>
       "Units"
-      <select
-        value={settings.units}
-        on.change={store.save_settings(Settings { ..settings, units: value })}
-      >
+      <select value={settings.units} on.change={store.change_settings(it => it.units = value)}>
         for units in Units.all { <option value={units.name}>{units.label}</option> }
       </select>
     </label>
@@ -34,7 +31,7 @@ view Preferences(settings: Settings) {
       <input
         inputmode="numeric"
         value={settings.rigid_days}
-        on.change={store.save_settings(Settings { ..settings, rigid_days: value })}
+        on.change={store.change_settings(it => it.rigid_days = value)}
       />
     </label>
     <label>
@@ -42,7 +39,7 @@ view Preferences(settings: Settings) {
       <input
         inputmode="numeric"
         value={settings.sagging_days}
-        on.change={store.save_settings(Settings { ..settings, sagging_days: value })}
+        on.change={store.change_settings(it => it.sagging_days = value)}
       />
     </label>
   </section>

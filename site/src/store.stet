@@ -33,16 +33,20 @@ task follow_calendar {
 pub fn new_id() -> Int { Random.below(1_000_000_000_000) }
 
 // If a route is given, any of the trip's obstacles that it lacks are added to it.
-pub fn save_trip(trip: Trip, route: RouteId?) {
+pub fn save_trip(trip: Trip, seen: read Trip?, route: RouteId?) {
   @slot.change(book => {
-    book.save_trip(trip)
+    book.save_trip(trip, seen: seen)
     if route is some(id) { book.extend_route(id, trip.obstacles()) }
   })
 }
 
-pub fn save_obstacle(obstacle: Obstacle) { @slot.change(book => book.save_obstacle(obstacle)) }
+pub fn save_obstacle(obstacle: Obstacle, seen: read Obstacle?) {
+  @slot.change(book => book.save_obstacle(obstacle, seen: seen))
+}
 
-pub fn save_route(route: Route) { @slot.change(book => book.save_route(route)) }
+pub fn save_route(route: Route, seen: read Route?) {
+  @slot.change(book => book.save_route(route, seen: seen))
+}
 
 pub fn remove_trip(id: TripId) { @slot.change(book => book.remove_trip(id)) }
 
@@ -50,7 +54,9 @@ pub fn remove_obstacle(id: ObstacleId) { @slot.change(book => book.remove_obstac
 
 pub fn remove_route(id: RouteId) { @slot.change(book => book.remove_route(id)) }
 
-pub fn save_settings(settings: Settings) { @slot.change(book => book.settings = settings) }
+pub fn change_settings(change: pure fn(edit Settings)) {
+  @slot.change(book => change(edit book.settings))
+}
 
 pub fn replace_notebook(book: Notebook) { @slot.set(book) }
 

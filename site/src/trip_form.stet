@@ -72,18 +72,13 @@ view TripForm(start: Draft) {
   }
 
   fn save() {
-    // Saving over another tab's correction could erase a strike.
-    if store.book.trips.get(start.id) != @as_opened {
-      @problem = "This trip has been changed in another tab. Cancel, and open it again."
-      return
-    }
-
     trip = @draft.finish(store.today) catch lack {
       @problem = lack.message()
       return
     }
 
-    store.save_trip(trip, if @adds_strays { @draft.route } else { none }) catch refusal {
+    route = if @adds_strays { @draft.route } else { none }
+    store.save_trip(trip, @as_opened, route) catch refusal {
       @problem = refusal.message
       return
     }

@@ -17,7 +17,12 @@ pub view VisitRow(edit visit: Visit, units: Units) {
     </div>
     <div class="entries">
       for index, entry in @visit.entries key entry.lane {
-        <LaneEntry entry={edit @visit.entries[index]} name={@name} units={units} is_measuring={@is_measuring}/>
+        <LaneEntry
+          entry={edit @visit.entries[index]}
+          name={@name}
+          units={units}
+          is_measuring={@is_measuring}
+        />
       }
     </div>
     <div class="extras">
@@ -68,9 +73,7 @@ view LaneEntry(edit entry: Entry, name: Str, units: Units, is_measuring: Bool) {
       <input
         autocomplete="off"
         aria-label="Measured in lane {@entry.lane} at {name}"
-        placeholder={
-          if units == :feet { "Measured, as 15' 6\"" } else { "Measured, as 4.70" }
-        }
+        placeholder={if units == :feet { "Measured, as 15' 6\"" } else { "Measured, as 4.70" }}
         value={edit @entry.measured}
       />
     }
