@@ -4,7 +4,7 @@ import test_tabs { css, open_tab, role }
 import ./driving { log_trip, orders, start_trip }
 import ./heights { Units, foot, meter }
 import ./notebook { Notebook }
-import ./samples { bridge, trip }
+import ./samples { bridge, route, trip }
 
 with test_tabs
 
@@ -95,6 +95,21 @@ test "the form warns before it drops a pass that the same trip's strike contradi
   expect tab.has_text(role(:alert), "may take a conflict off the record")
   tab.visit("/trips/2")
   expect tab.is_visible("Save trip") and not tab.is_visible(role(:alert))
+}
+
+test "adding a remark keeps a conflict between two notes of that trip" {
+  var book = Notebook()
+  book.save_obstacle(bridge(1, 1))
+  book.save_route(route([1]))
+  book.save_trip(trip(400, 186, [(1, 1, :pass)]))
+  book.save_trip(trip(401, 190, [(1, 1, :pass), (1, 1, :strike)]))
+  tab = open_tab("/")
+  tab.store(:unsent, "notebook", json.encode(book))
+  expect orders(tab) == ["Recheck lane 1"]
+  tab.visit("/trips/401")
+  tab.type("Remarks", "Windy")
+  tab.click("Save trip")
+  expect orders(tab) == ["Recheck lane 1"] and tab.count(css(".conflict")) == 1
 }
 
 test "leaving a half-written trip asks first" {
