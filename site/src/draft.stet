@@ -90,16 +90,11 @@ pub fn Draft.add(edit self, obstacle: Obstacle) {
   if not @visits.any(visit => visit.id == obstacle.id) { @visits.push(Visit(obstacle)) }
 }
 
-// Whether this lane of the form shows the reading, or a worse one from the same trip.
-spec fn shows(entry: Entry, trip: Trip, units: Units, reading: Reading) -> Bool {
+// Whether this lane of the form shows the reading.
+spec fn shows(entry: Entry, units: Units, reading: Reading) -> Bool {
   entry.lane == reading.lane and match reading.kind {
-    :strike => entry.outcome == Kind.strike
-    :pass => entry.outcome is not none
-    :measurement => trip.readings.any(it => {
-      (it.obstacle, it.lane, it.kind) == (reading.obstacle, reading.lane, reading.kind)
-        and it.height <= reading.height
-        and entry.measured == units.show_exactly(it.height)
-    })
+    :pass | :strike => entry.outcome == reading.kind
+    :measurement => entry.measured == units.show_exactly(reading.height)
   }
 }
 
@@ -108,7 +103,7 @@ spec fn shows(entry: Entry, trip: Trip, units: Units, reading: Reading) -> Bool 
 spec fn is_filled_in(visit: Visit, trip: Trip, units: Units) -> Bool {
   has_all = every reading in trip.readings {
     if reading.obstacle == visit.id and reading.lane <= visit.obstacle.lanes {
-      visit.entries.any(entry => shows(entry, trip, units, reading))
+      visit.entries.any(entry => shows(entry, units, reading))
     }
   }
 
@@ -162,7 +157,7 @@ pub fn Draft.of(trip: Trip, book: Notebook) -> Draft {
     visit.entries = visit.obstacle.lane_numbers().map(lane => entry_of(here, lane, units))
     prove every reading in here {
       if reading.lane <= visit.obstacle.lanes {
-        shows(visit.entries[reading.lane - 1], trip, units, reading)
+        shows(visit.entries[reading.lane - 1], units, reading)
       }
     }
 

@@ -71,7 +71,7 @@ test "a trip that the form would drop or round a reading of is noticed" {
 type Small = Int where 1 <= it <= 2
 data Finding { obstacle: Small, lane: Small, kind: Kind, measured: Height }
 
-test "saving any trip again loses no warning and raises no figure" (
+test "saving any trip again keeps every reading exactly" (
   pole: Height,
   findings: List<Finding>,
   units: Units,
@@ -83,20 +83,9 @@ test "saving any trip again loses no warning and raises no figure" (
 
   logged = Trip { ..trip(5, 186, [], repaved: [2]), pole, readings }
   book = holding(logged, units)
-  saved = Draft.of(logged, book).finish(day(5)) catch _ {
-    // Under five feet, a height can round down to one that has to be typed again.
-    expect units == :feet and (pole < inches(60) or readings.any(it => it.height < inches(60)))
-    return
+  saved = Draft.of(logged, book).finish(day(5))
+  expect Trip { ..saved, readings } == logged
+  for reading in readings + saved.readings {
+    expect saved.readings.count(it => it == reading) == readings.count(it => it == reading)
   }
-
-  expect saved.repaved == logged.repaved
-  for reading in readings.filter(it => it.kind != :pass) {
-    expect saved.readings.any(it => is_no_higher(it, reading))
-  }
-
-  for reading in saved.readings { expect readings.any(it => is_no_higher(reading, it)) }
-}
-
-fn is_no_higher(saved: Reading, logged: Reading) -> Bool {
-  Reading { ..saved, height: logged.height } == logged and saved.height <= logged.height
 }
