@@ -48,8 +48,8 @@ Where the brief is silent, the page takes the safer reading. These are the owner
 - Lanes count from the driver's left, and each direction of travel is its own obstacle.
 - A trip can't be dated in the future. Between feet and meters, evidence is shown rounded down and
   the height that's needed rounded up, and comparisons are exact.
-- A backup that was made elsewhere can hold what the form can't, such as a pass and a strike in one
-  lane on one trip. Correcting that trip keeps the worse note and rounds down, and the form warns first.
+- A backup that was made elsewhere can have several notes for one lane on one trip, such as a pass and
+  a strike. That trip's form lists the lane again for each, and keeps every height exactly.
 
 ## What's proved
 
@@ -87,9 +87,8 @@ applies them.
 - A trip has every mark, measurement and repaving in its form, and no others. A form is refused just
   if it's empty, undated, dated in the future, or lacks a height that can be read. These claims take
   the reading of a typed height as given, and prove only that it can't panic.
-- A trip that's reopened has all of its strikes and repavings in the form, and each lane's pass and
-  lowest measurement, unless a strike stands in place of that pass. Changing the route or adding an
-  obstacle keeps what's been marked or measured.
+- A trip that's reopened has all of its passes, strikes, measurements and repavings in the form, and no
+  others. Changing the route or adding an obstacle keeps what's been marked or measured.
 - Saving or deleting one thing leaves the other trips, obstacles and routes as they were. Deleting an
   obstacle takes out only its own readings, repavings and stops.
 - No route or trip names an obstacle or a lane that isn't there. That's proved of each change, and
@@ -111,7 +110,7 @@ The proofs stop at the values that the screens are given. These are only tested:
 - That the screens pass the rules the right notebook, load and date, and that the form's buttons mark
   the right lanes.
 - Reading and writing heights as text, so also that a reopened trip keeps its figures. Every height
-  that can be typed is tried.
+  is tried.
 - The choice between equally good lanes, the reason given for a lane that isn't proven, a lane's
   history, the warning after a trip is saved, and the default limits of 365 and 180 days.
 - Saving in the browser, two tabs at once, and that a backup reads back as it was written.

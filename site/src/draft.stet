@@ -6,7 +6,7 @@ import ./notebook { Notebook }
 import ./records { Lane, Obstacle, ObstacleId, Reading, RouteId, Trip }
 
 // Nothing is assumed. A lane counts as cleared only if someone marks it so.
-pub data Entry { key lane: Lane, outcome: Kind? = none, measured: Text = "" }
+pub data Entry { lane: Lane, outcome: Kind? = none, measured: Text = "" }
 
 pub data Visit {
   key id: ObstacleId,
@@ -98,8 +98,14 @@ spec fn shows(entry: Entry, units: Units, reading: Reading) -> Bool {
   }
 }
 
-// The visit shows all that the trip found there, and no lane is marked in a way that it didn't
-// find.
+// Whether one of these readings is behind the lane's mark, and one behind its measurement.
+spec fn is_backed(entry: Entry, units: Units, readings: [Reading]) -> Bool {
+  (entry.outcome is none or readings.any(it => it.kind != :measurement and shows(entry, units, it)))
+    and (entry.measured == ""
+      or readings.any(it => it.kind == :measurement and shows(entry, units, it)))
+}
+
+// The visit shows all that the trip found there, and nothing else.
 spec fn is_filled_in(visit: Visit, trip: Trip, units: Units) -> Bool {
   has_all = every reading in trip.readings {
     if reading.obstacle == visit.id and reading.lane <= visit.obstacle.lanes {
@@ -107,13 +113,8 @@ spec fn is_filled_in(visit: Visit, trip: Trip, units: Units) -> Bool {
     }
   }
 
-  has_no_more = every entry in visit.entries {
-    entry.outcome is none
-      or trip.readings.any(
-        it => it.obstacle == visit.id and it.lane == entry.lane and entry.outcome == it.kind
-      )
-  }
-
+  here = trip.readings.filter(reading => reading.obstacle == visit.id)
+  has_no_more = visit.entries.all(entry => is_backed(entry, units, here))
   has_all and has_no_more and visit.is_repaved == trip.repaved.has(visit.id)
 }
 
@@ -154,10 +155,11 @@ pub fn Draft.of(trip: Trip, book: Notebook) -> Draft {
     invariant every index in 0..at { is_filled_in(draft.visits[index], trip, units) }
 
     here = trip.readings.filter(reading => reading.obstacle == visit.id)
-    visit.entries = visit.obstacle.lane_numbers().map(lane => entry_of(here, lane, units))
+    visit.entries = visit.obstacle.lane_numbers().flat_map(lane => entries_of(here, lane, units))
     prove every reading in here {
       if reading.lane <= visit.obstacle.lanes {
-        shows(visit.entries[reading.lane - 1], units, reading)
+        visit.obstacle.lane_numbers()[reading.lane - 1] == reading.lane
+          and visit.entries.any(entry => shows(entry, units, reading))
       }
     }
 
@@ -167,40 +169,25 @@ pub fn Draft.of(trip: Trip, book: Notebook) -> Draft {
   draft
 }
 
-// A file from elsewhere could have two readings for a lane. The form then shows the worse.
-fn entry_of(readings: [Reading], lane: Lane, units: Units) -> Entry {
-  claim result.lane == lane
+// A lane has one entry, unless a file from elsewhere has given it several marks or measurements.
+fn entries_of(readings: [Reading], lane: Lane, units: Units) -> List<Entry> {
   claim every reading in readings {
-    if reading.lane == lane {
-      match reading.kind {
-        :strike => result.outcome == Kind.strike
-        :pass => result.outcome is not none
-        :measurement => readings.any(it => {
-          it.lane == lane
-            and it.kind == :measurement
-            and it.height <= reading.height
-            and result.measured == units.show_exactly(it.height)
-        })
-      }
-    }
+    if reading.lane == lane { result.any(entry => shows(entry, units, reading)) }
   }
 
-  here = readings.filter(reading => reading.lane == lane)
-  outcome = [Kind.strike, :pass].first_where(kind => here.any(reading => reading.kind == kind))
-  lowest = here.filter(reading => reading.kind == :measurement).min_by(reading => reading.height)
-  Entry { lane, outcome, measured: field_text(lowest?.height, units) }
+  claim result.all(entry => is_backed(entry, units, readings))
+
+  marks = readings.filter(it => it.lane == lane and it.kind != :measurement)
+  figures = readings.filter(it => it.lane == lane and it.kind == :measurement)
+  List.filled_by(max(1, max(marks.size, figures.size)), index => Entry {
+    lane,
+    outcome: marks.get(index)?.kind,
+    measured: field_text(figures.get(index)?.height, units),
+  })
 }
 
 fn field_text(height: Height?, units: Units) -> Text {
   height.map(it => units.show_exactly(it)) else ""
-}
-
-// Whether saving this trip from an untouched form would drop or round a reading, and so might end a
-// conflict. The page writes no such trip, but a backup that was made elsewhere can hold one.
-pub fn alters_readings(trip: Trip, book: Notebook) -> Bool {
-  saved = Draft.of(trip, book).finish(trip.day) catch _ { return not trip.readings.is_empty() }
-
-  not trip.readings.all(reading => saved.readings.has(reading))
 }
 
 pub type Problem =

@@ -46,7 +46,6 @@ test "opening a trip and saving it changes nothing, in either units" (units: Uni
   for _, logged in book.trips {
     saved = Draft.of(logged, book).finish(day(600))
     expect Trip { ..saved, readings: logged.readings } == logged
-    expect not alters_readings(logged, book)
     expect saved.readings.size == logged.readings.size
     expect logged.readings.all(reading => saved.readings.has(reading))
   }
@@ -58,14 +57,6 @@ fn holding(logged: Trip, units: Units) -> Notebook {
   for id in 1..=2 { book.save_obstacle(bridge(id, 2)) }
   book.save_trip(logged)
   book
-}
-
-test "a trip that the form would drop or round a reading of is noticed" {
-  twice = trip(5, 186, [(1, 1, :pass), (1, 1, :strike)])
-  odd_pass = Reading { obstacle: ObstacleId(1), lane: 1, kind: :pass, height: inches(186) + 1 }
-  odd = Trip { ..twice, pole: odd_pass.height, readings: [odd_pass] }
-  expect [twice, odd, trip(5, 186, [])].map(it => alters_readings(it, holding(it, :feet)))
-    == [true, true, false]
 }
 
 type Small = Int where 1 <= it <= 2

@@ -64,11 +64,20 @@ fn Units.exact_for(self, length: Length) -> Units {
   Units.all.first_where(units => length % units.step == 0) else self
 }
 
-pub fn Units.show_exactly(self, length: Length) -> Text { @exact_for(length).show(length) }
+// A backup that was made elsewhere can have a height that's whole in neither, such as 472.45 cm.
+pub fn Units.show_exactly(self, length: Length) -> Text {
+  units = @exact_for(length)
+  if length % units.step == 0 { return units.show(length) }
+  "{length / centimeter}.{(length % centimeter).zero_pad(2)} cm"
+}
 
 // Reads a height such as 15' 6", 15 6, 15-6, 15 ft or 4.72 m. `units` is for one that names none.
 pub fn read_height(text: Str, units: Units) -> Height? {
   claim never panics
+
+  if text.strip_suffix(" cm") is some(number) and read_hundredths(number) is some(length) {
+    return Height.of(length)
+  }
 
   Height.of(try read_length(text, units, if units == :feet { "'" } else { "m" }))
 }
@@ -93,7 +102,7 @@ fn read_length(typed: Str, units: Units, usual_unit: Str) -> Int? {
   if text.bytes.all(byte => byte is '0'..='9' | '.') { text.add(usual_unit) }
 
   if text.strip_suffix("cm") is some(number) { return (try read_count(number)) * centimeter }
-  if text.strip_suffix("m") is some(number) { return read_meters(number) }
+  if text.strip_suffix("m") is some(number) { return (try read_hundredths(number)) * centimeter }
   length = try read_feet_and_inches(text)
 
   // Someone who works in meters may mean 5.10 m by "5 10", but can't mean 15.06 m by "15 6".
@@ -102,11 +111,12 @@ fn read_length(typed: Str, units: Units, usual_unit: Str) -> Int? {
   length
 }
 
-fn read_meters(text: Str) -> Int? {
+// Reads 4.7 as 470.
+fn read_hundredths(text: Str) -> Int? {
   (whole, fraction) = text.trim().cut('.')
   digits = fraction else "0"
   if digits.size is not 1..=2 { return none }
-  (try read_count(whole)) * meter + (try read_count(digits.pad_end(2, fill: '0'))) * centimeter
+  Int(try read_count(whole)) * 100 + (try read_count(digits.pad_end(2, fill: '0')))
 }
 
 // Decimal feet are refused, since 15.6 could mean 15' 6" or a little over 15' 7".

@@ -65,15 +65,14 @@ test "evidence is rounded down and a need is rounded up" {
   expect Units.meters.show(40_500) == "4.05 m"
 }
 
-test "every height that can be typed reads back from its field, in either units" {
-  for typed_in in Units.all {
-    for steps in typed_in.steps_up(min_height)..=typed_in.steps_down(max_height) {
-      height = steps * typed_in.step
-      for units in Units.all {
-        expect read_height(units.show_exactly(height), units) == height
-      }
-    }
+test "every height reads back from its field, in either units" {
+  units = each(Units.all)
+  for height in min_height..=max_height {
+    expect read_height(units.show_exactly(height), units) == height
   }
+
+  expect [47_244, 47_200, 47_245].map(height => units.show_exactly(height))
+    == [`15' 6"`, "4.72 m", "472.45 cm"]
 }
 
 test "no text makes a reader panic" (text: Text, units: Units) {

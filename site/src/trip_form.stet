@@ -5,7 +5,7 @@ import router
 import widgets/dialog
 import widgets/toasts
 import ./deleting
-import ./draft { Draft, alters_readings }
+import ./draft { Draft }
 import ./evidence { TripId }
 import ./height_field { HeightField }
 import ./frame { Frame }
@@ -44,11 +44,6 @@ view EditTrip(id: Int) at "/trips/{id}" in Frame {
         <Icon name={icons.trash}/>"Delete trip"
       </button>
     </header>
-    if alters_readings(trip, store.book) {
-      <p class="alert warning" role="alert">
-        "This trip has notes that the form can't show exactly. Saving keeps only the worse of two in a lane, and rounds heights down, which may take a conflict off the record."
-      </p>
-    }
     <TripForm start={Draft.of(trip, store.book)}/>
   } else {
     <p class="empty">"This trip isn't in the notebook."</p>

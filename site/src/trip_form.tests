@@ -85,18 +85,6 @@ test "correcting a trip replaces its notes" {
   expect orders(tab)[3..5] == ["Recheck lane 1", "Take lane 1"]
 }
 
-test "the form warns before it drops a pass that the same trip's strike contradicts" {
-  var book = Notebook()
-  book.save_obstacle(bridge(1, 1))
-  book.save_trip(trip(1, 186, [(1, 1, :pass), (1, 1, :strike)]))
-  book.save_trip(trip(2, 186, [(1, 1, :strike)]))
-  tab = open_tab("/trips/1")
-  tab.store(:unsent, "notebook", json.encode(book))
-  expect tab.has_text(role(:alert), "may take a conflict off the record")
-  tab.visit("/trips/2")
-  expect tab.is_visible("Save trip") and not tab.is_visible(role(:alert))
-}
-
 test "adding a remark keeps a conflict between two notes of that trip" {
   var book = Notebook()
   book.save_obstacle(bridge(1, 1))
@@ -107,6 +95,8 @@ test "adding a remark keeps a conflict between two notes of that trip" {
   tab.store(:unsent, "notebook", json.encode(book))
   expect orders(tab) == ["Recheck lane 1"]
   tab.visit("/trips/401")
+  expect tab.texts(css(".entry > span, .entry [aria-pressed=true]"))
+    == ["Lane 1", "Cleared", "Lane 1", "Touched"]
   tab.type("Remarks", "Windy")
   tab.click("Save trip")
   expect orders(tab) == ["Recheck lane 1"] and tab.count(css(".conflict")) == 1

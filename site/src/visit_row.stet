@@ -16,7 +16,7 @@ pub view VisitRow(edit visit: Visit, units: Units) {
       <small><StructureIcon structure={@visit.obstacle.structure}/>{@visit.obstacle.place}</small>
     </div>
     <div class="entries">
-      for index, entry in @visit.entries key entry.lane {
+      for index, _ in @visit.entries key index {
         <LaneEntry
           entry={edit @visit.entries[index]}
           name={@name}
