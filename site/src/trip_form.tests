@@ -114,6 +114,18 @@ test "leaving a half-written trip asks first" {
   expect tab.count(css("tbody tr")) == 7
 }
 
+test "a half-written trip outlasts a reload, until it's saved or discarded" {
+  mark = "Touched lane 1 at Ridge Road power line"
+  tab = open_tab("/")
+  start_trip(tab, "15 6", [mark])
+  tab.reload()
+  expect (tab.value("Pole height"), tab.attribute(mark, "aria-pressed")) == ("15 6", some("true"))
+  expect tab.has_text(css("form [role=status]"), "hasn't been saved")
+  for ending in each(["Save trip"][..], ["Cancel", "Discard"][..]) { tab.click(ending) }
+  tab.visit("/trips/new?route=1")
+  expect tab.value("Pole height") == "" and not tab.is_visible(css("form [role=status]"))
+}
+
 test "two tabs that each have a trip open both get theirs saved" {
   (first, second) = (open_tab("/"), open_tab("/"))
   start_trip(first, "15 6", ["Cleared lane 2 at Miller's Crossing"])
