@@ -1,6 +1,6 @@
 // A page test's first day is March 1, 2027.
 import json
-import test_tabs { css, open_tab, role }
+import test_tabs { BrowserTab, css, open_tab, role }
 import ./driving { log_trip, orders, start_trip }
 import ./heights { Units, foot, meter }
 import ./notebook { Notebook }
@@ -124,6 +124,49 @@ test "a half-written trip outlasts a reload, until it's saved or discarded" {
   for ending in each(["Save trip"][..], ["Cancel", "Discard"][..]) { tab.click(ending) }
   tab.visit("/trips/new?route=1")
   expect tab.value("Pole height") == "" and not tab.is_visible(css("form [role=status]"))
+}
+
+// Uses every control of the form, and gives what the notebook then shows.
+fn write_up(tab: BrowserTab, after_each_step: fn()) -> List<Text> {
+  for (field, text) in [
+    ("Route driven", "Port to Millbrook substation"),
+    ("Date", "2027-02-20"),
+    ("Pole height", "15 7"),
+    ("Name of trip", "Night run"),
+    ("Remarks", "Windy"),
+  ] {
+    tab.type(field, text)
+    after_each_step()
+  }
+
+  tab.type("Add an obstacle", "quarry")
+  tab.press("enter")
+  for control in [
+    "Touched lane 1 at Quarry conveyor",
+    css("form > label > input[type=checkbox]"),
+    "Cleared lane 2 at School footbridge",
+    "Newly repaved at Substation feeder",
+  ] {
+    after_each_step()
+    tab.click(control)
+  }
+
+  tab.click("Add measurements at Dock Road signals")
+  tab.type("Measured in lane 1 at Dock Road signals", "16 1")
+  after_each_step()
+  tab.click("Save trip")
+  ["/trips", "/obstacles", "/routes"].map(address => {
+    tab.visit(address)
+    tab.screen()
+  })
+}
+
+test "a reload at any point changes nothing that a form saves" {
+  address = each("/trips/new", "/trips/new?obstacle=3", "/trips/62")
+  (steady, reloaded) = (open_tab(address), open_tab(address, browser: "phone"))
+  expected = write_up(steady, () => {})
+  expect expected[0].contains("Night run")
+  expect write_up(reloaded, () => reloaded.reload()) == expected
 }
 
 test "two tabs that each have a trip open both get theirs saved" {
