@@ -48,6 +48,8 @@ Where the brief is silent, the page takes the safer reading. These are the owner
 - Lanes count from the driver's left, and each direction of travel is its own obstacle.
 - A trip can't be dated in the future. Between feet and meters, evidence is shown rounded down and
   the height that's needed rounded up, and comparisons are exact.
+- A half-written trip outlasts a reload, but goes with its tab. A save is refused if another tab has
+  changed that trip, obstacle or route meanwhile.
 - A backup that was made elsewhere can have several notes for one lane on one trip, such as a pass and
   a strike. That trip's form lists the lane again for each, and keeps every height exactly.
 

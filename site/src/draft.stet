@@ -1,4 +1,5 @@
 // A trip while it's being written up, and how it becomes a trip in the notebook.
+import json { Json }
 import time { Date }
 import ./evidence { Kind, TripId }
 import ./heights { Height, Units, read_height }
@@ -7,6 +8,7 @@ import ./records { Lane, Obstacle, ObstacleId, Reading, RouteId, Trip }
 
 // Nothing is assumed. A lane counts as cleared only if someone marks it so.
 pub data Entry { lane: Lane, outcome: Kind? = none, measured: Text = "" }
+Entry is Json
 
 pub data Visit {
   key id: ObstacleId,
@@ -14,6 +16,8 @@ pub data Visit {
   entries: List<Entry>,
   is_repaved: Bool = false,
 } where id == obstacle.id
+
+Visit is Json
 
 pub fn Visit.new(obstacle: Obstacle) -> Visit {
   entries = obstacle.lane_numbers().map(lane => Entry { lane })
@@ -38,7 +42,10 @@ pub data Draft {
   pole: Text = "",
   route: RouteId? = none,
   visits: List<Visit> = [],
+  adds_strays: Bool = true,
 }
+
+pub Draft is Json
 
 spec fn lists_each_once(visits: [Visit]) -> Bool { visits.all_distinct(visit => visit.id) }
 

@@ -1,7 +1,9 @@
 // The form for logging a trip, or correcting one.
 import icons { Icon }
+import json { Json }
 import locale
 import router
+import storage
 import widgets/dialog
 import widgets/toasts
 import ./deleting
@@ -50,20 +52,40 @@ view EditTrip(id: Int) at "/trips/{id}" in Frame {
   }
 }
 
+data Unsaved { draft: Draft, as_opened: Trip? }
+Unsaved is Json
+
 view TripForm(start: Draft) {
-  var draft = start
+  // A phone may reload a tab without asking, so the tab keeps what's in the form.
+  live unsaved =
+    storage.slot<Unsaved?>("form at {router.url}", none, area: :tab, shows_notice: false)
+
+  var restored = @unsaved.value
+  var draft = @restored?.draft else start
   var untouched = start
-  var as_opened: Trip? = store.book.trips.get(start.id)
-  var adds_strays = true
+  var as_opened: Trip? = if @restored is some(it) {
+    it.as_opened
+  } else {
+    store.book.trips.get(start.id)
+  }
+
   var problem: Text? = none
 
   live strays = @draft.strays(store.book).map(obstacle => obstacle.name)
   live leaving = router.hold_before_leaving(@draft != @untouched, "Leave without saving this trip?")
 
-  task forget_problem {
+  task follow_draft {
     restart on @draft
 
     @problem = none
+    @unsaved.set(
+      if @draft != @untouched { Unsaved { draft: @draft, as_opened: @as_opened } } else { none }
+    )
+  }
+
+  fn discard() {
+    @unsaved.set(none)
+    @leaving.go_on()
   }
 
   fn save() {
@@ -72,17 +94,23 @@ view TripForm(start: Draft) {
       return
     }
 
-    route = if @adds_strays { @draft.route } else { none }
+    route = if @draft.adds_strays { @draft.route } else { none }
     store.save_trip(trip, @as_opened, route) catch refusal {
       @problem = refusal.message
       return
     }
 
+    @unsaved.set(none)
     if not store.has_save_failed { announce(trip) }
     router.push("/trips")
   }
 
   <form on.submit={save()}>
+    if @restored is not none {
+      <p class="alert" role="status">
+        "This is what you had written here, and it hasn't been saved yet."
+      </p>
+    }
     <div class="facts">
       <label>"Date" <input type="date" value={edit @draft.day}/></label>
       <HeightField label="Pole height" units={@draft.units} text={edit @draft.pole}/>
@@ -103,7 +131,7 @@ view TripForm(start: Draft) {
     }
     if not @strays.is_empty() {
       <label>
-        <input type="checkbox" checked={edit @adds_strays}/>
+        <input type="checkbox" checked={edit @draft.adds_strays}/>
         "Add {locale.list(@strays)} to the end of the route, so that its crib sheets cover that too"
       </label>
     }
@@ -119,7 +147,7 @@ view TripForm(start: Draft) {
       <h2>"Leave without saving this trip?"</h2>
       <footer>
         <button autofocus on.click={@leaving.cancel()}>"Keep writing"</button>
-        <button class="danger" on.click={@leaving.go_on()}>"Discard"</button>
+        <button class="danger" on.click={discard()}>"Discard"</button>
       </footer>
     </dialog.AlertDialog>
   }

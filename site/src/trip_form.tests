@@ -120,10 +120,10 @@ test "a half-written trip outlasts a reload, until it's saved or discarded" {
   start_trip(tab, "15 6", [mark])
   tab.reload()
   expect (tab.value("Pole height"), tab.attribute(mark, "aria-pressed")) == ("15 6", some("true"))
-  expect tab.has_text(css("form [role=status]"), "hasn't been saved")
+  expect tab.has_text(css("form > [role=status]"), "hasn't been saved")
   for ending in each(["Save trip"][..], ["Cancel", "Discard"][..]) { tab.click(ending) }
   tab.visit("/trips/new?route=1")
-  expect tab.value("Pole height") == "" and not tab.is_visible(css("form [role=status]"))
+  expect tab.value("Pole height") == "" and not tab.is_visible(css("form > [role=status]"))
 }
 
 // Uses every control of the form, and gives what the notebook then shows.
