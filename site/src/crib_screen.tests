@@ -2,6 +2,8 @@
 import json
 import test_tabs { css, open_tab }
 import ./model { Tile, World }
+import ./notebook { Notebook }
+import ./samples { bridge, route, trip }
 import ./words
 
 with test_tabs
@@ -37,6 +39,20 @@ test "a conflict is shown whatever the load" {
     expect shown.starts_with(`Conflict in lane 2: cleared at 16' 2" on `)
     expect shown.contains(`, but touched at 15' 2" on `)
   }
+}
+
+test "a conflict that's open names a pass from after the repaving" {
+  var book = Notebook()
+  book.save_obstacle(bridge(1, 1))
+  book.save_route(route([1]))
+  book.save_trip(trip(0, 204, [(1, 1, :pass)]))
+  book.save_trip(trip(1, 192, [(1, 1, :pass)], repaved: [1]))
+  book.save_trip(trip(2, 190, [(1, 1, :strike)]))
+  tab = open_tab("/")
+  tab.store(:unsent, "notebook", json.encode(book))
+  expect tab.texts(css(".conflict")) == [
+    `Conflict in lane 1: cleared at 16' 0" on Jan 2, 2026, but touched at 15' 10" on Jan 3, 2026. The lower figure governs.`,
+  ]
 }
 
 test "the margin counts, to the inch" {
