@@ -122,6 +122,7 @@ fn tile_of(found: Call) -> Tile {
     clashes: found.conflicts.map(it => Clash {
       lower: it.lower.height / 254,
       higher: it.higher.map(higher => higher.height / 254),
+      quoted: it.quoted.height / 254,
       is_settled: it.is_settled,
     }),
   }

@@ -130,7 +130,7 @@ test "the sheet and the obstacle's page show what a plain model does" (world: Wo
         text = shown.remove(0)
         expect text.starts_with("Conflict in lane {index + 1}: ")
         expect text.split_text(" at ").list()[1..].map(part => Text(part.cut_text(" on ").0))
-          == [feet(clash.higher.max() else 0), feet(clash.lower)]
+          == [feet(clash.quoted), feet(clash.lower)]
         expect text.contains("repaved since") == clash.is_settled
       }
     }

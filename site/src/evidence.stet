@@ -104,8 +104,9 @@ pub fn Evidence.bracket(self) -> Bracket {
 }
 
 // A strike or a measurement, and the higher notes that it contradicts. Repaving settles a conflict
-// once it has canceled all of those, but the conflict is still shown.
-pub data Conflict { lower: Note, higher: List<Note>, is_settled: Bool }
+// once it has canceled all of those, but the conflict is still shown. `quoted` is the higher note
+// that its sentence names.
+pub data Conflict { lower: Note, higher: List<Note>, quoted: Note, is_settled: Bool }
 
 pub fn Evidence.conflicts(self) -> List<Conflict> {
   // Every strike at or below a pass is reported, whichever came first and whatever came after.
@@ -137,12 +138,18 @@ pub fn Evidence.conflicts(self) -> List<Conflict> {
       and conflict.higher.all(note => @notes.has(note) and conflict.lower.contradicts(note))
   }
 
-  @limits().map(note => @conflict_with(note)).filter(conflict => not conflict.higher.is_empty())
+  // A note that's been paved over never stands in for one that hasn't.
+  claim every conflict in result {
+    conflict.higher.has(conflict.quoted) and @is_canceled(conflict.quoted) == conflict.is_settled
+  }
+
+  @limits().filter_map(note => @conflict_with(note))
 }
 
-fn Evidence.conflict_with(self, lower: Note) -> Conflict {
+fn Evidence.conflict_with(self, lower: Note) -> Conflict? {
   higher = @notes.filter(note => lower.contradicts(note))
-  Conflict { lower, higher, is_settled: higher.all(note => @is_canceled(note)) }
+  quoted = try higher.max_by(note => note.height)
+  Conflict { lower, higher, quoted, is_settled: higher.all(note => @is_canceled(note)) }
 }
 
 // The evidence as it stood at the end of a day.

@@ -49,14 +49,15 @@ test "a strike governs over a pass, in either order and at the same height" {
     (pass, strike) = (note(:pass, 192, pass_day), note(:strike, height, strike_day))
     evidence = lane([note(:pass, 180, 1), pass, strike])
     expect bounds(evidence) == (some(180), some(height))
-    expect evidence.conflicts() == [Conflict { lower: strike, higher: [pass], is_settled: false }]
+    expect evidence.conflicts()
+      == [Conflict { lower: strike, higher: [pass], quoted: pass, is_settled: false }]
   }
 }
 
 test "a conflict is still reported once repaving has settled it" {
   (pass, strike) = (note(:pass, 192, 1), note(:strike, 186, 2))
   expect lane([pass, strike], repavings: [repaving(3)]).conflicts()
-    == [Conflict { lower: strike, higher: [pass], is_settled: true }]
+    == [Conflict { lower: strike, higher: [pass], quoted: pass, is_settled: true }]
 }
 
 test "a low measurement contradicts a pass, and a low strike contradicts a measurement" {

@@ -82,7 +82,8 @@ spec fn opens_conflict(book: Notebook, id: ObstacleId, lane: Lane, lower: Note) 
 }
 
 // Every two notes that contradict each other are listed, whichever came first and whatever came
-// after. Nothing else is listed, and only repaving settles a conflict.
+// after. Nothing else is listed, and only repaving settles a conflict. One that's open quotes a
+// note that hasn't been paved over.
 pub spec fn are_conflicts(book: Notebook, id: ObstacleId, lane: Lane, found: [Conflict]) -> Bool {
   here = notes(book, id, lane)
   has_all = every lower in here {
@@ -96,6 +97,8 @@ pub spec fn are_conflicts(book: Notebook, id: ObstacleId, lane: Lane, found: [Co
       and not conflict.higher.is_empty()
       and conflict.higher.all(note => here.has(note) and contradicts(conflict.lower, note))
       and conflict.is_settled != opens_conflict(book, id, lane, conflict.lower)
+      and conflict.higher.has(conflict.quoted)
+      and conflict.is_settled == is_paved_over(book, id, conflict.quoted)
   }
 
   has_all and has_no_more

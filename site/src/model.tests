@@ -73,7 +73,7 @@ fn blocks(mark: Mark, height: Int) -> Bool {
 }
 
 // Its heights, in the order that they were logged.
-pub data Clash { lower: Int, higher: List<Int>, is_settled: Bool }
+pub data Clash { lower: Int, higher: List<Int>, quoted: Int, is_settled: Bool }
 
 pub data Tile {
   status: Status,
@@ -96,7 +96,14 @@ pub fn World.tile(self, lane: Int) -> Tile {
     higher = roomy.filter(it => blocks(low, it.height))
     if higher.is_empty() { continue }
     is_settled = higher.all(it => it.is_canceled)
-    clashes.push(Clash { lower: low.height, higher: higher.map(it => it.height), is_settled })
+    quoted = higher.filter(it => is_settled or not it.is_canceled).map(it => it.height).max() else 0
+    clashes.push(Clash {
+      lower: low.height,
+      higher: higher.map(it => it.height),
+      quoted,
+      is_settled,
+    })
+
     if not is_settled { last_open_clash = max(last_open_clash, low.day) }
   }
 

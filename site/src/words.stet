@@ -51,8 +51,8 @@ pub fn reason(call: Call, units: Units, today: Date) -> Text {
 }
 
 pub fn conflict(found: Conflict, units: Units) -> Text {
-  highest = found.higher.max_by(note => note.height) else panic("a conflict has two sides")
-  dated = [highest, found.lower].map(note => "{finding(note, units)} on {locale.date(note.day)}")
+  dated =
+    [found.quoted, found.lower].map(note => "{finding(note, units)} on {locale.date(note.day)}")
   ending = if found.is_settled { " It has been repaved since the higher note." } else { "" }
   "{dated[0]}, but {dated[1]}. The lower figure governs.{ending}"
 }
