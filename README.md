@@ -73,7 +73,7 @@ applies them.
 - A lane's upper bound is its lowest strike or measurement, and its lower bound is the highest note
   that still counts. The fresh part of that is the highest such note within the age limit.
 - Every two notes that contradict each other are in their lane's conflicts, whatever the load. Nothing
-  else is, and only repaving settles one.
+  else is, and only repaving settles one. One that's open quotes a note that hasn't been paved over.
 - An obstacle's own page gets the same bounds and conflicts, and an open conflict is always its
   condition in the list (condition.stet).
 

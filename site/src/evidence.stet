@@ -148,7 +148,7 @@ pub fn Evidence.conflicts(self) -> List<Conflict> {
 
 fn Evidence.conflict_with(self, lower: Note) -> Conflict? {
   higher = @notes.filter(note => lower.contradicts(note))
-  quoted = try higher.max_by(note => note.height)
+  quoted = try higher.max_by(note => (not @is_canceled(note), note.height))
   Conflict { lower, higher, quoted, is_settled: higher.all(note => @is_canceled(note)) }
 }
 

@@ -245,6 +245,8 @@ pub fn Notebook.evidence(self, id: ObstacleId, lane: Lane) -> Evidence {
     result.vouches(note) == logged.shows_room(self, id, lane, note)
   }
 
+  claim logged.are_conflicts(self, id, lane, result.conflicts())
+
   var notes = List<Note>(), repavings = List<Repaving>()
   for _, trip in @trips {
     here = trip.readings.filter(it => it.obstacle == id and it.lane == lane)
