@@ -55,3 +55,12 @@ test "a saved notebook that can't be read is offered for download" {
   tab.click("Download it")
   expect tab.downloads()[0].body == "garbled".bytes
 }
+
+test "a saved notebook that can't be read can still be downloaded after a change" {
+  tab = open_tab("/settings")
+  tab.store(:unsent, "notebook", "garbled")
+  tab.reload()
+  tab.type("Units", "Meters")
+  tab.click("Download the unreadable notebook")
+  expect tab.downloads()[0].body == "garbled".bytes
+}
