@@ -56,11 +56,26 @@ test "a saved notebook that can't be read is offered for download" {
   expect tab.downloads()[0].body == "garbled".bytes
 }
 
-test "a saved notebook that can't be read can still be downloaded after a change" {
+type Change = units | trip | fresh_start | backup
+
+test "a saved notebook that can't be read can still be downloaded after any change" {
+  offer = "Download the unreadable notebook"
   tab = open_tab("/settings")
+  expect not tab.is_visible(offer)
   tab.store(:unsent, "notebook", "garbled")
   tab.reload()
-  tab.type("Units", "Meters")
-  tab.click("Download the unreadable notebook")
+  change = each(Change.all)
+  match change {
+    :units => tab.type("Units", "Meters")
+    :trip => log_trip(tab, "15", ["Cleared lane 1 at Quarry conveyor"])
+    :fresh_start => tab.click("Start an empty notebook")
+    :backup => open_backup(tab, json.encode(Notebook()).bytes)
+  }
+
+  if change is :fresh_start | :backup { tab.click("Replace") }
+  expect tab.stored(:unsent, "notebook") != "garbled"
+  tab.click("Settings")
+  if each(false, true) { tab.reload() }
+  tab.click(offer)
   expect tab.downloads()[0].body == "garbled".bytes
 }
