@@ -13,6 +13,11 @@ pub fn download_backup() {
   Files.download(File([json.encode(store.book)], "clearance-notebook-{store.today}.json"))
 }
 
+pub fn download_unreadable() {
+  text = store.unreadable_text() else return
+  Files.download(File([text], "unreadable-notebook.json"))
+}
+
 pub action restore_backup(file: File) {
   skip if running
 
@@ -55,12 +60,7 @@ pub view Notices() {
       <span>
         "The notebook that's saved here can't be read. Download it before you change anything."
       </span>
-      <button
-        class="small"
-        on.click={Files.download(File([store.saved_text()], "unreadable-notebook.json"))}
-      >
-        "Download it"
-      </button>
+      <button class="small" on.click={download_unreadable()}>"Download it"</button>
     </div>
   }
   if store.has_save_failed {

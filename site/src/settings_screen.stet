@@ -46,6 +46,8 @@ view Preferences(settings: Settings) {
 }
 
 view Backups() {
+  var has_unreadable = store.unreadable_text() is not none
+
   <section>
     <h2>"Your notebook"</h2>
     <p>
@@ -67,6 +69,12 @@ view Backups() {
       <button on.click={keeping.start_empty()}>"Start an empty notebook"</button>
       <button on.click={keeping.open_example()}>"Open the example"</button>
     </div>
+    if @has_unreadable {
+      <p>"A notebook that was saved here couldn't be read, and has been kept as it was."</p>
+      <div class="row">
+        <button on.click={keeping.download_unreadable()}>"Download the unreadable notebook"</button>
+      </div>
+    }
   </section>
 }
 

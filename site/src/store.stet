@@ -60,4 +60,7 @@ pub fn change_settings(change: pure fn(edit Settings)) {
 
 pub fn replace_notebook(book: Notebook) { @slot.set(book) }
 
-pub fn saved_text() -> Text { Storage.get(:unsent, storage_key) else "" }
+// A notebook that can't be read stays in its place until the next save, which sets it aside.
+pub fn unreadable_text() -> Text? {
+  Storage.get(:unsent, if @is_unreadable { storage_key } else { "{storage_key}.unread" })
+}
