@@ -11,7 +11,7 @@ pub fn age(day: Date, today: Date) -> Text {
     0 => "today"
     1 => "yesterday"
     2..=59 => "{days} days ago"
-    60..=729 => "{days * 12 / 365} months ago"
+    60..=729 => "{(days * 12 / 365).with_noun("month", "months")} ago"
     else => if days < 0 { "in the future" } else { "{days / 365} years ago" }
   }
 }
