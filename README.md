@@ -115,11 +115,11 @@ The proofs stop at the values that the screens are given. These are only tested:
   is tried.
 - The choice between equally good lanes, the reason given for a lane that isn't proven, a lane's
   history, the warning after a trip is saved, and the default limits of 365 and 180 days.
-- Saving in the browser, two tabs at once, and that a backup reads back as it was written.
+- Saving in the browser, two tabs at once, keeping a half-written trip, opening without a network, and
+  that a backup reads back as it was written.
 
 Page tests compare the figures and drawings with answers worked out by hand. Generated notebooks are
-compared with a plain model (model.tests), both in the sheet's calls and on the screen. Opening without
-a network was tried by hand in Chromium, and has no test.
+compared with a plain model (model.tests), both in the sheet's calls and on the screen.
 
     stet prove --thorough && stet test --thorough --scripts
 

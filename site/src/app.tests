@@ -15,6 +15,15 @@ test "an unknown address offers a way back" {
   expect tab.address() == "/"
 }
 
+test "after one visit, every screen opens without a network" {
+  tab = open_tab("/")
+  tab.set_network(:offline)
+  for address in screens {
+    tab.visit(address)
+    expect tab.count(css("h1")) == 1 and not tab.title().starts_with("Not found")
+  }
+}
+
 test "every screen fits a phone" {
   set_time_limit(120s)
   tab = open_tab("/")
