@@ -97,13 +97,21 @@ fn has_conflict_since(lane: Evidence, pass: Note) -> Bool {
 }
 
 fn why_unproven(lane: Evidence, load: Load) -> Doubt {
+  proved require verdict(lane, load) == :unproven
+
+  // A conflict or a repaving is given as the reason only if it has taken a note away.
+  claim if result == :conflict { lane.notes.any(note => lane.is_contradicted(note)) }
+  claim if result == :repaved { lane.notes.any(note => lane.is_canceled(note)) }
+
   found_room = lane.notes.filter(note => note.kind != :strike)
   high_enough = found_room.filter(note => note.height >= load.need())
 
   if high_enough.any(note => not lane.is_canceled(note)) { return :conflict }
   if not high_enough.is_empty() { return :repaved }
   if not lane.vouching().is_empty() { return :poled_lower }
-  if found_room.any(note => not lane.is_canceled(note)) { return :conflict }
+
+  // Anything that contradicted a lower note would have made the lane too low.
+  prove found_room.all(note => lane.is_canceled(note))
   if found_room.is_empty() { :no_pass } else { :repaved }
 }
 
