@@ -86,13 +86,16 @@ applies them.
 
 **Getting notes in, and keeping them** (draft.stet, notebook.stet, backup.stet)
 
-- A trip has every mark, measurement and repaving in its form, and no others. A form is refused just
+- A trip has every mark, measurement and repaving in its form, and no others. It has the form's pole,
+  name and remarks too. A form is refused just
   if it's empty, undated, dated in the future, or lacks a height that can be read. These claims take
   the reading of a typed height as given, and prove only that it can't panic.
 - A trip that's reopened has all of its passes, strikes, measurements and repavings in the form, and no
   others. Changing the route or adding an obstacle keeps what's been marked or measured.
 - Saving or deleting one thing leaves the other trips, obstacles and routes as they were. Deleting an
   obstacle takes out only its own readings, repavings and stops.
+- A save replaces a trip, an obstacle or a route only if that's still as its caller says that it saw
+  it. That each screen says so truly is only tested.
 - No route or trip names an obstacle or a lane that isn't there. That's proved of each change, and
   checked at run time when a notebook is read from storage or a file.
 - A backup is opened just as it's decoded, or refused if it has a trip from the future.
@@ -100,8 +103,8 @@ applies them.
 **The page** (app.stet), as far as Stet's experimental model of a page is right
 
 - The store's calls that delete a trip, an obstacle or a route, or replace the notebook, follow a yes
-  in a dialog. A trip that's passed to it for saving is one that a form gave. A new function in
-  store.stet that replaced the notebook would need a claim of its own.
+  in a dialog. A trip that's passed to it for saving is one that a form gave. Only the functions that
+  app.stet lists can write to the browser's storage. Which question the dialog asks is only tested.
 
 ## What's only tested
 

@@ -4,6 +4,7 @@ import site
 import widgets/dialog
 import ./crib_screen
 import ./draft { Draft }
+import ./example
 import ./frame { Frame }
 import ./notebook { Notebook }
 import ./obstacle_screen
@@ -13,6 +14,7 @@ import ./settings_screen
 import ./store
 import ./trip_form
 import ./trips_screen
+import ./unsaved
 
 // Drivers are often out of signal, so the page keeps a copy of itself.
 const config = site.Config { offline: site.Offline { files: ["icon.svg"] } }
@@ -27,6 +29,15 @@ claim before store.replace_notebook(_) { dialog.confirm returned true }
 claim never uses Notebook.remove_trip except [store.remove_trip]
 claim never uses Notebook.remove_obstacle except [store.remove_obstacle]
 claim never uses Notebook.remove_route except [store.remove_route]
+claim never uses Notebook.save_trip except [store.save_trip, example.example_notebook]
+
+// Anything else that writes to the browser has to be listed here. The last three have their own
+// keys.
+claim never uses Storage.set except [
+  store.save_trip, store.save_obstacle, store.save_route, store.change_settings, store.remove_trip,
+  store.remove_obstacle, store.remove_route, store.replace_notebook, crib_screen.remember_plan,
+  unsaved.keep, unsaved.forget,
+]
 
 // What's saved is the trip that a form gave, untouched.
 claim before store.save_trip(trip, _, _) { Draft.finish returned trip }

@@ -21,6 +21,10 @@ Plan is Json
 
 live last_plan = storage.slot("plan", Plan {})
 
+pub fn remember_plan(route: RouteId?, load: Load) {
+  @last_plan.set(Plan { route, height: load.height, margin: load.margin })
+}
+
 view CribScreen() at "/" in Frame {
   <title>"Crib sheet · Bridge Clearance Notebook"</title>
 
@@ -69,9 +73,7 @@ view Planner() {
   task remember {
     restart on @load, @route_id
 
-    if @load is some(load) {
-      @last_plan.set(Plan { route: @route_id, height: load.height, margin: load.margin })
-    }
+    if @load is some(load) { remember_plan(@route_id, load) }
   }
 
   <header>

@@ -127,8 +127,12 @@ spec fn is_filled_in(visit: Visit, trip: Trip, units: Units) -> Bool {
 
 pub fn Draft.of(trip: Trip, book: Notebook) -> Draft {
   claim result.id == trip.id and result.day == trip.day and lists_each_once(result.visits)
-  claim result.units == book.settings.units
-  claim if trip.pole is some(height) { result.pole == book.settings.units.show_exactly(height) }
+  claim (result.title, result.remarks, result.units)
+    == (trip.title, trip.remarks, book.settings.units)
+  claim match trip.pole {
+    some(height) => result.pole == book.settings.units.show_exactly(height)
+    none => result.pole == ""
+  }
 
   // A trip that's opened for correcting has all of its readings and repavings in the form.
   claim every visit in result.visits {
@@ -252,9 +256,13 @@ pub fn Draft.finish(self, today: Date) -> Trip {
   // A pass from the future would outlast any repaving that's logged before then.
   claim if succeeds { result.day <= today }
   claim if succeeds { result.id == @id and result.day == @day }
+  claim if succeeds {
+    result.remarks == @remarks.trim() and (@title.is_blank() or result.title == @title.trim())
+  }
 
   // Every mark, measurement and repaving in the form reaches the trip, and nothing else does.
   spec typed_pole = read_height(@pole, @units)
+  claim if succeeds { result.pole == typed_pole }
   claim if succeeds {
     every visit in @visits { is_recorded(visit, typed_pole, @units, result.readings) }
   }

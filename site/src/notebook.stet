@@ -90,20 +90,26 @@ pub fn Notebook.extend_route(edit self, id: RouteId, stops: [ObstacleId]) {
     other == id or @routes.get(other) == (old @routes).get(other)
   }
 
-  // The stops that it had come first, and then it has all of the new ones.
+  claim if stops.all(stop => (old @obstacles).has(stop)) { succeeds }
+
+  // The stops that it had come first, and then it has all of the new ones and no others.
   claim if succeeds and (old @routes).get(id) is some(before) {
     @routes.get(id) is some(after)
       and after.stops.size >= before.stops.size
       and after.stops[..before.stops.size] == before.stops
       and stops.all(stop => after.stops.has(stop))
+      and after.stops.all(stop => before.stops.has(stop) or stops.has(stop))
+      and after.name == before.name
   }
 
   seen = copy (@routes.get(id) else return)
   var route = seen
   spec before = route.stops
   for at, stop in stops {
+    invariant route.name == seen.name
     invariant route.stops.size >= before.size and route.stops[..before.size] == before
     invariant stops[..at].all(added => route.stops.has(added))
+    invariant route.stops.all(it => before.has(it) or stops.has(it))
 
     route = route.including(stop, route.stops.size)
   }

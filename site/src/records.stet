@@ -36,7 +36,7 @@ pub Route is Json
 
 // A stop that's on the route already stays where it is.
 pub fn Route.including(take self, id: ObstacleId, place: Size) -> Route {
-  claim result.id == old @id and result.stops.has(id)
+  claim result.id == old @id and result.name == old @name and result.stops.has(id)
   claim (old @stops).all(stop => result.stops.has(stop))
   claim result.stops.filter(stop => stop != id) == (old @stops).filter(stop => stop != id)
 

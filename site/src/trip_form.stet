@@ -1,9 +1,7 @@
 // The form for logging a trip, or correcting one.
 import icons { Icon }
-import json { Json }
 import locale
 import router
-import storage
 import widgets/dialog
 import widgets/toasts
 import ./deleting
@@ -14,6 +12,7 @@ import ./frame { Frame }
 import ./obstacle_picker { ObstaclePicker }
 import ./records { Obstacle, ObstacleId, RouteId, Trip }
 import ./store
+import ./unsaved
 import ./visit_row { VisitRow }
 
 // A link can name the route or the one obstacle to start with.
@@ -52,15 +51,9 @@ view EditTrip(id: Int) at "/trips/{id}" in Frame {
   }
 }
 
-data Unsaved { draft: Draft, as_opened: Trip? }
-Unsaved is Json
-
 view TripForm(start: Draft) {
-  // A phone may reload a tab without asking, so the tab keeps what's in the form.
-  live unsaved =
-    storage.slot<Unsaved?>("form at {router.url}", none, area: :tab, shows_notice: false)
-
-  var restored = @unsaved.value
+  var address: Text = router.url
+  var restored = unsaved.find(@address)
   var draft = @restored?.draft else start
   var untouched = start
   var as_opened: Trip? = if @restored is some(it) {
@@ -78,13 +71,12 @@ view TripForm(start: Draft) {
     restart on @draft
 
     @problem = none
-    @unsaved.set(
-      if @draft != @untouched { Unsaved { draft: @draft, as_opened: @as_opened } } else { none }
-    )
+    if @draft == @untouched { return unsaved.forget(@address) }
+    unsaved.keep(@address, unsaved.Form { draft: @draft, as_opened: @as_opened })
   }
 
   fn discard() {
-    @unsaved.set(none)
+    unsaved.forget(@address)
     @leaving.go_on()
   }
 
@@ -100,7 +92,7 @@ view TripForm(start: Draft) {
       return
     }
 
-    @unsaved.set(none)
+    unsaved.forget(@address)
     if not store.has_save_failed { announce(trip) }
     router.push("/trips")
   }

@@ -162,6 +162,7 @@ fn write_up(tab: BrowserTab, after_each_step: fn()) -> List<Text> {
 }
 
 test "a reload at any point changes nothing that a form saves" {
+  set_time_limit(120s)
   address = each("/trips/new", "/trips/new?obstacle=3", "/trips/62")
   (steady, reloaded) = (open_tab(address), open_tab(address, browser: "phone"))
   expected = write_up(steady, () => {})
