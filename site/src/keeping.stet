@@ -8,6 +8,7 @@ import ./backup
 import ./example { example_notebook }
 import ./notebook { Notebook }
 import ./store
+import ./unsaved
 
 pub fn download_backup() {
   Files.download(File([json.encode(store.book)], "clearance-notebook-{store.today}.json"))
@@ -45,6 +46,7 @@ fn replace_with(book: Notebook, question: Str) {
   detail = "It replaces the one that's here, which has {contents(store.book)}."
   if await dialog.confirm(question, detail, accept: "Replace", is_destructive: true) {
     store.replace_notebook(book)
+    unsaved.forget_all()
     router.push("/")
   }
 }

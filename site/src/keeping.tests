@@ -79,3 +79,12 @@ test "a saved notebook that can't be read can still be downloaded after any chan
   tab.click(offer)
   expect tab.downloads()[0].body == "garbled".bytes
 }
+
+test "a trip that was begun in the example doesn't follow into one's own notebook" {
+  tab = open_tab("/trips/new")
+  tab.type("Route driven", "Port to Windy Ridge")
+  tab.click("Start my own notebook")
+  tab.click("Replace")
+  tab.visit("/trips/new")
+  expect tab.count(css(".visit")) == 0
+}

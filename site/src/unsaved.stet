@@ -18,3 +18,5 @@ pub fn keep(address: Str, form: Form) { @by_address.change(forms => forms[addres
 pub fn forget(address: Str) {
   @by_address.change(forms => forms.retain((key, _) => key != address))
 }
+
+pub fn forget_all() { @by_address.set(Map()) }
