@@ -6,6 +6,23 @@ sheet and a list of places to survey again. It has no server, and keeps the note
 
 It's written in Stet, whose pages are experimental. A past pass is no guarantee, so still run the pole.
 
+## Open questions for the owner
+
+The brief doesn't settle these. In each, the page is more lenient than it could be.
+
+1. **When does a conflict date from?** After a strike at 16' 0", a pass at 15' 6" and then a pass at
+   16' 2", the sheet says "Take lane" for 15' 6", with the conflict on show. Dating the conflict from
+   its later note would make that "Recheck lane".
+2. **Do a trip's own passes count where it reports repaving?** They do, in every lane, which is wrong if
+   the work was only half done. Canceling them too would take a second trip after each repaving.
+3. **What of a trip that was logged while the device's clock was ahead?** A repaving that's logged before
+   that date comes round doesn't cancel its passes. They say "Recheck lane" until then, and "Take lane"
+   after. Nor can a backup that has it be opened until then. The page could instead ask for the right
+   date as soon as it sees such a trip.
+4. **What should the obstacle list call stale?** It judges the lower bound, so a fresh measurement makes
+   a lane "Fresh" while the sheet says that its pass has gone stale. A lane with no pass also hides
+   another's "Partly stale". It could judge the passes alone.
+
 ## Using it
 
     stet run        # serves it at http://127.0.0.1:8080
@@ -31,7 +48,7 @@ From [the brief](SPEC.md):
 - **Repaving** cancels all earlier passes there.
 - When a strike contradicts a pass, **the lower figure governs**, and the conflict stays visible.
 
-Where the brief is silent, the page takes the safer reading. These are the owner's to overrule:
+Where the brief is silent, the page does as follows. These are the owner's to overrule:
 
 - A contradicted pass counts for nothing, even for a load that's under the strike, since a strike
   doesn't say how far the obstacle has dropped. A lower pass that isn't contradicted still counts,
@@ -48,8 +65,9 @@ Where the brief is silent, the page takes the safer reading. These are the owner
 - Lanes count from the driver's left, and each direction of travel is its own obstacle.
 - A trip can't be dated in the future. Between feet and meters, evidence is shown rounded down and
   the height that's needed rounded up, and comparisons are exact.
-- A half-written trip outlasts a reload, but goes with its tab. A save is refused if another tab has
-  changed that trip, obstacle or route meanwhile.
+- A half-written trip outlasts a reload, but goes with its tab, or when the notebook is replaced.
+- A save is refused if another tab has changed that trip, obstacle or route meanwhile.
+- If the saved notebook can't be read, the example opens, and Settings offers the old text to download.
 - A backup that was made elsewhere can have several notes for one lane on one trip, such as a pass and
   a strike. That trip's form lists the lane again for each, and keeps every height exactly.
 
@@ -87,9 +105,9 @@ applies them.
 **Getting notes in, and keeping them** (draft.stet, notebook.stet, backup.stet)
 
 - A trip has every mark, measurement and repaving in its form, and no others. It has the form's pole,
-  name and remarks too. A form is refused just
-  if it's empty, undated, dated in the future, or lacks a height that can be read. These claims take
-  the reading of a typed height as given, and prove only that it can't panic.
+  name and remarks too. A form is refused just if it's empty, undated, dated in the future, or lacks a
+  height that can be read. These claims take the reading of a typed height as given, and prove only
+  that it can't panic.
 - A trip that's reopened has all of its passes, strikes, measurements and repavings in the form, and no
   others. Changing the route or adding an obstacle keeps what's been marked or measured.
 - Saving or deleting one thing leaves the other trips, obstacles and routes as they were. Deleting an
@@ -104,7 +122,8 @@ applies them.
 
 - The store's calls that delete a trip, an obstacle or a route, or replace the notebook, follow a yes
   in a dialog. A trip that's passed to it for saving is one that a form gave. Only the functions that
-  app.stet lists can write to the browser's storage. Which question the dialog asks is only tested.
+  app.stet lists can write to the browser's storage.
+  No claim says what the dialog asks.
 
 ## What's only tested
 
@@ -114,8 +133,7 @@ The proofs stop at the values that the screens are given. These are only tested:
   sentence, and taking the margin off the route's lowest best pass.
 - That the screens pass the rules the right notebook, load and date, and that the form's buttons mark
   the right lanes.
-- Reading and writing heights as text, so also that a reopened trip keeps its figures. Every height
-  is tried.
+- Reading and writing heights as text, so also that a reopened trip keeps its figures. Every height is tried.
 - The choice between equally good lanes, the reason given for a lane that isn't proven, a lane's
   history, the warning after a trip is saved, and the default limits of 365 and 180 days.
 - Saving in the browser, two tabs at once, keeping a half-written trip, opening without a network, and
@@ -130,7 +148,7 @@ compared with a plain model (model.tests), both in the sheet's calls and on the 
 
 It's all in site/src. The rules have no vars or views: heights, evidence, verdicts, records,
 notebook, crib, outlook, condition, draft and backup. logged.stet is only for claims. store.stet
-holds the saved notebook, and the rest draws it.
+holds the saved notebook, unsaved.stet the half-written trips, and the rest draws them.
 
 The page uses Stet's look, data table, sortable list, combobox, dialogs, toasts, icons and file
 button. It leaves these parts:
@@ -138,6 +156,8 @@ button. It leaves these parts:
 - tabs, since each screen has an address and the look's nav links to it.
 - zoomable, since the route's drawing is text and boxes that reflow, and only needs to scroll.
 - relative_time, since it takes a moment, and a trip has only a date.
+- drafts.Autosave, since it keeps a form's `editing.Draft`, and the trip form edits a plain record that
+  the claims are about.
 - undo, since one press could silently take a strike back. A trip is corrected in its form.
 - data_table for the crib sheet itself, which is a list in driving order that mustn't be sorted,
   filtered or paged, with a different number of lanes at each stop.
