@@ -296,13 +296,18 @@ pub fn Draft.finish(self, today: Date) -> Trip {
   if pole is none and not @pole.is_blank() { fail Problem.no_pole }
   if @visits.all(visit => visit.is_blank()) { fail Problem.nothing_found }
 
+  readings = @visits.flat_map(visit => visit.readings(pole, @units))
+  prove every visit in @visits {
+    visit.readings(pole, @units).all(reading => readings.has(reading))
+  }
+
   Trip {
     id: @id,
     day,
     title: if @title.is_blank() { "Trip" } else { @title.trim() },
     remarks: @remarks.trim(),
     pole,
-    readings: @visits.flat_map(visit => visit.readings(pole, @units)),
+    readings,
     repaved: @visits.filter(visit => visit.is_repaved).map(visit => visit.id),
   }
 }
