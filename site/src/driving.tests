@@ -1,5 +1,16 @@
 // Steps that several page tests take.
-import test_tabs { BrowserTab, css }
+import json
+import test_tabs { BrowserTab, css, open_tab }
+import ./notebook { Notebook }
+
+// Opens a notebook's crib sheet for a load of 15' 6", with a margin of 3".
+pub fn open_notebook(book: Notebook) -> BrowserTab {
+  tab = open_tab("/")
+  tab.store(:unsent, "notebook", json.encode(book))
+  tab.type("Load height", "15 6")
+  tab.type("Margin", "3")
+  tab
+}
 
 // Fills in a trip on the example's first route. Each mark is a button's label.
 pub fn start_trip(tab: BrowserTab, pole: Str, marks: [Str]) {

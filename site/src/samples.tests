@@ -2,6 +2,7 @@
 import time { Date }
 import ./evidence { Kind, Note, Repaving, TripId }
 import ./heights { Height, inch }
+import ./notebook { Notebook }
 import ./records { Lane, Obstacle, ObstacleId, Reading, Route, RouteId, Trip }
 
 pub fn day(number: Int) -> Date {
@@ -38,4 +39,18 @@ pub fn trip(on_day: Int, pole: Int, findings: [(Int, Lane, Kind)], repaved: [Int
     }),
     repaved: repaved.map(id => ObstacleId(id)),
   }
+}
+
+// The number of a day that's written like 2027-03-01.
+pub fn on(date: Str) -> Int {
+  (Date.parse(date) else panic("no such day")).day_number() - day(0).day_number()
+}
+
+// A notebook whose route passes under one bridge.
+pub fn one_bridge(trips: [Trip], lanes: Lane = 1) -> Notebook {
+  var book = Notebook()
+  book.save_obstacle(bridge(1, lanes))
+  book.save_route(route([1]))
+  for logged in trips { book.save_trip(logged) }
+  book
 }

@@ -1,0 +1,46 @@
+// Trips that are dated after today, which in a page test is March 1, 2027.
+import json
+import test_tabs { css }
+import ./driving { open_notebook, orders }
+import ./records { Trip }
+import ./samples { on, one_bridge, trip }
+
+with test_tabs
+
+fn pass_on(date: Str, title: Str) -> Trip { Trip { ..trip(on(date), 192, [(1, 1, :pass)]), title } }
+
+test "a trip from the future is named on every screen and on paper, until it's corrected" {
+  repaving = trip(on("2027-03-01"), 192, [], repaved: [1])
+  tab = open_notebook(one_bridge([pass_on("2027-03-10", "Early run"), repaving]))
+  named = "“Early run” is dated Mar 10, 2027"
+  for address in [
+    "/trips", "/trips/new", "/trips/424", "/obstacles", "/obstacles/1", "/routes", "/settings",
+    "/nowhere", "/",
+  ] {
+    tab.visit(address)
+    expect tab.has_text(css(".notice"), named)
+  }
+
+  tab.set_printing(true)
+  expect tab.screen().contains(named)
+  expect tab.texts(css(".order")) == ["Recheck lane 1"]
+  expect tab.texts(css(".needed small")) == ["Lane 1: Pass is dated in the future"]
+  tab.set_printing(false)
+
+  tab.click(css(".notice a"))
+  tab.type("Date", "2027-02-28")
+  tab.click("Save trip")
+  expect tab.count(css(".notice")) == 0
+  expect orders(tab) == ["Survey first"]
+}
+
+test "the notice names the latest trip from the future, and counts the others" {
+  todays = pass_on("2027-03-01", "First")
+  tab = open_notebook(one_bridge([todays]))
+  expect tab.count(css(".notice")) == 0
+  later = [pass_on("2027-03-10", "Last"), pass_on("2027-03-02", "Second")]
+  tab.store(:unsent, "notebook", json.encode(one_bridge([todays] + later)))
+  expect tab.texts(css(".notice span")) == [
+    "“Last” is dated Mar 10, 2027, which is in the future. Correct it, or check this device's date. 1 other trip is dated in the future too.",
+  ]
+}
