@@ -71,7 +71,8 @@ spec fn is_doubted(
   has_reason = match (call.verdict, call.doubt) {
     (:cleared(pass), some(:conflict)) =>
       logged.predates_conflict(book, obstacle.id, call.lane, pass)
-    (:cleared(pass), some(:stale)) => not logged.is_fresh(book, obstacle, pass, today)
+    (:cleared(pass), some(:stale)) =>
+      pass.day <= today and not logged.is_fresh(book, obstacle, pass, today)
     (:cleared(_) | :too_low(_), doubt) => doubt is none
     (:measured(_) | :unproven, doubt) => doubt is not none
   }

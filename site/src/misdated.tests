@@ -1,9 +1,10 @@
 // Trips that are dated after today, which in a page test is March 1, 2027.
 import json
-import test_tabs { css }
+import test_tabs { css, wait }
 import ./driving { open_notebook, orders }
+import ./model { World, page_day }
 import ./records { Trip }
-import ./samples { on, one_bridge, trip }
+import ./samples { day, on, one_bridge, trip }
 
 with test_tabs
 
@@ -43,4 +44,35 @@ test "the notice names the latest trip from the future, and counts the others" {
   expect tab.texts(css(".notice span")) == [
     "“Last” is dated Mar 10, 2027, which is in the future. Correct it, or check this device's date. 1 other trip is dated in the future too.",
   ]
+}
+
+test "there's a notice just while a trip of any kind is dated after today" (world: World) {
+  book = world.notebook()
+  ahead = book.trips.values().filter(it => it.day > day(page_day))
+  tab = open_notebook(book)
+  expect tab.count(css(".notice")) == min(ahead.size, 1)
+  if ahead.is_empty() { return }
+
+  link = tab.attribute(css(".notice a"), "href")
+  named = ahead.first_where(it => link == "/trips/{Int(it.id)}") else panic("it's another trip")
+  expect tab.has_text(css(".notice"), "“{named.title}” is dated Mar 2, 2027")
+  expect tab.has_text(css(".notice"), ". {ahead.size - 1} other trip") == (ahead.size > 1)
+}
+
+test "the notice lasts until the trip's date comes round, in a tab that's left open" {
+  tab = open_notebook(one_bridge([pass_on("2027-03-02", "Early run")]))
+  wait(14h)  // A test starts at nine in the morning.
+  expect tab.has_text(css(".notice"), "“Early run” is dated Mar 2, 2027")
+  wait(2h)
+  expect tab.count(css(".notice")) == 0
+}
+
+test "the notice's link opens its own trip, even from another trip's form" {
+  tab = open_notebook(one_bridge([
+    pass_on("2027-03-10", "Early run"), pass_on("2027-02-01", "Other"),
+  ]))
+  tab.click("Trips")
+  tab.click("Other")
+  tab.click(css(".notice a"))
+  expect (tab.value("Name of trip"), tab.value("Date")) == ("Early run", "2027-03-10")
 }
