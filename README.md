@@ -15,11 +15,7 @@ The brief doesn't settle these. In each, the page is more lenient than it could 
    its later note would make that "Recheck lane".
 2. **Do a trip's own passes count where it reports repaving?** They do, in every lane, which is wrong if
    the work was only half done. Canceling them too would take a second trip after each repaving.
-3. **What of a trip that was logged while the device's clock was ahead?** A repaving that's logged before
-   that date comes round doesn't cancel its passes. They say "Recheck lane" until then, and "Take lane"
-   after. Nor can a backup that has it be opened until then. The page could instead ask for the right
-   date as soon as it sees such a trip.
-4. **What should the obstacle list call stale?** It judges the lower bound, so a fresh measurement makes
+3. **What should the obstacle list call stale?** It judges the lower bound, so a fresh measurement makes
    a lane "Fresh" while the sheet says that its pass has gone stale. A lane with no pass also hides
    another's "Partly stale". It could judge the passes alone.
 
@@ -60,8 +56,12 @@ Where the brief is silent, the page does as follows. These are the owner's to ov
   After repaving it's only an upper limit.
 - Strikes never expire. If a wire is raised or a bridge rebuilt, add it as a new obstacle.
 - A pass goes stale after 365 days, or 180 under a wire or a signal. It still clears the lane, which
-  is then marked for a recheck. So is one that's cleared by a pass dated after today, which a wrong
-  clock can cause.
+  is then marked for a recheck.
+- A wrong clock can leave a trip dated after today. While there's one, every screen and the printed
+  sheet name the latest, count the others, and ask for it to be corrected. A lane that such a pass
+  clears is marked for a recheck, as "Pass is dated in the future" unless it has had a conflict since.
+  A backup that has such a trip isn't opened. **Once that date comes round, the page can't tell:** the
+  notice goes, and the trip's passes outlast any repaving that's dated before them.
 - Lanes count from the driver's left, and each direction of travel is its own obstacle.
 - A trip can't be dated in the future. Between feet and meters, evidence is shown rounded down and
   the height that's needed rounded up, and comparisons are exact.
@@ -87,7 +87,8 @@ applies them.
 - The order is "Take lane" just when a lane has such a pass that's within the age limit for that kind
   of obstacle, with no open conflict since and no such pass dated after today. Otherwise it's "Recheck
   lane" if a lane is cleared, "Go around" if all are too low, and "Survey first" if neither. The lane
-  that it names is one that earned that order.
+  that it names is one that earned that order. A pass that's given as stale is older than the limit,
+  and one that's given as in the future is dated after today.
 - A lane's upper bound is its lowest strike or measurement, and its lower bound is the highest note
   that still counts. The fresh part of that is the highest such note within the age limit.
 - Every two notes that contradict each other are in their lane's conflicts, whatever the load. Nothing
@@ -99,7 +100,8 @@ applies them.
 
 - A route is called clear only if it has obstacles, and each has a lane that's in no doubt.
 - Every obstacle has such a lane, or is too low in every lane, or is on the survey list, with each
-  lane that's in doubt. A spare lane is listed just if it's stale, repaved or in conflict.
+  lane that's in doubt. A spare lane is listed just if it's stale, repaved, in conflict or
+  cleared by a pass from the future.
 - The route's lowest best pass is exactly the most that's cleared at every obstacle.
 
 **Getting notes in, and keeping them** (draft.stet, notebook.stet, backup.stet)
@@ -116,6 +118,8 @@ applies them.
   it. That each screen says so truly is only tested.
 - No route or trip names an obstacle or a lane that isn't there. That's proved of each change, and
   checked at run time when a notebook is read from storage or a file.
+- If any trip is dated after today, the latest is found and the others are counted, and otherwise none
+  is. That every screen and the printed sheet then show the notice is only tested.
 - A backup is opened just as it's decoded, or refused if it has a trip from the future.
 
 **The page** (app.stet), as far as Stet's experimental model of a page is right

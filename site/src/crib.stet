@@ -73,6 +73,7 @@ spec fn is_doubted(
       logged.predates_conflict(book, obstacle.id, call.lane, pass)
     (:cleared(pass), some(:stale)) =>
       pass.day <= today and not logged.is_fresh(book, obstacle, pass, today)
+    (:cleared(pass), some(:future)) => pass.day > today
     (:cleared(_) | :too_low(_), doubt) => doubt is none
     (:measured(_) | :unproven, doubt) => doubt is not none
   }
@@ -121,6 +122,11 @@ fn call(book: Notebook, obstacle: Obstacle, lane: Lane, load: Load, today: Date)
     logged.is_sure(book, obstacle, lane, load.need(), today)
       == (logged.is_fresh(book, obstacle, pass, today)
         and not logged.predates_conflict(book, obstacle.id, lane, pass))
+  }
+
+  prove if verdicts.verdict(found, load) is :cleared(pass) {
+    (verdicts.doubt(found, load, freshness) == Doubt.conflict)
+      == logged.predates_conflict(book, obstacle.id, lane, pass)
   }
 
   Call {

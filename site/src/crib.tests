@@ -60,7 +60,7 @@ test "in a new notebook, a pass is fresh for 365 days, or 180 under a wire or a 
       sheet(book, route([1]), load, day(today))[0].calls[0].doubt
     })
 
-    expect doubts == [some(Doubt.stale), none, none, some(:stale)]
+    expect doubts == [some(Doubt.future), none, none, some(:stale)]
   }
 }
 

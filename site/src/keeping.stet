@@ -1,12 +1,13 @@
 // Keeping the notebook safe: backups, starting over, and the notices about where it stands.
 import browser
 import json
+import locale
 import router
 import widgets/dialog
 import widgets/toasts
 import ./backup
 import ./example { example_notebook }
-import ./notebook { Notebook }
+import ./notebook { Misdated, Notebook }
 import ./store
 import ./unsaved
 
@@ -73,10 +74,27 @@ pub view Notices() {
       <button class="small" on.click={download_backup()}>"Download them"</button>
     </div>
   }
+  if store.book.misdated(store.today) is some(found) { <MisdatedNotice found={found}/> }
   if store.book.is_example {
     <div class="notice">
       <span><b>"This is a made-up example."</b> " Try anything, but don't drive by it."</span>
       <button class="small screen-only" on.click={start_empty()}>"Start my own notebook"</button>
     </div>
   }
+}
+
+// Once the date comes round, the trip looks like any other. So this can't be dismissed.
+view MisdatedNotice(found: Misdated) {
+  <div class="notice urgent" role="alert">
+    <span>
+      <b>
+        "“{found.latest.title}” is dated {locale.date(found.latest.day)}, which is in the future."
+      </b>
+      " Correct it, or check this device's date."
+      if found.others > 0 {
+        " {found.others.with_noun("other trip is", "other trips are")} dated in the future too."
+      }
+    </span>
+    <a class="button small screen-only" href="/trips/{Int(found.latest.id)}">"Correct this trip"</a>
+  </div>
 }

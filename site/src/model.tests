@@ -111,7 +111,8 @@ pub fn World.tile(self, lane: Int) -> Tile {
   judged: (Status, Doubt?) = match passes.filter(it => it.height >= need).map(it => it.day).max() {
     _ if marks.any(it => blocks(it, need)) => (Status.too_low, none)
     some(last) if last <= last_open_clash => (Status.doubtful, some(Doubt.conflict))
-    some(last) if oldest_fresh <= last <= today => (Status.sure, none)
+    some(last) if last > today => (Status.doubtful, some(Doubt.future))
+    some(last) if last >= oldest_fresh => (Status.sure, none)
     some(_) => (Status.doubtful, some(Doubt.stale))
     none if standing.any(it => it.height >= need) => (Status.measured, some(Doubt.only_measured))
     none => (Status.unproven, some(lack(roomy, standing)))

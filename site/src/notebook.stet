@@ -1,5 +1,6 @@
 // The notebook, and every way to change it.
 import json { Json }
+import time { Date }
 import ./evidence { Evidence, Note, Repaving, TripId }
 import ./logged
 import ./records { Lane, Obstacle, ObstacleId, Reading, Route, RouteId, Settings, Trip }
@@ -261,6 +262,21 @@ pub fn Notebook.evidence(self, id: ObstacleId, lane: Lane) -> Evidence {
   }
 
   Evidence { notes, repavings }
+}
+
+// The latest of the trips that are dated after today, and how many others there are.
+pub data Misdated { latest: Trip, others: Int }
+
+pub fn Notebook.misdated(self, today: Date) -> Misdated? {
+  claim (result is none) == every _, trip in @trips { trip.day <= today }
+  claim if result is some(found) {
+    @trips.get(found.latest.id) == found.latest
+      and found.others + 1 == @trips.values().count(trip => trip.day > today)
+      and every _, trip in @trips { trip.day <= found.latest.day }
+  }
+
+  ahead = @trips.values().filter(trip => trip.day > today)
+  Misdated { latest: try ahead.max_by(trip => trip.day.day_number()), others: ahead.size - 1 }
 }
 
 // The obstacles where one of this trip's notes is part of a conflict that's still open.

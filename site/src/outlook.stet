@@ -29,7 +29,9 @@ pub fn must_survey(stops: [Stop]) -> List<Stop> {
   stops.filter(stop => stop.status() is :doubtful | :measured | :unproven)
 }
 
-spec fn has_decayed(call: Call) -> Bool { call.doubt is some(:conflict | :repaved | :stale) }
+spec fn has_decayed(call: Call) -> Bool {
+  call.doubt is some(:conflict | :repaved | :stale | :future)
+}
 
 // The places that have a sure lane, but where another lane's evidence has decayed.
 pub fn could_survey(stops: [Stop]) -> List<Stop> {

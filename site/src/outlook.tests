@@ -1,5 +1,5 @@
 import ./notebook { Notebook }
-import ./samples { bridge, day, inches, route, trip }
+import ./samples { bridge, day, inches, one_bridge, route, trip }
 import ./verdicts { Load }
 
 // For a load that needs 186 inches, bridge 1 is sure, with a stale lane beside it. Bridge 2 is
@@ -32,6 +32,12 @@ test "the survey list leaves out lanes that are too low, and spare lanes that we
   stops = stops_on([1, 2, 3, 4, 5])
   expect errands(must_survey(stops)) == [(2, [2, 1]), (3, [1]), (5, [1, 2])]
   expect errands(could_survey(stops)) == [(1, [1])]
+}
+
+test "a spare lane is listed if its pass is dated in the future" {
+  book = one_bridge([trip(399, 190, [(1, 1, :pass)]), trip(401, 190, [(1, 2, :pass)])], lanes: 2)
+  stops = crib.sheet(book, route([1]), Load { height: inches(180), margin: 0 }, day(400))
+  expect errands(could_survey(stops)) == [(1, [2])]
 }
 
 test "the bottleneck is the obstacle whose best lane is worst" {

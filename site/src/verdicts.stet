@@ -10,13 +10,14 @@ pub fn Load.need(self) -> Length { @height + @margin }
 pub type Verdict = cleared(Note) | measured(Note) | too_low(Note) | unproven
 
 // Why a lane should be surveyed again.
-pub table Doubt | label: Str                | is_decay: Bool {
-  conflict      | "Notes conflict"          | true
-  repaved       | "Repaved since"           | true
-  stale         | "Pass has gone stale"     | true
-  only_measured | "Measured, but not poled" | false
-  poled_lower   | "Needs a higher pole"     | false
-  no_pass       | "No pass on record"       | false
+pub table Doubt | label: Str                    | is_decay: Bool {
+  conflict      | "Notes conflict"              | true
+  repaved       | "Repaved since"               | true
+  stale         | "Pass has gone stale"         | true
+  future        | "Pass is dated in the future" | true
+  only_measured | "Measured, but not poled"     | false
+  poled_lower   | "Needs a higher pole"         | false
+  no_pass       | "No pass on record"           | false
 }
 
 pub fn verdict(lane: Evidence, load: Load) -> Verdict {
@@ -80,6 +81,7 @@ pub fn doubt(lane: Evidence, load: Load, shelf_life: ShelfLife) -> Doubt? {
   match verdict(lane, load) {
     :too_low(_) => none
     :cleared(pass) if has_conflict_since(lane, pass) => Doubt.conflict
+    :cleared(pass) if pass.day > shelf_life.today => Doubt.future
     :cleared(pass) => if shelf_life.is_fresh(pass) { none } else { Doubt.stale }
     :measured(_) => Doubt.only_measured
     :unproven => why_unproven(lane, load)
