@@ -1,4 +1,8 @@
 import test_tabs { css, open_tab, role }
+import ./driving { open_notebook }
+import ./evidence { Kind }
+import ./records { Lane, Trip }
+import ./samples { on, one_bridge, trip }
 
 with test_tabs
 
@@ -15,6 +19,55 @@ test "the obstacles whose evidence needs attention come first" {
     "Conflict", "Repaved since", "Stale", "Stale", "Stale", "Partly stale", "Partly stale",
     "Fresh", "Fresh", "Fresh",
   ]
+}
+
+fn noted(kind: Kind, height: Int, date: Str) -> Trip { trip(on(date), height, [(1, 1, kind)]) }
+
+// What one bridge is called in the list, and then in each lane of its own page.
+data Called { list: Text, lanes: List<Text>, bounds: List<Text>, order: Text }
+
+fn called(trips: [Trip], lanes: Lane = 1) -> Called {
+  tab = open_notebook(one_bridge(trips, lanes: lanes))
+  order = tab.texts(css(".order"))[0]
+  tab.click("Obstacles")
+  list = tab.texts(css("tbody .tag"))[0]
+  tab.click("Bridge 1")
+  Called {
+    list,
+    lanes: tab.texts(css(".lane-card .tag")),
+    bounds: tab.texts(css(".figure")),
+    order,
+  }
+}
+
+test "a fresh measurement doesn't freshen an old pass, or stand in for one" {
+  (old_day, new_day) = ("2025-06-01", "2027-02-20")
+  expect called([noted(:pass, 192, old_day), noted(:measurement, 196, new_day)])
+    == Called { list: "Stale", lanes: ["Stale"], bounds: [`16' 4"`], order: "Recheck lane 1" }
+  expect called([noted(:pass, 192, new_day), noted(:measurement, 196, old_day)])
+    == Called { list: "Fresh", lanes: ["Fresh"], bounds: [`16' 4"`], order: "Take lane 1" }
+  expect called([noted(:measurement, 196, new_day)])
+    == Called { list: "No pass", lanes: ["No pass"], bounds: [`16' 4"`], order: "Survey first" }
+}
+
+test "a repaved lane that has only been measured since waits for a pass" {
+  trips: List<Trip> = [
+    noted(:pass, 192, "2027-01-10"),
+    trip(on("2027-02-01"), 192, [], repaved: [1]),
+    noted(:measurement, 193, "2027-02-20"),
+  ]
+  before = called(trips)
+  expect (before.list, before.order) == ("Repaved since", "Survey first")
+  after = called(trips + [noted(:pass, 180, "2027-02-25")])
+  expect (after.list, after.order) == ("Fresh", "Survey first")
+}
+
+test "a lane with no pass doesn't hide one that's partly stale" {
+  old_pass = noted(:pass, 192, "2025-06-01")
+  lower = called([old_pass, noted(:pass, 180, "2027-02-20")], lanes: 2)
+  expect lower.lanes == ["Partly stale", "No pass"] and lower.list == "Partly stale"
+  level = called([old_pass, noted(:pass, 192, "2027-02-20")], lanes: 2)
+  expect level.lanes == ["Fresh", "No pass"] and level.list == "No pass"
 }
 
 test "a new obstacle needs a name, and starts with nothing known" {
