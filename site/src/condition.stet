@@ -5,7 +5,8 @@ import ./evidence { Bracket, Conflict, Evidence, Note, ShelfLife }
 import ./heights { Height }
 import ./logged
 import ./notebook { Notebook }
-import ./records { Lane, Obstacle }
+import ./records { Lane, Obstacle, Route }
+import ./verdicts { Doubt, Load }
 
 // From the most pressing. `tone` is the status whose color it borrows.
 pub table Condition | label: Str      | tone: Status {
@@ -25,6 +26,33 @@ pub data LaneState {
   conflicts: List<Conflict>,
 }
 
+// The lane has the condition that its passes call for. A measurement matters only in a conflict.
+spec fn is_rated(book: Notebook, obstacle: Obstacle, state: LaneState, today: Date) -> Bool {
+  (id, lane) = (obstacle.id, state.lane)
+  here = logged.notes(book, id, lane)
+  has_pass = logged.is_borne_out(book, id, lane, 0)
+  has_fresh_pass = logged.is_freshly_passed(book, obstacle, lane, 0, today)
+  lost_pass = here.any(note => note.kind == :pass and logged.is_paved_over(book, id, note))
+  is_all_fresh = every pass in here {
+    if logged.clears(book, id, lane, 0, pass) {
+      logged.is_freshly_passed(book, obstacle, lane, pass.height, today)
+    }
+  }
+
+  fits = match state.condition() {
+    :conflict => true
+    :repaved => not has_pass and lost_pass
+    :no_pass => not has_pass and not lost_pass
+    :stale => has_pass and not has_fresh_pass
+    :partly_stale => has_fresh_pass and not is_all_fresh
+    :fresh => has_fresh_pass and is_all_fresh
+  }
+
+  fits
+    and (state.condition() == :conflict)
+      == here.any(it => logged.opens_conflict(book, id, lane, it))
+}
+
 pub fn lane_states(book: Notebook, obstacle: Obstacle, today: Date) -> List<LaneState> {
   // An obstacle's own page has every lane too, with all of its notes, its bounds and its conflicts.
   claim result.size == obstacle.lanes
@@ -36,8 +64,19 @@ pub fn lane_states(book: Notebook, obstacle: Obstacle, today: Date) -> List<Lane
       and logged.are_conflicts(book, obstacle.id, state.lane, state.conflicts)
   }
 
+  claim every state in result { is_rated(book, obstacle, state, today) }
+
   shelf_life = crib.shelf_life(book, obstacle, today)
   obstacle.lane_numbers().map(lane => state_of(lane, book.evidence(obstacle.id, lane), shelf_life))
+}
+
+// The harm: a resurvey is skipped because a lane looks fresh, while a crib sheet calls it stale.
+pub proof fn agrees_with_sheet(book: Notebook, route: Route, load: Load, today: Date) {
+  claim every stop in crib.sheet(book, route, load, today) {
+    every index, state in lane_states(book, stop.obstacle, today) {
+      if state.condition() == :fresh { stop.calls[index].doubt != Doubt.stale }
+    }
+  }
 }
 
 fn state_of(lane: Lane, found: Evidence, shelf_life: ShelfLife) -> LaneState {

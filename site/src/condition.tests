@@ -1,4 +1,5 @@
 import ./evidence { Repaving }
+import ./model { World, page_day }
 import ./samples { day, note, repaving }
 
 // On day 100, when notes stay fresh for 50 days.
@@ -16,6 +17,13 @@ test "a lane's condition follows its floor" {
   expect state([old_pass], repavings: [repaving(20)]).condition() == :repaved
   expect state([old_pass, low_pass, note(:strike, 185, 90)]).condition() == :conflict
   expect worst([state([low_pass]), state([old_pass])]) == :stale
+}
+
+test "each lane's condition, and the obstacle's, is a plain model's" (world: World) {
+  book = world.notebook()
+  states = lane_states(book, book.obstacles.values()[0], day(page_day))
+  expect states.map(it => it.condition()) == [world.condition(1), world.condition(2)]
+  expect worst(states) == world.most_pressing()
 }
 
 test "a lane's history has its latest days in order, each with what was known by then" {

@@ -114,7 +114,7 @@ fn bounds_of(tile: Tile) -> Text {
   }
 }
 
-test "the sheet and the obstacle's page show what a plain model does" (world: World) {
+test "the sheet, the obstacle's page and the list show what a plain model does" (world: World) {
   tiles = [world.tile(1), world.tile(2)]
   tab = open_tab("/")
   tab.store(:unsent, "notebook", json.encode(world.notebook()))
@@ -137,4 +137,8 @@ test "the sheet and the obstacle's page show what a plain model does" (world: Wo
 
     expect shown.is_empty()
   }
+
+  expect tab.texts(css(".lane-card .tag")) == [1, 2].map(lane => Text(world.condition(lane).label))
+  tab.click("Obstacles")
+  expect tab.texts(css("tbody .tag")) == [world.most_pressing().label]
 }

@@ -77,7 +77,7 @@ spec fn contradicts(lower: Note, higher: Note) -> Bool {
 }
 
 // This note contradicts one that hasn't been paved over.
-spec fn opens_conflict(book: Notebook, id: ObstacleId, lane: Lane, lower: Note) -> Bool {
+pub spec fn opens_conflict(book: Notebook, id: ObstacleId, lane: Lane, lower: Note) -> Bool {
   notes(book, id, lane).any(it => contradicts(lower, it) and not is_paved_over(book, id, it))
 }
 
@@ -112,6 +112,19 @@ pub spec fn is_fresh(book: Notebook, obstacle: Obstacle, note: Note, today: Date
   }
 
   note.day <= today and today.day_number() - note.day.day_number() <= limit
+}
+
+// A pole at least this high passed in this lane, and that pass still counts and is fresh.
+pub spec fn is_freshly_passed(
+  book: Notebook,
+  obstacle: Obstacle,
+  lane: Lane,
+  need: Int,
+  today: Date,
+) -> Bool {
+  notes(book, obstacle.id, lane).any(note => {
+    clears(book, obstacle.id, lane, need, note) and is_fresh(book, obstacle, note, today)
+  })
 }
 
 // The highest note that shows room and is fresh.

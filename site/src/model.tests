@@ -1,5 +1,6 @@
 // A slow, plain version of README.md's rules, for tests to compare the page with. It counts in
 // whole inches and days, and calls none of the page's rules.
+import ./condition { Condition }
 import ./crib { Order, Status }
 import ./evidence { Kind }
 import ./notebook { Notebook }
@@ -72,6 +73,10 @@ fn blocks(mark: Mark, height: Int) -> Bool {
     or (mark.kind == :measurement and mark.height < height)
 }
 
+fn World.oldest_fresh(self) -> Int {
+  if @structure is :wire | :signal { today - 1 } else { today - 2 }
+}
+
 // Its heights, in the order that they were logged.
 pub data Clash { lower: Int, higher: List<Int>, quoted: Int, is_settled: Bool }
 
@@ -89,7 +94,7 @@ pub fn World.tile(self, lane: Int) -> Tile {
   marks = @marks(lane)
   roomy = marks.filter(it => it.kind != :strike)
   standing = roomy.filter(it => not it.is_canceled and not marks.any(low => blocks(low, it.height)))
-  oldest_fresh = if @structure is :wire | :signal { today - 1 } else { today - 2 }
+  oldest_fresh = @oldest_fresh()
 
   var clashes = List<Clash>(), last_open_clash = 0
   for low in marks {
@@ -155,4 +160,24 @@ pub fn World.order(self) -> Order {
     (:too_low, :too_low) => :go_around
     else => :survey_first
   }
+}
+
+pub fn World.condition(self, lane: Int) -> Condition {
+  marks = @marks(lane)
+  passes = marks.filter(it => it.kind == :pass)
+  counting =
+    passes.filter(it => not it.is_canceled and not marks.any(low => blocks(low, it.height)))
+  recent = counting.filter(it => @oldest_fresh() <= it.day <= today)
+
+  if @tile(lane).clashes.any(clash => not clash.is_settled) { return :conflict }
+  if counting.is_empty() and passes.any(it => it.is_canceled) { return :repaved }
+  if counting.is_empty() { return :no_pass }
+  if recent.is_empty() { return :stale }
+  if not recent.any(it => it.height == @tile(lane).highest_pass) { return :partly_stale }
+  :fresh
+}
+
+pub fn World.most_pressing(self) -> Condition {
+  in_order: List<Condition> = [:conflict, :repaved, :stale, :partly_stale, :no_pass]
+  in_order.first_where(it => it == @condition(1) or it == @condition(2)) else :fresh
 }

@@ -2,7 +2,7 @@ import test_tabs { css, open_tab, role }
 import ./driving { open_notebook }
 import ./evidence { Kind }
 import ./records { Lane, Trip }
-import ./samples { on, one_bridge, trip }
+import ./samples { bridge, on, one_bridge, trip }
 
 with test_tabs
 
@@ -19,6 +19,17 @@ test "the obstacles whose evidence needs attention come first" {
     "Conflict", "Repaved since", "Stale", "Stale", "Stale", "Partly stale", "Partly stale",
     "Fresh", "Fresh", "Fresh",
   ]
+}
+
+test "the list puts all six conditions in order" {
+  var book = one_bridge([])
+  for id in 2..=6 { book.save_obstacle(bridge(id, 1)) }
+  book.save_trip(trip(0, 192, [3, 4, 5, 6].map(id => (id, 1, :pass))))
+  book.save_trip(trip(400, 180, [(1, 1, :pass), (3, 1, :pass), (6, 1, :strike)], repaved: [5]))
+  tab = open_notebook(book)
+  tab.click("Obstacles")
+  expect tab.texts(css("tbody .tag"))
+    == ["Conflict", "Repaved since", "Stale", "Partly stale", "No pass", "Fresh"]
 }
 
 fn noted(kind: Kind, height: Int, date: Str) -> Trip { trip(on(date), height, [(1, 1, kind)]) }
