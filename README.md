@@ -15,9 +15,6 @@ The brief doesn't settle these. In each, the page is more lenient than it could 
    its later note would make that "Recheck lane".
 2. **Do a trip's own passes count where it reports repaving?** They do, in every lane, which is wrong if
    the work was only half done. Canceling them too would take a second trip after each repaving.
-3. **What should the obstacle list call stale?** It judges the lower bound, so a fresh measurement makes
-   a lane "Fresh" while the sheet says that its pass has gone stale. A lane with no pass also hides
-   another's "Partly stale". It could judge the passes alone.
 
 ## Using it
 
@@ -57,6 +54,16 @@ Where the brief is silent, the page does as follows. These are the owner's to ov
 - Strikes never expire. If a wire is raised or a bridge rebuilt, add it as a new obstacle.
 - A pass goes stale after 365 days, or 180 under a wire or a signal. It still clears the lane, which
   is then marked for a recheck.
+- The obstacle list and an obstacle's page judge a lane by its passes that still count. The first of
+  these that fits applies:
+  1. **Conflict:** it has an open conflict.
+  2. **Repaved since:** no pass counts, and repaving canceled one.
+  3. **No pass:** no pass counts.
+  4. **Stale:** none is within the age limit. A pass that's dated after today isn't within it.
+  5. **Partly stale:** none at the greatest height passed is within it.
+  6. **Fresh.**
+- An obstacle takes the most pressing of its lanes, and the list sorts, in this order: Conflict,
+  Repaved since, Stale, Partly stale, No pass, Fresh.
 - A wrong clock can leave a trip dated after today. While there's one, every screen and the printed
   sheet name the latest, count the others, and ask for it to be corrected. A lane that such a pass
   clears is marked for a recheck, as "Pass is dated in the future" unless it has had a conflict since.
@@ -93,8 +100,14 @@ applies them.
   that still counts. The fresh part of that is the highest such note within the age limit.
 - Every two notes that contradict each other are in their lane's conflicts, whatever the load. Nothing
   else is, and only repaving settles one. One that's open quotes a note that hasn't been paved over.
-- An obstacle's own page gets the same bounds and conflicts, and an open conflict is always its
-  condition in the list (condition.stet).
+
+**The obstacle list, and an obstacle's page** (condition.stet)
+
+- An obstacle's own page gets the same bounds and conflicts as the sheet.
+- Each lane has just the condition that the rules above give it. So it's never "Fresh" without a pass
+  that counts and is within the age limit, nor while a crib sheet for any load calls its pass stale.
+- An obstacle has the most pressing condition of its lanes. That's always an open conflict if it has
+  one, and "Fresh" only if every lane is. The order of the four between is only tested.
 
 **What it adds up to** (outlook.stet)
 

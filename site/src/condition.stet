@@ -2,7 +2,7 @@
 import time { Date }
 import ./crib { Status }
 import ./evidence { Bracket, Conflict, Evidence, Note, ShelfLife }
-import ./heights { Height }
+import ./heights { Height, Length }
 import ./logged
 import ./notebook { Notebook }
 import ./records { Lane, Obstacle, Route }
@@ -13,8 +13,8 @@ pub table Condition | label: Str      | tone: Status {
   conflict          | "Conflict"      | :too_low
   repaved           | "Repaved since" | :doubtful
   stale             | "Stale"         | :doubtful
-  no_pass           | "No pass"       | :unproven
   partly_stale      | "Partly stale"  | :doubtful
+  no_pass           | "No pass"       | :unproven
   fresh             | "Fresh"         | :sure
 }
 
@@ -24,6 +24,8 @@ pub data LaneState {
   bracket: Bracket,
   fresh_floor: Height?,
   conflicts: List<Conflict>,
+  highest_pass: Height?,
+  highest_fresh_pass: Height?,
 }
 
 // The lane has the condition that its passes call for. A measurement matters only in a conflict.
@@ -33,9 +35,9 @@ spec fn is_rated(book: Notebook, obstacle: Obstacle, state: LaneState, today: Da
   has_pass = logged.is_borne_out(book, id, lane, 0)
   has_fresh_pass = logged.is_freshly_passed(book, obstacle, lane, 0, today)
   lost_pass = here.any(note => note.kind == :pass and logged.is_paved_over(book, id, note))
-  is_all_fresh = every pass in here {
-    if logged.clears(book, id, lane, 0, pass) {
-      logged.is_freshly_passed(book, obstacle, lane, pass.height, today)
+  is_all_fresh = every need: Length {
+    if logged.is_borne_out(book, id, lane, need) {
+      logged.is_freshly_passed(book, obstacle, lane, need, today)
     }
   }
 
@@ -66,15 +68,60 @@ pub fn lane_states(book: Notebook, obstacle: Obstacle, today: Date) -> List<Lane
 
   claim every state in result { is_rated(book, obstacle, state, today) }
 
-  shelf_life = crib.shelf_life(book, obstacle, today)
-  obstacle.lane_numbers().map(lane => state_of(lane, book.evidence(obstacle.id, lane), shelf_life))
+  obstacle.lane_numbers().map(lane => lane_state(book, obstacle, lane, today))
+}
+
+fn lane_state(book: Notebook, obstacle: Obstacle, lane: Lane, today: Date) -> LaneState {
+  claim is_rated(book, obstacle, result, today)
+
+  state = state_of(lane, book.evidence(obstacle.id, lane), crib.shelf_life(book, obstacle, today))
+  prove every need: Length {
+    logged.is_borne_out(book, obstacle.id, lane, need)
+      == (state.highest_pass is some(most) and need <= most)
+  }
+
+  prove every need: Length {
+    logged.is_freshly_passed(book, obstacle, lane, need, today)
+      == (state.highest_fresh_pass is some(most) and need <= most)
+  }
+
+  prove logged.is_borne_out(book, obstacle.id, lane, 0) == (state.highest_pass is not none)
+  prove logged.is_freshly_passed(book, obstacle, lane, 0, today)
+    == (state.highest_fresh_pass is not none)
+  prove (state.condition() == :conflict)
+    == state.evidence.notes.any(it => logged.opens_conflict(book, obstacle.id, lane, it))
+  prove if state.condition() == :partly_stale and state.highest_pass is some(most) {
+    logged.is_borne_out(book, obstacle.id, lane, most)
+      and not logged.is_freshly_passed(book, obstacle, lane, most, today)
+  }
+
+  state
 }
 
 // The harm: a resurvey is skipped because a lane looks fresh, while a crib sheet calls it stale.
 pub proof fn agrees_with_sheet(book: Notebook, route: Route, load: Load, today: Date) {
+  require route.stops.all(id => book.obstacles.has(id))
   claim every stop in crib.sheet(book, route, load, today) {
     every index, state in lane_states(book, stop.obstacle, today) {
       if state.condition() == :fresh { stop.calls[index].doubt != Doubt.stale }
+    }
+  }
+
+  prove every stop in crib.sheet(book, route, load, today) {
+    every call in stop.calls {
+      if call.doubt == Doubt.stale {
+        logged.is_borne_out(book, stop.obstacle.id, call.lane, load.need())
+          and not logged.is_freshly_passed(book, stop.obstacle, call.lane, load.need(), today)
+      }
+    }
+  }
+
+  prove every stop in crib.sheet(book, route, load, today) {
+    every state in lane_states(book, stop.obstacle, today) {
+      if state.condition() == :fresh
+          and logged.is_borne_out(book, stop.obstacle.id, state.lane, load.need()) {
+        logged.is_freshly_passed(book, stop.obstacle, state.lane, load.need(), today)
+      }
     }
   }
 }
@@ -86,29 +133,30 @@ fn state_of(lane: Lane, found: Evidence, shelf_life: ShelfLife) -> LaneState {
     bracket: found.bracket(),
     fresh_floor: found.fresh_floor(shelf_life),
     conflicts: found.conflicts(),
+    highest_pass: verdicts.highest_pass(found),
+    highest_fresh_pass: verdicts.highest_fresh_pass(found, shelf_life),
   }
 }
 
+// It goes by the passes and not the floor, since a measurement never clears a lane.
 pub fn LaneState.condition(self) -> Condition {
-  // Nothing hides an open conflict, and a lane is fresh only if all of its floor is.
+  // Nothing hides an open conflict.
   claim (result == :conflict) == @conflicts.any(conflict => not conflict.is_settled)
-  claim if result != :conflict and @bracket.floor is some(floor) {
-    (result == :fresh) == (@fresh_floor is some(fresh) and fresh >= floor.height)
-  }
-
-  claim if @bracket.floor is none { result is :conflict | :repaved | :no_pass }
 
   if @conflicts.any(conflict => not conflict.is_settled) { return :conflict }
-  match (@bracket.floor, @fresh_floor) {
-    (none, _) if @evidence.notes.any(note => @evidence.is_canceled(note)) => :repaved
+  match (@highest_pass, @highest_fresh_pass) {
+    (none, _) if @evidence.notes.any(it => it.kind == :pass and @evidence.is_canceled(it)) =>
+      :repaved
     (none, _) => :no_pass
     (some(_), none) => :stale
-    (some(floor), some(fresh)) => if fresh < floor.height { :partly_stale } else { :fresh }
+    (some(highest), some(fresh)) => if fresh < highest { :partly_stale } else { :fresh }
   }
 }
 
 pub fn worst(states: [LaneState]) -> Condition {
   claim (result == :conflict) == states.any(state => state.condition() == :conflict)
+  claim states.all(state => Int(result) <= Int(state.condition()))
+  claim states.is_empty() or states.any(state => state.condition() == result)
   claim (result == :fresh) == (states.size > 0 and states.all(state => state.condition() == :fresh))
 
   states.map(state => state.condition()).min_by(condition => Int(condition)) else :no_pass

@@ -7,7 +7,7 @@ fn state(notes: List<Note>, repavings: List<Repaving> = []) -> LaneState {
   state_of(1, Evidence { notes, repavings }, ShelfLife { today: day(100), days: 50 })
 }
 
-test "a lane's condition follows its floor" {
+test "a lane's condition follows its passes" {
   (old_pass, low_pass) = (note(:pass, 190, 10), note(:pass, 180, 90))
   expect state([]).condition() == :no_pass
   expect state([note(:strike, 190, 90)], repavings: [repaving(95)]).condition() == :no_pass
@@ -16,6 +16,9 @@ test "a lane's condition follows its floor" {
   expect state([old_pass, low_pass]).condition() == :partly_stale
   expect state([old_pass], repavings: [repaving(20)]).condition() == :repaved
   expect state([old_pass, low_pass, note(:strike, 185, 90)]).condition() == :conflict
+  expect state([note(:measurement, 190, 90)], repavings: [repaving(95)]).condition() == :no_pass
+  expect [49, 50, 100, 101].map(on_day => state([note(:pass, 180, on_day)]).condition())
+    == [:stale, :fresh, :fresh, :stale]
   expect worst([state([low_pass]), state([old_pass])]) == :stale
 }
 

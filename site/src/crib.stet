@@ -67,15 +67,16 @@ spec fn is_doubted(
   load: Load,
   today: Date,
 ) -> Bool {
-  is_sure = logged.is_sure(book, obstacle, call.lane, load.height + load.margin, today)
+  need = load.height + load.margin
+  is_sure = logged.is_sure(book, obstacle, call.lane, need, today)
   has_reason = match (call.verdict, call.doubt) {
     (:cleared(pass), some(:conflict)) =>
       logged.predates_conflict(book, obstacle.id, call.lane, pass)
     (:cleared(pass), some(:stale)) =>
-      pass.day <= today and not logged.is_fresh(book, obstacle, pass, today)
+      pass.day <= today and not logged.is_freshly_passed(book, obstacle, call.lane, need, today)
     (:cleared(pass), some(:future)) => pass.day > today
     (:cleared(_) | :too_low(_), doubt) => doubt is none
-    (:measured(_) | :unproven, doubt) => doubt is not none
+    (:measured(_) | :unproven, doubt) => doubt is not (none | some(:stale | :future))
   }
 
   has_reason and (call.status() == :sure) == is_sure

@@ -17,7 +17,7 @@ test "the obstacles whose evidence needs attention come first" {
   ]
   expect tab.texts(css("tbody .tag")) == [
     "Conflict", "Repaved since", "Stale", "Stale", "Stale", "Partly stale", "Partly stale",
-    "Fresh", "Fresh", "Fresh",
+    "No pass", "No pass", "Fresh",
   ]
 }
 

@@ -130,3 +130,19 @@ pub fn highest_pass(lane: Evidence) -> Height? {
 
   lane.vouching().filter(note => note.kind == :pass).max_by(note => note.height)?.height
 }
+
+// The highest of those passes that's within the age limit.
+pub fn highest_fresh_pass(lane: Evidence, shelf_life: ShelfLife) -> Height? {
+  claim every need: Length {
+    lane.notes.any(note => {
+      note.kind == :pass
+        and note.height >= need
+        and lane.vouches(note)
+        and shelf_life.is_fresh(note)
+    }) == (result is some(most) and need <= most)
+  }
+
+  lane.vouching()
+    .filter(note => note.kind == :pass and shelf_life.is_fresh(note))
+    .max_by(note => note.height)?.height
+}
