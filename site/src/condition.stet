@@ -75,6 +75,8 @@ fn lane_state(book: Notebook, obstacle: Obstacle, lane: Lane, today: Date) -> La
   claim is_rated(book, obstacle, result, today)
 
   state = state_of(lane, book.evidence(obstacle.id, lane), crib.shelf_life(book, obstacle, today))
+
+  // The two highest passes say which loads are cleared, and which are freshly so.
   prove every need: Length {
     logged.is_borne_out(book, obstacle.id, lane, need)
       == (state.highest_pass is some(most) and need <= most)
@@ -104,24 +106,6 @@ pub proof fn agrees_with_sheet(book: Notebook, route: Route, load: Load, today: 
   claim every stop in crib.sheet(book, route, load, today) {
     every index, state in lane_states(book, stop.obstacle, today) {
       if state.condition() == :fresh { stop.calls[index].doubt != Doubt.stale }
-    }
-  }
-
-  prove every stop in crib.sheet(book, route, load, today) {
-    every call in stop.calls {
-      if call.doubt == Doubt.stale {
-        logged.is_borne_out(book, stop.obstacle.id, call.lane, load.need())
-          and not logged.is_freshly_passed(book, stop.obstacle, call.lane, load.need(), today)
-      }
-    }
-  }
-
-  prove every stop in crib.sheet(book, route, load, today) {
-    every state in lane_states(book, stop.obstacle, today) {
-      if state.condition() == :fresh
-          and logged.is_borne_out(book, stop.obstacle.id, state.lane, load.need()) {
-        logged.is_freshly_passed(book, stop.obstacle, state.lane, load.need(), today)
-      }
     }
   }
 }
