@@ -1,4 +1,4 @@
-import test_tabs { BrowserTab, css, open_tab, role }
+import test_tabs { BrowserTab, css, open_tab, role, wait }
 
 with test_tabs
 
@@ -63,4 +63,14 @@ test "a tab that's behind doesn't put an age limit back" {
 
   tab.type("Units", "Meters")
   expect (tab.value("Units"), tab.value(limit)) == ("meters", "30")
+}
+
+test "in the untouched example, a correction that's left open over midnight is saved" {
+  tab = open_tab("/trips")
+  tab.click("Control house to Windy Ridge")
+  tab.type("Remarks", "Windy")
+  wait(24h)
+  tab.click("Save trip")
+  expect tab.texts(role(:alert)) == []
+  expect tab.texts(css("tbody tr:first-child small")) == ["Windy"]
 }
