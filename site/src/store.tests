@@ -1,3 +1,4 @@
+import json
 import test_tabs { BrowserTab, css, open_tab, role, wait }
 
 with test_tabs
@@ -73,4 +74,50 @@ test "in the untouched example, a correction that's left open over midnight is s
   tab.click("Save trip")
   expect tab.texts(role(:alert)) == []
   expect tab.texts(css("tbody tr:first-child small")) == ["Windy"]
+}
+
+type Interruption = midnight | reload | new_obstacle | new_setting
+type Interruptions = List<Interruption> where it.size <= 4
+
+fn interrupt(tab: BrowserTab, interruption: Interruption) {
+  address = tab.address()
+  match interruption {
+    :midnight => wait(24h)
+    :reload => tab.reload()
+    :new_obstacle => {
+      tab.type("Add an obstacle", "Banner")
+      tab.press("enter")
+      if tab.is_visible("Save obstacle") { tab.click("Save obstacle") }
+    }
+    :new_setting => {
+      tab.visit("/settings")
+      tab.type("Units", "Meters")
+      tab.visit(address)
+    }
+  }
+}
+
+test "with one tab open, nothing gets a correction refused or moves its date" (
+  before_typing: Interruption?,
+  after_typing: Interruptions,
+) {
+  set_time_limit(120s)
+  tab = open_tab("/trips/18")
+  if before_typing is some(interruption) { interrupt(tab, interruption) }
+  date = tab.value("Date")
+  tab.type("Remarks", "Windy")
+  for interruption in after_typing { interrupt(tab, interruption) }
+  tab.click("Save trip")
+  expect tab.texts(role(:alert)) == []
+  trip = json.decode<Notebook>(saved(tab)).trips.get(TripId(18)) else panic("it's still there")
+  expect (trip.remarks, "{trip.day}") == ("Windy", date)
+}
+
+test "the untouched example counts back from today again on the next visit" {
+  tab = open_tab("/trips/18")
+  tab.type("Remarks", "Windy")
+  wait(24h)
+  for control in ["Cancel", "Discard"] { tab.click(control) }
+  tab.visit("/trips/18")
+  expect tab.value("Date") == "2027-02-12" and saved(tab) == ""
 }
