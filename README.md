@@ -74,6 +74,8 @@ Where the brief is silent, the page does as follows. These are the owner's to ov
   the height that's needed rounded up, and comparisons are exact.
 - A half-written trip outlasts a reload, but goes with its tab, or when the notebook is replaced.
 - A save is refused if another tab has changed that trip, obstacle or route meanwhile.
+- Until the example is changed, its dates count back from the day that the page was loaded. They stay
+  put over midnight, and over a reload too while the tab has a half-written trip.
 - If the saved notebook can't be read, the example opens, and Settings offers the old text to download.
 - A backup that was made elsewhere can have several notes for one lane on one trip, such as a pass and
   a strike. That trip's form lists the lane again for each, and keeps every height exactly.
@@ -153,7 +155,8 @@ The proofs stop at the values that the screens are given. These are only tested:
 - Reading and writing heights as text, so also that a reopened trip keeps its figures. Every height is tried.
 - The choice between equally good lanes, the reason given for a lane that isn't proven, a lane's
   history, the warning after a trip is saved, and the default limits of 365 and 180 days.
-- Saving in the browser, two tabs at once, keeping a half-written trip, opening without a network, and
+- Saving in the browser, two tabs at once, keeping a half-written trip, keeping the example's dates
+  still, opening without a network, and
   that a backup reads back as it was written.
 
 Page tests compare the figures and drawings with answers worked out by hand. Generated notebooks are

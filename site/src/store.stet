@@ -6,13 +6,19 @@ import ./evidence { TripId }
 import ./example { example_notebook }
 import ./notebook { Notebook }
 import ./records { Obstacle, ObstacleId, Route, RouteId, Settings, Trip }
+import ./unsaved
 
 const storage_key = "notebook"
 
 pub var today = local_today()
 
+// Until it's saved, the example counts back from this day. That stays put while the page is open or
+// has a half-written trip, since a correction is refused if its trip has changed.
+pub var example_day = unsaved.example_day() else @today
+
 // The `:unsent` area is the one that outlasts a browser's crash.
-live slot = storage.slot(storage_key, example_notebook(@today), area: :unsent, shows_notice: false)
+live slot =
+  storage.slot(storage_key, example_notebook(@example_day), area: :unsent, shows_notice: false)
 
 pub live book = @slot.value
 pub live units = @book.settings.units

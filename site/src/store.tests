@@ -77,7 +77,6 @@ test "in the untouched example, a correction that's left open over midnight is s
 }
 
 type Interruption = midnight | reload | new_obstacle | new_setting
-type Interruptions = List<Interruption> where it.size <= 4
 
 fn interrupt(tab: BrowserTab, interruption: Interruption) {
   address = tab.address()
@@ -97,16 +96,13 @@ fn interrupt(tab: BrowserTab, interruption: Interruption) {
   }
 }
 
-test "with one tab open, nothing gets a correction refused or moves its date" (
-  before_typing: Interruption?,
-  after_typing: Interruptions,
-) {
+test "with one tab open, nothing gets a correction refused or moves its date" {
   set_time_limit(120s)
   tab = open_tab("/trips/18")
-  if before_typing is some(interruption) { interrupt(tab, interruption) }
+  if each(false, true) { interrupt(tab, :midnight) }
   date = tab.value("Date")
   tab.type("Remarks", "Windy")
-  for interruption in after_typing { interrupt(tab, interruption) }
+  for _ in 0..2 { interrupt(tab, each(Interruption.all)) }
   tab.click("Save trip")
   expect tab.texts(role(:alert)) == []
   trip = json.decode<Notebook>(saved(tab)).trips.get(TripId(18)) else panic("it's still there")

@@ -72,7 +72,8 @@ view TripForm(start: Draft) {
 
     @problem = none
     if @draft == @untouched { return unsaved.forget(@address) }
-    unsaved.keep(@address, unsaved.Form { draft: @draft, as_opened: @as_opened })
+    form = unsaved.Form { draft: @draft, as_opened: @as_opened, example_day: store.example_day }
+    unsaved.keep(@address, form)
   }
 
   fn discard() {
