@@ -155,6 +155,7 @@ The proofs stop at the values that the screens are given. These are only tested:
 - Reading and writing heights as text, so also that a reopened trip keeps its figures. Every height is tried.
 - The choice between equally good lanes, the reason given for a lane that isn't proven, a lane's
   history, the warning after a trip is saved, and the default limits of 365 and 180 days.
+- What each dialog says will be lost. It describes the notebook as it was when the dialog opened.
 - Saving in the browser, two tabs at once, keeping a half-written trip, keeping the example's dates
   still, opening without a network, and
   that a backup reads back as it was written.

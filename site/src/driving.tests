@@ -29,3 +29,6 @@ pub fn orders(tab: BrowserTab) -> List<Text> {
   tab.visit("/")
   tab.texts(css(".order"))
 }
+
+// The heading of the dialog that's open, and then what it says will be lost.
+pub fn question(tab: BrowserTab) -> List<Text> { tab.texts(css("dialog h2, dialog p")) }

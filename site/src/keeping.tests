@@ -1,6 +1,6 @@
 import test_tabs { BrowserTab, css, open_tab, role }
-import ./driving { log_trip, orders }
-import ./samples { day }
+import ./driving { log_trip, open_notebook, orders, question }
+import ./samples { day, one_bridge, trip }
 
 with test_tabs
 
@@ -22,6 +22,26 @@ test "a backup carries the notebook to another browser" {
   expect cab.has_text(css("dialog"), "which has 8 trips and 10 obstacles?")
   cab.click("Replace")
   expect orders(cab)[7] == "Go around"
+}
+
+test "starting an empty notebook counts what the example has" {
+  tab = open_tab("/settings")
+  tab.click("Start an empty notebook")
+  expect question(tab) == [
+    "Start an empty notebook?",
+    "It replaces the one that's here, which has 7 trips and 10 obstacles.",
+  ]
+}
+
+test "every way to replace a notebook counts the one that will be lost" {
+  tab = open_notebook(one_bridge([1, 2].map(on_day => trip(on_day, 192, [(1, 1, :pass)]))))
+  tab.click("Settings")
+  match each("Start an empty notebook", "Open the example", "Open a backup") {
+    "Open a backup" => open_backup(tab, json.encode(example_notebook(day(0))).bytes)
+    button => tab.click(button)
+  }
+
+  expect question(tab)[1] == "It replaces the one that's here, which has 2 trips and 1 obstacle."
 }
 
 test "a file that's damaged or from the future changes nothing" {
