@@ -6,16 +6,6 @@ sheet and a list of places to survey again. It has no server, and keeps the note
 
 It's written in Stet, whose pages are experimental. A past pass is no guarantee, so still run the pole.
 
-## Open questions for the owner
-
-The brief doesn't settle these. In each, the page is more lenient than it could be.
-
-1. **When does a conflict date from?** After a strike at 16' 0", a pass at 15' 6" and then a pass at
-   16' 2", the sheet says "Take lane" for 15' 6", with the conflict on show. Dating the conflict from
-   its later note would make that "Recheck lane".
-2. **Do a trip's own passes count where it reports repaving?** They do, in every lane, which is wrong if
-   the work was only half done. Canceling them too would take a second trip after each repaving.
-
 ## Using it
 
     stet run        # serves it at http://127.0.0.1:8080
@@ -48,7 +38,8 @@ Where the brief is silent, the page does as follows. These are the owner's to ov
   but one from before the conflict, or from its day, is marked for a recheck. A conflict dates from
   its strike or measurement, even if the higher pass came later.
 - Repaving covers every lane of the obstacle. It also cancels other trips' passes on the same day.
-  The trip that reports it is taken to have driven on the new surface.
+  The trip that reports it is taken to have driven on the new surface, so its own passes count there.
+  Work that was half done has to be reported again when it's finished.
 - A measurement narrows the bounds, and can contradict a pass, but never clears a lane by itself.
   After repaving it's only an upper limit.
 - Strikes never expire. If a wire is raised or a bridge rebuilt, add it as a new obstacle.
