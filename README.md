@@ -66,7 +66,8 @@ Where the brief is silent, the page does as follows. These are the owner's to ov
 - A half-written trip outlasts a reload, but goes with its tab, or when the notebook is replaced.
 - A save is refused if another tab has changed that trip, obstacle or route meanwhile.
 - Until the example is changed, its dates count back from the day that the page was loaded. They stay
-  put over midnight, and over a reload too while the tab has a half-written trip.
+  put over midnight, and over a reload too while the tab has a half-written trip. The first change
+  saves that tab's dates for every tab.
 - If the saved notebook can't be read, the example opens, and Settings offers the old text to download.
 - A backup that was made elsewhere can have several notes for one lane on one trip, such as a pass and
   a strike. That trip's form lists the lane again for each, and keeps every height exactly.
@@ -94,14 +95,6 @@ applies them.
 - Every two notes that contradict each other are in their lane's conflicts, whatever the load. Nothing
   else is, and only repaving settles one. One that's open quotes a note that hasn't been paved over.
 
-**The obstacle list, and an obstacle's page** (condition.stet)
-
-- An obstacle's own page gets the same bounds and conflicts as the sheet.
-- Each lane has just the condition that the rules above give it. So it's never "Fresh" without a pass
-  that counts and is within the age limit, nor while a crib sheet for any load calls its pass stale.
-- An obstacle has the most pressing condition of its lanes. That's always an open conflict if it has
-  one, and "Fresh" only if every lane is. The order of the four between is only tested.
-
 **What it adds up to** (outlook.stet)
 
 - A route is called clear only if it has obstacles, and each has a lane that's in no doubt.
@@ -109,6 +102,14 @@ applies them.
   lane that's in doubt. A spare lane is listed just if it's stale, repaved, in conflict or
   cleared by a pass from the future.
 - The route's lowest best pass is exactly the most that's cleared at every obstacle.
+
+**The obstacle list, and an obstacle's page** (condition.stet)
+
+- An obstacle's own page gets the same bounds and conflicts as the sheet.
+- Each lane has just the condition that the rules above give it. So it's never "Fresh" without a pass
+  that counts and is within the age limit, nor while a crib sheet for any load calls its pass stale.
+- An obstacle has the most pressing condition of its lanes. That's always an open conflict if it has
+  one, and "Fresh" only if every lane is. The order of the four between is only tested.
 
 **Getting notes in, and keeping them** (draft.stet, notebook.stet, backup.stet)
 
@@ -148,11 +149,10 @@ The proofs stop at the values that the screens are given. These are only tested:
   history, the warning after a trip is saved, and the default limits of 365 and 180 days.
 - What each dialog says will be lost. It describes the notebook as it was when the dialog opened.
 - Saving in the browser, two tabs at once, keeping a half-written trip, keeping the example's dates
-  still, opening without a network, and
-  that a backup reads back as it was written.
+  still, opening without a network, and that a backup reads back as it was written.
 
 Page tests compare the figures and drawings with answers worked out by hand. Generated notebooks are
-compared with a plain model (model.tests), both in the sheet's calls and on the screen.
+compared with a plain model (model.tests), in the sheet's calls, the lanes' conditions and on the screen.
 
     stet prove --thorough && stet test --thorough --scripts
 
