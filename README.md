@@ -21,7 +21,26 @@ The first visit opens a made-up example. **Start my own notebook** empties it. T
    that's kept in meters, `5 10` is refused, since it could be either.
 3. **Crib sheet:** enter a load and a margin to get the lane to take at each obstacle. It prints.
 4. **Obstacles** shows how each lane's bounds narrowed, and which evidence is stale. **Settings** has
-   the units, the age limits and backups. Opening a backup replaces the notebook, and doesn't merge.
+   the units, the age limits and backups. **Open a backup** replaces the notebook, and **Merge a
+   backup** adds another driver's to it.
+
+### Swapping notebooks in a team
+
+1. Each driver presses **Download a backup**, and sends the file to one of the team.
+2. That driver merges the files one by one, pairing the obstacles that were entered twice, and
+   settling any trip that differs. Then they download a new backup, and send it round.
+3. Everyone else merges that one. It carries the pairs, so nobody makes them again.
+
+Swap as often as you like, since nothing is doubled. There are two limits:
+
+- **What you deleted comes back** if the other notebook still has it, since a merge can't tell that
+  it was deleted on purpose. So does a stop that you took off a route. To be rid of something, every
+  driver has to delete it. A deleted obstacle's notes come back as a difference in each shared trip.
+- **A merge can't join two obstacles that one notebook keeps apart.** If one driver paired two that
+  another added separately, their notebooks won't merge in either direction, and the refusal names the
+  obstacles. That's why one driver should do the pairing. To get past it, download a backup, delete the
+  spare obstacle, and merge again, choosing "Take theirs" to get its notes back. Any that the other
+  notebook lacks have to be typed again.
 
 ## The rules
 
@@ -71,6 +90,52 @@ Where the brief is silent, the page does as follows. These are the owner's to ov
 - If the saved notebook can't be read, the example opens, and Settings offers the old text to download.
 - A backup that was made elsewhere can have several notes for one lane on one trip, such as a pass and
   a strike. That trip's form lists the lane again for each, and keeps every height exactly.
+
+### Merging
+
+An obstacle, trip or route is **shared** if both copies come from one original, through backups or
+merges, however they've been edited since. Any backup can be merged, old ones too. Nothing changes
+until "Merge" is pressed, and our settings and half-written trips stay.
+
+- **Obstacles.** Each of theirs that isn't shared is added as new, or paired with an unshared one of
+  ours, which takes only one. It starts out paired only if exactly one unshared obstacle on each side
+  has that name and place, ignoring case. A pair is shared from then on, in our backups too. A shared
+  obstacle keeps our name, place and kind, and takes the greater number of lanes. Notes keep their lanes.
+- **Trips.** One that only they have is added whole. Where a shared trip differs, "Keep ours" or "Take
+  theirs" has to be chosen. A choice that would drop or alter a strike, measurement or repaving warns
+  that a lane may look clearer than it is. The order of the notes is no difference, nor is which
+  obstacle of a pair they name.
+- **Routes.** One that only they have is added, with " (merged)" after its name if we use that name. A
+  shared one keeps our name and order, and gains the stops that it lacks. Taken in their order, each
+  goes straight after the stop before it on their route, or first if there's none.
+- **The preview** counts and names the new trips, obstacles and routes, and the stops and lanes that
+  ours gain. It lists each lane that would gain an open conflict, and each obstacle where repaving would
+  cancel a pass of ours that counts now. It follows the choices, or says "Nothing new".
+- **It's refused** if "Open a backup" refuses the file, if either notebook is the example, if an
+  obstacle is shared with two in the other notebook, or if another tab has changed our notebook since
+  the preview was shown. In that last case the preview is shown afresh.
+
+These always hold:
+
+- After a merge, every pass, strike, measurement and repaving from either notebook is there, with its
+  own obstacle, lane, height and date, and there are no others. The only exception is the version of a
+  shared trip that was chosen against.
+- A merge never takes an obstacle off a route, or reorders our stops.
+- Merging the same file again with the same choices changes nothing, and swapping backups back and
+  forth never doubles a trip, an obstacle or a route.
+
+Where the ticket on merging is silent, the page does as follows:
+
+- A trip's name and remarks count as differences. A different date alters every note in the trip.
+- Until a differing trip is settled, the preview goes by our version of it.
+- A conflict is new if its strike or measurement wasn't in an open one before. So a lane that has a
+  conflict can gain another, but one more pass above the same strike isn't listed.
+- A preview that's shown afresh starts its choices over.
+- A backup with nothing new may still know of a pair that we don't. The preview then says so, and
+  offers "Merge".
+- A pair can't be undone, except by deleting the obstacle, which forgets it, or opening an older backup.
+- " (merged)" is added once, so two routes can end up with one name.
+- A half-written correction can't be saved once "Take theirs" has replaced its trip.
 
 ## What's proved
 
