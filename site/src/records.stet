@@ -22,9 +22,27 @@ pub table Structure | label: Str | can_sag: Bool {
 
 pub Structure is Json
 
-// Something over the road, as it's met in one direction of travel.
-pub data Obstacle { key id: ObstacleId, name: Text, place: Text, structure: Structure, lanes: Lane }
+// Something over the road, as it's met in one direction of travel. Its aliases are the ids that it
+// has in other drivers' notebooks, which are learned by merging.
+pub data Obstacle {
+  key id: ObstacleId,
+  name: Text,
+  place: Text,
+  structure: Structure,
+  lanes: Lane,
+  aliases: List<ObstacleId> = [],
+}
+
 pub Obstacle is Json
+
+pub fn Obstacle.is_known_as(self, id: ObstacleId) -> Bool { id == @id or @aliases.has(id) }
+
+// Whether the two come from one original, or from two that someone has paired.
+pub fn Obstacle.is_shared_with(self, other: Obstacle) -> Bool {
+  claim result == any id: ObstacleId { @is_known_as(id) and other.is_known_as(id) }
+
+  @is_known_as(other.id) or other.aliases.any(id => @is_known_as(id))
+}
 
 pub fn Obstacle.lane_numbers(self) -> List<Lane> { List.filled_by(@lanes, index => index + 1) }
 

@@ -54,3 +54,15 @@ pub fn one_bridge(trips: [Trip], lanes: Lane = 1) -> Notebook {
   for logged in trips { book.save_trip(logged) }
   book
 }
+
+pub fn named(id: Int, name: Str, place: Str = "", aliases: [Int] = []) -> Obstacle {
+  Obstacle { ..bridge(id, 1), name, place, aliases: aliases.map(alias => ObstacleId(alias)) }
+}
+
+pub fn notebook_of(obstacles: [Obstacle], routes: [Route] = [], trips: [Trip] = []) -> Notebook {
+  var book = Notebook()
+  for obstacle in obstacles { book.save_obstacle(obstacle) }
+  for listed in routes { book.save_route(listed) }
+  for logged in trips { book.save_trip(logged) }
+  book
+}
