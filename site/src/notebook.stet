@@ -3,7 +3,9 @@ import json { Json }
 import time { Date }
 import ./evidence { Evidence, Note, Repaving, TripId }
 import ./logged
-import ./records { Lane, Obstacle, ObstacleId, Reading, Route, RouteId, Settings, Trip }
+import ./records {
+  Lane, Obstacle, ObstacleId, Reading, Renumbering, Route, RouteId, Settings, Trip,
+}
 
 // The claims are checked when a notebook is read from storage or a file, and proved for each
 // change. So a crib sheet can't skip an obstacle, and a strike can't be left in a lane that's gone.
@@ -20,13 +22,13 @@ pub type Notebook {
   // allow(slow-guard): it looks at each reading once.
   claim every id, trip in @trips { trip.id == id and has_place_for(@obstacles, trip) }
   // No other change touches the trips or takes an obstacle away, even one that's added later.
-  claim every method except [save_trip, remove_trip, remove_obstacle] {
+  claim every method except [save_trip, remove_trip, remove_obstacle, absorb] {
     identical(@trips, old @trips)
   }
-  claim every method except [save_obstacle, remove_obstacle] {
+  claim every method except [save_obstacle, remove_obstacle, absorb] {
     identical(@obstacles, old @obstacles)
   }
-  claim every method except [save_route, extend_route, remove_route, remove_obstacle] {
+  claim every method except [save_route, extend_route, remove_route, remove_obstacle, absorb] {
     identical(@routes, old @routes)
   }
 
@@ -203,6 +205,53 @@ pub fn Notebook.remove_obstacle(edit self, id: ObstacleId) {
   }
 
   (@obstacles, @routes, @trips) = (obstacles, routes, trips)
+}
+
+// The same notebook, with its obstacles under the ids that another driver knows them by.
+pub fn Notebook.renumbered(self, ids: Renumbering) -> Notebook {
+  proved require every id, _ in @obstacles {
+    every other, _ in @obstacles {
+      id == other or records.new_id_of(id, ids) != records.new_id_of(other, ids)
+    }
+  }
+
+  Notebook {
+    ..self,
+    obstacles: Map.of(
+      @obstacles.values(),
+      it => (records.new_id_of(it.id, ids), it.renumbered(ids)),
+    ),
+    routes: Map.of(@routes.values(), route => (route.id, route.renumbered(ids))),
+    trips: Map.of(@trips.values(), trip => (trip.id, trip.renumbered(ids))),
+  }
+}
+
+// Adds all that another notebook has, where the same id means the same thing. A trip that both have
+// stays as it is here, unless it's among those `taken`.
+pub fn Notebook.absorb(edit self, other: Notebook, taken: [TripId]) {
+  var obstacles = @obstacles, routes = @routes, trips = @trips
+  for id, their in other.obstacles {
+    obstacles[id] = if @obstacles.get(id) is some(our) { our.joined(their) } else { their }
+  }
+
+  for id, their in other.routes {
+    routes[id] = if @routes.get(id) is some(our) {
+      our.joined(their)
+    } else {
+      told_apart(their, @routes)
+    }
+  }
+
+  for id, their in other.trips {
+    if not @trips.has(id) or taken.has(id) { trips[id] = their }
+  }
+
+  (@obstacles, @routes, @trips) = (obstacles, routes, trips)
+}
+
+fn told_apart(route: Route, others: Map<RouteId, Route>) -> Route {
+  is_used = others.any((_, other) => other.name == route.name)
+  if is_used { Route { ..route, name: "{route.name} (merged)" } } else { route }
 }
 
 pub fn Notebook.obstacles_on(self, route: Route) -> List<Obstacle> {

@@ -44,6 +44,26 @@ pub fn Obstacle.is_shared_with(self, other: Obstacle) -> Bool {
   @is_known_as(other.id) or other.aliases.any(id => @is_known_as(id))
 }
 
+// Takes in another driver's copy, and is known by all of its ids from then on.
+pub fn Obstacle.joined(self, other: Obstacle) -> Obstacle {
+  claim (result.id, result.name, result.place, result.structure) == (@id, @name, @place, @structure)
+  claim result.lanes == max(@lanes, other.lanes)
+  claim every id: ObstacleId { result.is_known_as(id) == (@is_known_as(id) or other.is_known_as(id)) }
+
+  learned = ([other.id] + other.aliases).filter(id => not @is_known_as(id))
+  Obstacle { ..self, lanes: max(@lanes, other.lanes), aliases: @aliases + learned }
+}
+
+// New ids for obstacles. One that isn't listed keeps its own.
+pub type Renumbering = Map<ObstacleId, ObstacleId>
+
+pub fn new_id_of(id: ObstacleId, ids: Renumbering) -> ObstacleId { ids.get(id) else id }
+
+pub fn Obstacle.renumbered(self, ids: Renumbering) -> Obstacle {
+  id = new_id_of(@id, ids)
+  if id == @id { self } else { Obstacle { ..self, id, aliases: [@id] + @aliases } }
+}
+
 pub fn Obstacle.lane_numbers(self) -> List<Lane> { List.filled_by(@lanes, index => index + 1) }
 
 // The stops are in driving order.
@@ -67,6 +87,25 @@ pub fn Route.without(self, id: ObstacleId) -> Route {
   claim result.stops == @stops.filter(stop => stop != id)
 
   Route { ..self, stops: @stops.filter(stop => stop != id) }
+}
+
+pub fn Route.renumbered(self, ids: Renumbering) -> Route {
+  Route { ..self, stops: @stops.map(stop => new_id_of(stop, ids)) }
+}
+
+// Each stop that's missing goes straight after the one before it on the other route, or else first.
+pub fn Route.joined(self, other: Route) -> Route {
+  claim result.id == @id and result.name == @name
+  claim result.stops.filter(stop => @stops.has(stop)) == @stops
+  claim every id: ObstacleId { result.stops.has(id) == (@stops.has(id) or other.stops.has(id)) }
+
+  var route = self, place: Size = 0
+  for stop in other.stops {
+    route = route.including(stop, place)
+    place = (route.stops.find(stop) else panic("it has just been included")) + 1
+  }
+
+  route
 }
 
 pub data Reading { obstacle: ObstacleId, lane: Lane, kind: Kind, height: Height }
@@ -96,6 +135,14 @@ pub fn Trip.without(self, id: ObstacleId) -> Trip {
 
   readings = @readings.filter(reading => reading.obstacle != id)
   Trip { ..self, readings, repaved: @repaved.filter(other => other != id) }
+}
+
+pub fn Trip.renumbered(self, ids: Renumbering) -> Trip {
+  Trip {
+    ..self,
+    readings: @readings.map(it => Reading { ..it, obstacle: new_id_of(it.obstacle, ids) }),
+    repaved: @repaved.map(id => new_id_of(id, ids)),
+  }
 }
 
 // An obstacle is listed once for each thing that was found there.
