@@ -4,6 +4,7 @@ import uploads
 import ./frame { Frame }
 import ./heights { Units }
 import ./keeping
+import ./merging { MergeButton }
 import ./records { Settings }
 import ./store
 
@@ -52,6 +53,7 @@ view Backups() {
     <h2>"Your notebook"</h2>
     <p>
       "It's kept in this browser alone. Download a backup to keep it safe, or to hand it to another driver."
+      " Opening a backup replaces this notebook, and merging one adds to it."
     </p>
     <div class="row">
       <button class="primary" on.click={keeping.download_backup()}>
@@ -64,6 +66,7 @@ view Backups() {
       >
         <Icon name={icons.upload}/>"Open a backup"
       </uploads.FileButton>
+      <MergeButton/>
     </div>
     <div class="row">
       <button on.click={keeping.start_empty()}>"Start an empty notebook"</button>

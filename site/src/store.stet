@@ -4,6 +4,7 @@ import storage
 import time { Date }
 import ./evidence { TripId }
 import ./example { example_notebook }
+import ./merge { Merge }
 import ./notebook { Notebook }
 import ./records { Obstacle, ObstacleId, Route, RouteId, Settings, Trip }
 import ./unsaved
@@ -63,6 +64,8 @@ pub fn remove_route(id: RouteId) { @slot.change(book => book.remove_route(id)) }
 pub fn change_settings(change: pure fn(edit Settings)) {
   @slot.change(book => change(edit book.settings))
 }
+
+pub fn merge_notebook(plan: Merge) { @slot.change(book => plan.apply(edit book)) }
 
 pub fn replace_notebook(book: Notebook) { @slot.set(book) }
 

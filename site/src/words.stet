@@ -4,6 +4,7 @@ import time { Date }
 import ./crib { Call, Order }
 import ./evidence { Bracket, Conflict, Note }
 import ./heights { Units }
+import ./records { Obstacle }
 
 pub fn age(day: Date, today: Date) -> Text {
   days = today.day_number() - day.day_number()
@@ -14,6 +15,11 @@ pub fn age(day: Date, today: Date) -> Text {
     60..=729 => "{(days * 12 / 365).with_noun("month", "months")} ago"
     else => if days < 0 { "in the future" } else { "{days / 365} years ago" }
   }
+}
+
+// Two obstacles can have one name, as a bridge's two directions do.
+pub fn obstacle(it: Obstacle) -> Text {
+  if it.place.is_blank() { it.name } else { "{it.name} ({it.place})" }
 }
 
 // Such as: touched at 15' 2".

@@ -1,0 +1,76 @@
+// Merging a backup, from choosing the file to saving what the preview showed.
+import browser
+import icons { Icon }
+import locale
+import uploads
+import widgets/toasts
+import ./backup
+import ./merge { Merge }
+import ./merge_preview { MergePreview }
+import ./notebook { Notebook }
+import ./pairing { Pairing, Tangle, Unmergeable }
+import ./store
+
+pub view MergeButton() {
+  // It holds our notebook as it was, so that the preview doesn't change under anyone's finger.
+  var start: Pairing? = none
+  var times_outdated = 0
+
+  fn show_preview(theirs: Notebook) {
+    @start = none
+    @start = Pairing(store.book, theirs) catch problem { return refuse(reason(problem)) }
+  }
+
+  action open(file: File) {
+    skip if running
+
+    text = await Files.read_text(file)
+    theirs = backup.read_backup(text else "", store.today) catch problem {
+      return refuse(problem.message())
+    }
+
+    @times_outdated = 0
+    show_preview(theirs)
+  }
+
+  fn save(plan: Merge) {
+    store.merge_notebook(plan) catch holdup {
+      if holdup == :is_undecided { panic("“Merge” is disabled until every trip is settled") }
+      @times_outdated += 1
+      return show_preview(plan.pairing.theirs)
+    }
+
+    @start = none
+    if not store.has_save_failed { toasts.show("Backup merged.", kind: :success) }
+  }
+
+  <uploads.FileButton accept=".json" multiple={false} on.files={for file in value { open(file) }}>
+    <Icon name={icons.merge}/>"Merge a backup"
+  </uploads.FileButton>
+  if @start is some(start) {
+    <MergePreview
+      key={@times_outdated}
+      start={start}
+      is_afresh={@times_outdated > 0}
+      on.merge={save(value)}
+      on.close={@start = none}
+    />
+  }
+}
+
+fn refuse(why: Str) { toasts.show(why, kind: :error, duration: 12s) }
+
+fn reason(problem: Unmergeable) -> Text {
+  match problem {
+    :ours_is_example =>
+      "Nothing can be merged into the made-up example. Start your own notebook first."
+    :theirs_is_example => "That's a backup of the made-up example, so it can't be merged."
+    :tangled(tangles) =>
+      "{tangles.map(sentence).join(" ")} A merge can't join obstacles that a notebook keeps apart."
+  }
+}
+
+fn sentence(tangle: Tangle) -> Text {
+  names = locale.list(tangle.several.map(it => "“{it.name}”"))
+  "“{tangle.one.name}” is shared with {if tangle.several.size == 2 { "both" } else { "all of" }} {names}."
+}

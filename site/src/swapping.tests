@@ -1,0 +1,47 @@
+// What the page tests of merging share. Today is March 1, 2027.
+import json
+import test_tabs { BrowserTab, css }
+import ./evidence { Kind, TripId }
+import ./notebook { Notebook }
+import ./records { Lane, Route, RouteId, Trip }
+import ./samples { named, notebook_of, on, route, trip }
+
+pub const ash = 1
+pub const birch = 2
+
+pub fn main_route(stops: [Int], id: Int = 1) -> Route {
+  Route { ..route(stops), id: RouteId(id), name: "Main" }
+}
+
+pub fn run(title: Str, date: Str, pole: Int, findings: [(Int, Lane, Kind)]) -> Trip {
+  Trip { ..trip(on(date), pole, findings), title }
+}
+
+pub fn base_trip() -> Trip { run("Base", "2027-01-10", 192, [(ash, 1, :pass), (birch, 1, :pass)]) }
+
+// The backup that both drivers begin from, with the trips that one has logged since.
+pub fn base_with(trips: [Trip]) -> Notebook {
+  notebook_of(
+    [named(ash, "Ash"), named(birch, "Birch")],
+    routes: [main_route([ash, birch])],
+    trips: [base_trip()] + trips,
+  )
+}
+
+pub fn offer_text(tab: BrowserTab, text: [u8]) {
+  tab.visit("/settings")
+  tab.add_file("theirs.json", "application/json", text)
+  tab.click("Merge a backup")
+  tab.type("Merge a backup", "theirs.json")
+}
+
+pub fn offer(tab: BrowserTab, theirs: Notebook) { offer_text(tab, json.encode(theirs).bytes) }
+
+pub fn stored_text(tab: BrowserTab) -> Text { tab.stored(:unsent, "notebook") else "" }
+
+pub fn stored_book(tab: BrowserTab) -> Notebook { json.decode<Notebook>(stored_text(tab)) }
+
+// Each of the preview's counts that isn't zero, followed by its names.
+pub fn additions(tab: BrowserTab) -> List<Text> { tab.texts(css(".tally:not(.muted) :is(h3, li)")) }
+
+pub fn upsets(tab: BrowserTab) -> List<Text> { tab.texts(css(".upset")) }
