@@ -33,9 +33,19 @@ claim never uses Notebook.save_trip except [store.save_trip, example.example_not
 
 // Anything else that writes to the browser has to be listed here.
 claim never uses Storage.set except [
-  store.save_trip, store.save_obstacle, store.save_route, store.change_settings, store.remove_trip,
-  store.remove_obstacle, store.remove_route, store.replace_notebook, store.merge_notebook, crib_screen.remember_plan,
-  unsaved.keep, unsaved.forget, unsaved.forget_all,
+  store.save_trip,
+  store.save_obstacle,
+  store.save_route,
+  store.change_settings,
+  store.remove_trip,
+  store.remove_obstacle,
+  store.remove_route,
+  store.replace_notebook,
+  store.merge_notebook,
+  crib_screen.remember_plan,
+  unsaved.keep,
+  unsaved.forget,
+  unsaved.forget_all,
 ]
 
 // What's saved is the trip that a form gave, untouched.

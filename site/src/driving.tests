@@ -4,8 +4,8 @@ import test_tabs { BrowserTab, css, open_tab }
 import ./notebook { Notebook }
 
 // Opens a notebook's crib sheet for a load of 15' 6", with a margin of 3".
-pub fn open_notebook(book: Notebook) -> BrowserTab {
-  tab = open_tab("/")
+pub fn open_notebook(book: Notebook, browser: Str = "tab") -> BrowserTab {
+  tab = open_tab("/", browser: browser)
   tab.store(:unsent, "notebook", json.encode(book))
   tab.type("Load height", "15 6")
   tab.type("Margin", "3")

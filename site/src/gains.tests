@@ -1,4 +1,3 @@
-import ./evidence { TripId }
 import ./records { RouteId }
 import ./samples { bridge, day, notebook_of, one_bridge, route, trip }
 

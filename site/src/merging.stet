@@ -14,9 +14,12 @@ import ./store
 pub view MergeButton() {
   // It holds our notebook as it was, so that the preview doesn't change under anyone's finger.
   var start: Pairing? = none
-  var times_outdated = 0
+  var previews_shown = 0
+  var is_afresh = false
 
-  fn show_preview(theirs: Notebook) {
+  fn show_preview(theirs: Notebook, is_again: Bool = false) {
+    @previews_shown += 1
+    @is_afresh = is_again
     @start = none
     @start = Pairing(store.book, theirs) catch problem { return refuse(reason(problem)) }
   }
@@ -29,15 +32,13 @@ pub view MergeButton() {
       return refuse(problem.message())
     }
 
-    @times_outdated = 0
     show_preview(theirs)
   }
 
   fn save(plan: Merge) {
     store.merge_notebook(plan) catch holdup {
       if holdup == :is_undecided { panic("“Merge” is disabled until every trip is settled") }
-      @times_outdated += 1
-      return show_preview(plan.pairing.theirs)
+      return show_preview(plan.pairing.theirs, is_again: true)
     }
 
     @start = none
@@ -49,9 +50,9 @@ pub view MergeButton() {
   </uploads.FileButton>
   if @start is some(start) {
     <MergePreview
-      key={@times_outdated}
+      key={@previews_shown}
       start={start}
-      is_afresh={@times_outdated > 0}
+      is_afresh={@is_afresh}
       on.merge={save(value)}
       on.close={@start = none}
     />

@@ -50,7 +50,7 @@ fn has_place_for(obstacles: Map<ObstacleId, Obstacle>, trip: Trip) -> Bool {
 pub table Refusal | message: Str {
   lane_has_notes  | "A lane that has notes can't be removed."
   place_is_gone   | "An obstacle or a lane in this has since been removed."
-  is_outdated     | "This has been changed in another tab. Start again from what's saved now."
+  is_outdated     | "This has been changed in another tab or by a merge. Start again from what's saved now."
 }
 
 // Each `save` adds a record, or replaces `seen`, which is that record as the screen last had it. So

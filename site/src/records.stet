@@ -48,7 +48,9 @@ pub fn Obstacle.is_shared_with(self, other: Obstacle) -> Bool {
 pub fn Obstacle.joined(self, other: Obstacle) -> Obstacle {
   claim (result.id, result.name, result.place, result.structure) == (@id, @name, @place, @structure)
   claim result.lanes == max(@lanes, other.lanes)
-  claim every id: ObstacleId { result.is_known_as(id) == (@is_known_as(id) or other.is_known_as(id)) }
+  claim every id: ObstacleId {
+    result.is_known_as(id) == (@is_known_as(id) or other.is_known_as(id))
+  }
 
   learned = ([other.id] + other.aliases).filter(id => not @is_known_as(id))
   Obstacle { ..self, lanes: max(@lanes, other.lanes), aliases: @aliases + learned }
@@ -97,7 +99,9 @@ pub fn Route.renumbered(self, ids: Renumbering) -> Route {
 pub fn Route.joined(self, other: Route) -> Route {
   claim result.id == @id and result.name == @name
   claim result.stops.filter(stop => @stops.has(stop)) == @stops
-  claim every id: ObstacleId { result.stops.has(id) == (@stops.has(id) or other.stops.has(id)) }
+  claim every id: ObstacleId {
+    result.stops.has(id) == (@stops.has(id) or other.stops.has(id))
+  }
 
   var route = self, place: Size = 0
   for stop in other.stops {

@@ -17,7 +17,9 @@ pub fn run(title: Str, date: Str, pole: Int, findings: [(Int, Lane, Kind)]) -> T
   Trip { ..trip(on(date), pole, findings), title }
 }
 
-pub fn base_trip() -> Trip { run("Base", "2027-01-10", 192, [(ash, 1, :pass), (birch, 1, :pass)]) }
+pub fn base_trip() -> Trip {
+  run("Base", "2027-01-10", 192, [(ash, 1, :pass), (birch, 1, :pass)])
+}
 
 // The backup that both drivers begin from, with the trips that one has logged since.
 pub fn base_with(trips: [Trip]) -> Notebook {

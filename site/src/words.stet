@@ -4,7 +4,7 @@ import time { Date }
 import ./crib { Call, Order }
 import ./evidence { Bracket, Conflict, Note }
 import ./heights { Units }
-import ./records { Obstacle }
+import ./records { Obstacle, Trip }
 
 pub fn age(day: Date, today: Date) -> Text {
   days = today.day_number() - day.day_number()
@@ -21,6 +21,8 @@ pub fn age(day: Date, today: Date) -> Text {
 pub fn obstacle(it: Obstacle) -> Text {
   if it.place.is_blank() { it.name } else { "{it.name} ({it.place})" }
 }
+
+pub fn trip(it: Trip) -> Text { "{it.title}, {locale.date(it.day)}" }
 
 // Such as: touched at 15' 2".
 pub fn finding(note: Note, units: Units) -> Text {
