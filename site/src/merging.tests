@@ -160,3 +160,25 @@ test "a merge that the browser couldn't keep isn't called done" {
   expect not tab.is_visible("Backup merged.")
   expect tab.has_text(role(:alert), "couldn't save your latest changes")
 }
+
+// A year of daily passes under 25 bridges. Its ids follow `offset`.
+fn busy_year(offset: Int, pole: Int) -> Notebook {
+  ids = List.filled_by(25, index => offset + index + 1)
+  trips = List.filled_by(365, number => Trip {
+    ..trip(number, pole, ids.map(id => (id, 1, :pass))),
+    id: TripId(offset + number),
+  })
+
+  notebook_of(ids.map(id => named(id, "Bridge {id - offset}")), routes: [route(ids)], trips: trips)
+}
+
+test "two drivers' years of daily trips can be merged" {
+  set_time_limit(120s)
+  tab = open_notebook(busy_year(0, 180))
+  expect tab.count(css(".order", text: "Survey first")) == 25
+  offer(tab, busy_year(1000, 190))
+  expect tab.texts(css(".tally h3"))[..2] == ["365 new trips", "0 new obstacles"]
+  tab.click("Merge")
+  tab.click("Crib sheet")
+  expect tab.count(css(".order", text: "Take lane 1")) == 25
+}
