@@ -16,11 +16,14 @@ fn surplus<T: Equal + Copy>(items: [T], others: [T]) -> List<T> {
     result.count_of(item) == max(0, items.count_of(item) - others.count_of(item))
   }
 
+  claim result.is_empty() == every item: T { items.count_of(item) <= others.count_of(item) }
+
   var left: List<T> = items
   for other in others {
     if left.find(other) is some(at) { _ = left.remove(at) }
   }
 
+  prove left.is_empty() or left.count_of(left[0]) > 0
   left
 }
 

@@ -30,23 +30,42 @@ pub type Pairing {
   }
 
 fn sharers(book: Notebook, obstacle: Obstacle) -> List<Obstacle> {
-  book.obstacles.values().filter(it => it.is_shared_with(obstacle))
+  claim result.all(it => book.obstacles.get(it.id) == it and it.is_shared_with(obstacle))
+  claim every _, it in book.obstacles {
+    if it.is_shared_with(obstacle) { result.has(it) }
+  }
+
+  claim (result.size > 1) == is_shared_twice(book, obstacle)
+
+  found = book.obstacles.values().filter(it => it.is_shared_with(obstacle))
+  prove found.all_distinct(it => it.id)
+  prove if found.size > 1 {
+    found[0].id != found[1].id
+      and book.obstacles.get(found[0].id) == found[0]
+      and book.obstacles.get(found[1].id) == found[1]
+  }
+
+  found
 }
 
 fn tangles(book: Notebook, other: Notebook) -> List<Tangle> {
+  claim result.is_empty() == not has_tangle(book, other)
+
   book.obstacles.values()
     .map(one => Tangle { one, several: sharers(other, one) })
     .filter(tangle => tangle.several.size > 1)
 }
 
-spec fn has_tangle(book: Notebook, other: Notebook) -> Bool {
-  any _, one in book.obstacles {
-    any _, first in other.obstacles {
-      any _, second in other.obstacles {
-        first.id != second.id and first.is_shared_with(one) and second.is_shared_with(one)
-      }
+spec fn is_shared_twice(book: Notebook, one: Obstacle) -> Bool {
+  any _, first in book.obstacles {
+    any _, second in book.obstacles {
+      first.id != second.id and first.is_shared_with(one) and second.is_shared_with(one)
     }
   }
+}
+
+spec fn has_tangle(book: Notebook, other: Notebook) -> Bool {
+  any _, one in book.obstacles { is_shared_twice(other, one) }
 }
 
 pub fn Pairing.new(ours: Notebook, theirs: Notebook) -> Pairing {
@@ -66,6 +85,18 @@ pub fn Pairing.new(ours: Notebook, theirs: Notebook) -> Pairing {
 
   var partners = Map<ObstacleId, ObstacleId>()
   for id, their in theirs.obstacles {
+    invariant every key, partner in partners {
+      theirs.obstacles.get(key) is some(one)
+        and ours.obstacles.get(partner) is some(other)
+        and other.is_shared_with(one)
+    }
+
+    invariant every key, one in theirs.obstacles {
+      _rest.has(key) or every _, other in ours.obstacles {
+        if other.is_shared_with(one) { partners.get(key) == other.id }
+      }
+    }
+
     if sharers(ours, their).first() is some(our) { partners[id] = our.id }
   }
 

@@ -3,6 +3,7 @@ import json { Json }
 import time { Date }
 import ./evidence { Kind, TripId }
 import ./heights { Height, Units }
+import ./merged
 
 pub type ObstacleId = distinct Int
 pub type RouteId = distinct Int
@@ -35,22 +36,20 @@ pub data Obstacle {
 
 pub Obstacle is Json
 
-pub fn Obstacle.is_known_as(self, id: ObstacleId) -> Bool { id == @id or @aliases.has(id) }
+fn Obstacle.is_known_as(self, id: ObstacleId) -> Bool { id == @id or @aliases.has(id) }
 
 // Whether the two come from one original, or from two that someone has paired.
 pub fn Obstacle.is_shared_with(self, other: Obstacle) -> Bool {
-  claim result == any id: ObstacleId { @is_known_as(id) and other.is_known_as(id) }
+  claim result == any id: ObstacleId { merged.has_id(self, id) and merged.has_id(other, id) }
 
+  prove merged.has_id(other, other.id)
+  prove every id in other.aliases { merged.has_id(other, id) }
   @is_known_as(other.id) or other.aliases.any(id => @is_known_as(id))
 }
 
 // Takes in another driver's copy, and is known by all of its ids from then on.
 pub fn Obstacle.joined(self, other: Obstacle) -> Obstacle {
-  claim (result.id, result.name, result.place, result.structure) == (@id, @name, @place, @structure)
-  claim result.lanes == max(@lanes, other.lanes)
-  claim every id: ObstacleId {
-    result.is_known_as(id) == (@is_known_as(id) or other.is_known_as(id))
-  }
+  claim merged.is_joined_obstacle(result, self, other)
 
   learned = ([other.id] + other.aliases).filter(id => not @is_known_as(id))
   Obstacle { ..self, lanes: max(@lanes, other.lanes), aliases: @aliases + learned }
@@ -59,9 +58,11 @@ pub fn Obstacle.joined(self, other: Obstacle) -> Obstacle {
 // New ids for obstacles. One that isn't listed keeps its own.
 pub type Renumbering = Map<ObstacleId, ObstacleId>
 
-pub fn new_id_of(id: ObstacleId, ids: Renumbering) -> ObstacleId { ids.get(id) else id }
+fn new_id_of(id: ObstacleId, ids: Renumbering) -> ObstacleId { ids.get(id) else id }
 
 pub fn Obstacle.renumbered(self, ids: Renumbering) -> Obstacle {
+  claim merged.is_moved_obstacle(result, self, ids)
+
   id = new_id_of(@id, ids)
   if id == @id { self } else { Obstacle { ..self, id, aliases: [@id] + @aliases } }
 }
@@ -92,24 +93,45 @@ pub fn Route.without(self, id: ObstacleId) -> Route {
 }
 
 pub fn Route.renumbered(self, ids: Renumbering) -> Route {
+  claim merged.is_moved_route(result, self, ids)
+
   Route { ..self, stops: @stops.map(stop => new_id_of(stop, ids)) }
 }
 
 // Each stop that's missing goes straight after the one before it on the other route, or else first.
 pub fn Route.joined(self, other: Route) -> Route {
-  claim result.id == @id and result.name == @name
-  claim result.stops.filter(stop => @stops.has(stop)) == @stops
-  claim every id: ObstacleId {
-    result.stops.has(id) == (@stops.has(id) or other.stops.has(id))
-  }
+  claim merged.is_joined_route(result, self, other.stops)
 
   var route = self, place: Size = 0
-  for stop in other.stops {
+  for at, stop in other.stops {
+    invariant merged.is_joined_route(route, self, other.stops[..at])
+
+    spec before = route.stops
+    spec cut = min(place, before.size)
     route = route.including(stop, place)
+    prove if not before.has(stop) { route.stops == before[..cut] + [stop] + before[cut..] }
+    proof inserting_keeps_order(before, cut, stop, @stops)
     place = (route.stops.find(stop) else panic("it has just been included")) + 1
   }
 
   route
+}
+
+proof fn inserting_keeps_order(
+  stops: [ObstacleId],
+  at: Int,
+  added: ObstacleId,
+  ours: [ObstacleId],
+) {
+  require 0 <= at <= stops.size
+  claim ours.has(added)
+    or (stops[..at] + [added] + stops[at..]).filter(stop => ours.has(stop))
+      == stops.filter(stop => ours.has(stop))
+
+  filter_join(stops[..at] + [added], stops[at..], stop => ours.has(stop))
+  filter_join(stops[..at], [added], stop => ours.has(stop))
+  filter_join(stops[..at], stops[at..], stop => ours.has(stop))
+  prove stops[..at] + stops[at..] == stops
 }
 
 pub data Reading { obstacle: ObstacleId, lane: Lane, kind: Kind, height: Height }
@@ -142,6 +164,8 @@ pub fn Trip.without(self, id: ObstacleId) -> Trip {
 }
 
 pub fn Trip.renumbered(self, ids: Renumbering) -> Trip {
+  claim merged.is_moved_trip(result, self, ids)
+
   Trip {
     ..self,
     readings: @readings.map(it => Reading { ..it, obstacle: new_id_of(it.obstacle, ids) }),
