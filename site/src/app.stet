@@ -6,6 +6,7 @@ import ./crib_screen
 import ./draft { Draft }
 import ./example
 import ./frame { Frame }
+import ./merge { Merge }
 import ./notebook { Notebook }
 import ./obstacle_screen
 import ./obstacles_screen
@@ -30,6 +31,7 @@ claim never uses Notebook.remove_trip except [store.remove_trip]
 claim never uses Notebook.remove_obstacle except [store.remove_obstacle]
 claim never uses Notebook.remove_route except [store.remove_route]
 claim never uses Notebook.save_trip except [store.save_trip, example.example_notebook]
+claim never uses Notebook.absorb except [Merge.outcome]
 
 // Anything else that writes to the browser has to be listed here.
 claim never uses Storage.set except [
