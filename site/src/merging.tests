@@ -1,6 +1,6 @@
 import json
 import test_tabs { css, open_tab, role }
-import ./driving { open_notebook, orders }
+import ./driving { log_trip, open_notebook, orders }
 import ./evidence { TripId }
 import ./example { example_notebook }
 import ./records { ObstacleId, Settings, Trip }
@@ -159,6 +159,19 @@ test "a merge that the browser couldn't keep isn't called done" {
   tab.click("Merge")
   expect not tab.is_visible("Backup merged.")
   expect tab.has_text(role(:alert), "couldn't save your latest changes")
+}
+
+test "a merge keeps a trip that the browser couldn't save earlier" {
+  tab = open_notebook(base_with([]))
+  tab.set_storage_full(true)
+  log_trip(tab, "15", ["Touched lane 1 at Birch"])
+  tab.click("Settings")
+  tab.add_file("theirs.json", "application/json", json.encode(with_their_strike()).bytes)
+  tab.click("Merge a backup")
+  tab.type("Merge a backup", "theirs.json")
+  tab.set_storage_full(false)
+  tab.click("Merge")
+  expect orders(tab) == ["Go around", "Go around"]
 }
 
 // A year of daily passes under 25 bridges. Its ids follow `offset`.
