@@ -252,12 +252,12 @@ test "a driver who kept our pair apart is refused, as we are, until the spare on
   offer(third, their_mills())
   third.type(their_north, "Add as new")
   third.click("Merge")
-  for (tab, other) in [(third, us), (us, third)] {
+  for (tab, other, holder) in [(third, us, "this notebook"), (us, third, "the backup")] {
     before = stored_book(tab)
     offer_text(tab, backup_of(other))
     expect tab.has_text(
       css(".toast"),
-      "“Old mill” is shared with both “Mill bridge” and “MILL BRIDGE”.",
+      "“Old mill” is shared with both “Mill bridge” and “MILL BRIDGE” in {holder}.",
     )
     expect tab.count(css("dialog")) == 0 and stored_book(tab) == before
   }

@@ -66,12 +66,16 @@ fn reason(problem: Unmergeable) -> Text {
     :ours_is_example =>
       "Nothing can be merged into the made-up example. Start your own notebook first."
     :theirs_is_example => "That's a backup of the made-up example, so it can't be merged."
-    :tangled(tangles) =>
-      "{tangles.map(sentence).join(" ")} A merge can't join obstacles that a notebook keeps apart."
+    :tangled(in_ours, in_theirs) => {
+      sentences = in_ours.map(it => sentence(it, "this notebook"))
+        + in_theirs.map(it => sentence(it, "the backup"))
+      "{sentences.join(" ")} A merge can't join obstacles that a notebook keeps apart."
+    }
   }
 }
 
-fn sentence(tangle: Tangle) -> Text {
+fn sentence(tangle: Tangle, holder: Str) -> Text {
   names = locale.list(tangle.several.map(it => "“{it.name}”"))
-  "“{tangle.one.name}” is shared with {if tangle.several.size == 2 { "both" } else { "all of" }} {names}."
+  how_many = if tangle.several.size == 2 { "both" } else { "all of" }
+  "“{tangle.one.name}” is shared with {how_many} {names} in {holder}."
 }

@@ -6,7 +6,11 @@ import ./records { Obstacle, ObstacleId }
 // An obstacle that's shared with several in the other notebook.
 pub data Tangle { one: Obstacle, several: List<Obstacle> }
 
-pub type Unmergeable = ours_is_example | theirs_is_example | tangled(List<Tangle>)
+// A tangle is listed under the notebook that has its several obstacles.
+pub type Unmergeable =
+  | ours_is_example
+  | theirs_is_example
+  | tangled(in_ours: List<Tangle>, in_theirs: List<Tangle>)
 
 // `partners` has our obstacle for each of theirs that's shared or paired. The rest are added as
 // new.
@@ -80,8 +84,8 @@ pub fn Pairing.new(ours: Notebook, theirs: Notebook) -> Pairing {
 
   if ours.is_example { fail Unmergeable.ours_is_example }
   if theirs.is_example { fail Unmergeable.theirs_is_example }
-  found = tangles(theirs, ours) + tangles(ours, theirs)
-  if not found.is_empty() { fail Unmergeable.tangled(found) }
+  (in_ours, in_theirs) = (tangles(theirs, ours), tangles(ours, theirs))
+  if in_ours.size + in_theirs.size > 0 { fail Unmergeable.tangled(in_ours, in_theirs) }
 
   var partners = Map<ObstacleId, ObstacleId>()
   for id, their in theirs.obstacles {

@@ -65,21 +65,17 @@ test "one of ours takes only one of theirs, and a shared obstacle can't be paire
   expect pairs(pairing) == [(1, 1), (13, 2)]
 }
 
+fn refusal(ours: [Obstacle], theirs: [Obstacle]) -> Unmergeable? {
+  _ = pairing_of(ours, theirs) catch Unmergeable(problem) { return problem }
+  none
+}
+
 test "an obstacle that's shared with two is refused, whichever notebook has it" {
   one = named(1, "Old mill", aliases: [2])
   several: List<Obstacle> = [named(1, "Mill bridge"), named(2, "MILL BRIDGE")]
-  (ours, theirs) = if each(false, true) {
-    ([one][..], several[..])
-  } else {
-    (several[..], [one][..])
-  }
-
-  _ = pairing_of(ours, theirs) catch Unmergeable(problem) {
-    expect problem == :tangled([Tangle { one, several }])
-    return
-  }
-
-  panic("it wasn't refused")
+  tangle = Tangle { one, several }
+  expect refusal(several, [one]) == some(Unmergeable.tangled([tangle], []))
+  expect refusal([one], several) == some(Unmergeable.tangled([], [tangle]))
 }
 
 test "the example is never merged, nor merged into" {

@@ -153,7 +153,7 @@ fn sizes(book: Notebook) -> (Int, Int, Int) {
 
 fn checked_merge(ours: Notebook, theirs: Notebook, step: Step) -> Notebook {
   if is_tangled(ours, theirs) or is_tangled(theirs, ours) {
-    expect Pairing(ours, theirs) fails :tangled(_)
+    expect Pairing(ours, theirs) fails :tangled(_, _)
     return ours
   }
 
