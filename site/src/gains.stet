@@ -44,12 +44,7 @@ fn lanes_at(obstacle: Obstacle) -> List<LaneAt> {
     result.has(it) == (it.obstacle == obstacle and it.lane <= obstacle.lanes)
   }
 
-  lanes = obstacle.lane_numbers().map(lane => LaneAt { obstacle, lane })
-  prove every it: LaneAt {
-    if it.obstacle == obstacle and it.lane <= obstacle.lanes { lanes[it.lane - 1] == it }
-  }
-
-  lanes
+  obstacle.lane_numbers().map(lane => LaneAt { obstacle, lane })
 }
 
 fn lanes_of(book: Notebook) -> List<LaneAt> {

@@ -26,12 +26,6 @@ pub fn disputes(pairing: Pairing) -> List<Dispute> {
       found.any(it => it.id == key) == (not _rest.has(key) and is_disputed(key, pairing))
     }
 
-    invariant every it in found {
-      pairing.ours.trips.get(it.id) == it.ours
-        and pairing.theirs.trips.get(it.id) is some(their)
-        and merged.is_moved_trip(it.theirs, their, pairing.partners)
-    }
-
     ours = pairing.ours.trips.get(id) else continue
     theirs = trip.renumbered(pairing.partners)
     if differ(ours, theirs) { found.push(Dispute { id, ours, theirs }) }

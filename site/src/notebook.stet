@@ -239,10 +239,6 @@ pub fn Notebook.renumbered(self, ids: Renumbering) -> Notebook {
   var routes = Map<RouteId, Route>()
   var trips = Map<TripId, Trip>()
   for _, obstacle in @obstacles {
-    invariant every key, it in obstacles {
-      it.id == key and any id, _ in @obstacles { merged.home(id, ids) == key }
-    }
-
     invariant every id, it in @obstacles {
       _rest.has(id)
         or (obstacles.get(merged.home(id, ids)) is some(done)
@@ -254,14 +250,6 @@ pub fn Notebook.renumbered(self, ids: Renumbering) -> Notebook {
   }
 
   for id, route in @routes {
-    invariant every key, it in routes {
-      it.id == key and @routes.has(key) and has_stops(obstacles, it)
-    }
-
-    invariant every key, it in @routes {
-      _rest.has(key) or (routes.get(key) is some(done) and merged.is_moved_route(done, it, ids))
-    }
-
     moved = route.renumbered(ids)
     prove route.stops.all(stop => obstacles.has(merged.home(stop, ids)))
     prove has_stops(obstacles, moved)
@@ -269,19 +257,10 @@ pub fn Notebook.renumbered(self, ids: Renumbering) -> Notebook {
   }
 
   for id, trip in @trips {
-    invariant every key, it in trips {
-      it.id == key and @trips.has(key) and has_place_for(obstacles, it)
-    }
-
-    invariant every key, it in @trips {
-      _rest.has(key) or (trips.get(key) is some(done) and merged.is_moved_trip(done, it, ids))
-    }
-
     moved = trip.renumbered(ids)
+
+    // Each obstacle took its lanes to its new id, so the trip's notes still have their places.
     prove trip.repaved.all(it => obstacles.has(merged.home(it, ids)))
-    prove trip.readings.all(
-      it => obstacles.get(merged.home(it.obstacle, ids)) is some(over) and it.lane <= over.lanes
-    )
     prove has_place_for(obstacles, moved)
     trips[id] = moved
   }

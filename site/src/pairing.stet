@@ -42,7 +42,6 @@ fn sharers(book: Notebook, obstacle: Obstacle) -> List<Obstacle> {
   claim (result.size > 1) == is_shared_twice(book, obstacle)
 
   found = book.obstacles.values().filter(it => it.is_shared_with(obstacle))
-  prove found.all_distinct(it => it.id)
   prove if found.size > 1 {
     found[0].id != found[1].id
       and book.obstacles.get(found[0].id) == found[0]

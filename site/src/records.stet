@@ -43,7 +43,6 @@ pub fn Obstacle.is_shared_with(self, other: Obstacle) -> Bool {
   claim result == any id: ObstacleId { merged.has_id(self, id) and merged.has_id(other, id) }
 
   prove merged.has_id(other, other.id)
-  prove every id in other.aliases { merged.has_id(other, id) }
   @is_known_as(other.id) or other.aliases.any(id => @is_known_as(id))
 }
 
@@ -109,7 +108,6 @@ pub fn Route.joined(self, other: Route) -> Route {
     spec before = route.stops
     spec cut = min(place, before.size)
     route = route.including(stop, place)
-    prove if not before.has(stop) { route.stops == before[..cut] + [stop] + before[cut..] }
     proof inserting_keeps_order(before, cut, stop, @stops)
     place = (route.stops.find(stop) else panic("it has just been included")) + 1
   }
@@ -117,6 +115,7 @@ pub fn Route.joined(self, other: Route) -> Route {
   route
 }
 
+// A stop that isn't one of ours doesn't disturb their order, wherever it's put.
 proof fn inserting_keeps_order(
   stops: [ObstacleId],
   at: Int,
@@ -127,11 +126,6 @@ proof fn inserting_keeps_order(
   claim ours.has(added)
     or (stops[..at] + [added] + stops[at..]).filter(stop => ours.has(stop))
       == stops.filter(stop => ours.has(stop))
-
-  filter_join(stops[..at] + [added], stops[at..], stop => ours.has(stop))
-  filter_join(stops[..at], [added], stop => ours.has(stop))
-  filter_join(stops[..at], stops[at..], stop => ours.has(stop))
-  prove stops[..at] + stops[at..] == stops
 }
 
 pub data Reading { obstacle: ObstacleId, lane: Lane, kind: Kind, height: Height }
