@@ -38,9 +38,9 @@ Swap as often as you like, since nothing is doubled. There are two limits:
   driver has to delete it. A deleted obstacle's notes come back as a difference in each shared trip.
 - **A merge can't join two obstacles that one notebook keeps apart.** If one driver paired two that
   another added separately, their notebooks won't merge in either direction, and the refusal names the
-  obstacles. That's why one driver should do the pairing. To get past it, download a backup, delete the
-  spare obstacle, and merge again, choosing "Take theirs" to get its notes back. Any that the other
-  notebook lacks have to be typed again.
+  obstacles. That's why one driver should do the pairing. To get past it, the driver who has the two
+  downloads a backup, deletes one of them, and merges again, choosing "Take theirs" to get its notes
+  back. Any of its notes and stops that the other notebook lacks have to be entered again.
 
 ## The rules
 
@@ -83,7 +83,7 @@ Where the brief is silent, the page does as follows. These are the owner's to ov
 - A trip can't be dated in the future. Between feet and meters, evidence is shown rounded down and
   the height that's needed rounded up, and comparisons are exact.
 - A half-written trip outlasts a reload, but goes with its tab, or when the notebook is replaced.
-- A save is refused if another tab has changed that trip, obstacle or route meanwhile.
+- A save is refused if another tab or a merge has changed that trip, obstacle or route meanwhile.
 - Until the example is changed, its dates count back from the day that the page was loaded. They stay
   put over midnight, and over a reload too while the tab has a half-written trip. The first change
   saves that tab's dates for every tab.
@@ -135,7 +135,6 @@ Where the ticket on merging is silent, the page does as follows:
   offers "Merge".
 - A pair can't be undone, except by deleting the obstacle, which forgets it, or opening an older backup.
 - " (merged)" is added once, so two routes can end up with one name.
-- A half-written correction can't be saved once "Take theirs" has replaced its trip.
 
 ## What's proved
 
@@ -194,6 +193,29 @@ applies them.
   is. That every screen and the printed sheet then show the notice is only tested.
 - A backup is opened just as it's decoded, or refused if it has a trip from the future.
 
+**Merging** (pairing.stet, dispute.stet, merge.stet, gains.stet). merged.stet states the rules again.
+
+- Two notebooks are refused just if one is the example, or an obstacle is shared with two in the other.
+  Shared obstacles always go together, and two of theirs never go with one of ours. Any other pair can
+  be chosen. Which pairs are suggested is only tested.
+- A merge goes ahead just if the notebook is the one that was previewed, and each trip that differs has
+  a choice. Otherwise it changes nothing. The settings stay.
+- A shared trip differs just if its date, name, remarks, pole or notes do, in any order and whichever
+  of a pair they name. A choice is called risky just if it drops or redates a strike, a measurement or a
+  repaving that the other version has.
+- Afterward, each trip of ours is exactly as it was, unless "Take theirs" was chosen. Each of theirs is
+  there with its date and all of its notes, at its own obstacles or their partners, unless "Keep ours"
+  was chosen. There are no other trips or notes.
+- An obstacle of ours keeps its name, place and kind, has the greater number of lanes, and is shared
+  with all that either copy was. Only those of theirs that have no partner are added.
+- A route of ours keeps its name and its stops in order, and gains just the stops of their copy. A new
+  route has its own stops in order, and " (merged)" just if we use its name. Where a gained stop goes is
+  only tested.
+- Merging the same file again with the same choices changes nothing. That it isn't refused, and that
+  longer chains of swaps double nothing, is only tested.
+- The lanes that gain an open conflict, and the obstacles where repaving cancels a pass that counts,
+  are all found, and no others. The preview's other lists, and "Nothing new", are only tested.
+
 **The page** (app.stet), as far as Stet's experimental model of a page is right
 
 - The store's calls that delete a trip, an obstacle or a route, or replace the notebook, follow a yes
@@ -212,20 +234,26 @@ The proofs stop at the values that the screens are given. These are only tested:
 - Reading and writing heights as text, so also that a reopened trip keeps its figures. Every height is tried.
 - The choice between equally good lanes, the reason given for a lane that isn't proven, a lane's
   history, the warning after a trip is saved, and the default limits of 365 and 180 days.
+- That only "Merge" saves a merge, and that the preview shows each difference and warning.
 - What each dialog says will be lost. It describes the notebook as it was when the dialog opened.
 - Saving in the browser, two tabs at once, keeping a half-written trip, keeping the example's dates
   still, opening without a network, and that a backup reads back as it was written.
 
 Page tests compare the figures and drawings with answers worked out by hand. Generated notebooks are
 compared with a plain model (model.tests), in the sheet's calls, the lanes' conditions and on the screen.
+In team.tests, three drivers edit and swap notebooks at random, and each merge is checked against a plain model.
 
     stet prove --thorough && stet test --thorough --scripts
 
 ## The code
 
 It's all in site/src. The rules have no vars or views: heights, evidence, verdicts, records,
-notebook, crib, outlook, condition, draft and backup. logged.stet is only for claims. store.stet
-holds the saved notebook, unsaved.stet the half-written trips, and the rest draws them.
+notebook, crib, outlook, condition, draft and backup, and for merging, pairing, dispute, merge and
+gains. logged.stet and merged.stet are only for claims. store.stet holds the saved notebook,
+unsaved.stet the half-written trips, and the rest draws them.
+
+Ids are random, so a trip or a route is shared if its id is. An obstacle also keeps the ids of those
+that it has been paired with, as its `aliases`, and two are shared if they have any id in common.
 
 The page uses Stet's look, data table, sortable list, combobox, dialogs, toasts, icons and file
 button. It leaves these parts:
@@ -236,5 +264,8 @@ button. It leaves these parts:
 - drafts.Autosave, since it keeps a form's `editing.Draft`, and the trip form edits a plain record that
   the claims are about.
 - undo, since one press could silently take a strike back. A trip is corrected in its form.
+- diff_view, since it compares lines of text, and a trip's notes have no order. Each version is listed
+  under its own choice.
+- combobox for pairing obstacles, since a select always shows the choice, and is a phone's own picker.
 - data_table for the crib sheet itself, which is a list in driving order that mustn't be sorted,
   filtered or paged, with a different number of lanes at each stop.
