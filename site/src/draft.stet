@@ -301,6 +301,9 @@ pub fn Draft.finish(self, today: Date) -> Trip {
     visit.readings(pole, @units).all(reading => readings.has(reading))
   }
 
+  // Said here, this spares the claim above a long search.
+  prove every visit in @visits { is_recorded(visit, pole, @units, readings) }
+
   Trip {
     id: @id,
     day,
