@@ -19,7 +19,8 @@ The first visit opens a made-up example. **Start my own notebook** empties it. T
 2. **Trips:** after each run, log the pole's height, the lanes that it cleared or touched, and any
    measurements or repaving. Heights can be typed as `15' 6"`, `15 6` or `4.72 m`. In a notebook
    that's kept in meters, `5 10` is refused, since it could be either.
-3. **Crib sheet:** enter a load and a margin to get the lane to take at each obstacle. It prints.
+3. **Crib sheet:** enter a load and a margin to get the lane to take at each obstacle. It prints. If a
+   permit accepts only a recent survey, set **Trips since** too.
 4. **Obstacles** shows how each lane's bounds narrowed, and which evidence is stale. **Settings** has
    the units, the age limits and backups. **Open a backup** replaces the notebook, and **Merge a
    backup** adds another driver's to it.
@@ -90,6 +91,40 @@ Where the brief is silent, the page does as follows. These are the owner's to ov
 - If the saved notebook can't be read, the example opens, and Settings offers the old text to download.
 - A backup that was made elsewhere can have several notes for one lane on one trip, such as a pass and
   a strike. That trip's form lists the lane again for each, and keeps every height exactly.
+
+### Trips since
+
+The crib sheet has an optional date, which starts empty. No other screen uses it, nor do backups or merging.
+
+- With a date, the sheet goes by the trips dated on or after that day. An older pass or measurement
+  shows no room, and the age limits still apply to the rest.
+- "No pass on record" becomes "No pass since Jan 30, 2027". The summary and the printed heading say
+  "trips since Jan 30, 2027".
+- A date after today shows no sheet, and says "Choose today or an earlier day."
+- The date is remembered with the load and margin, whatever the route or units. **Clear** empties it.
+
+These always hold:
+
+- A pass from before the date never clears a lane.
+- With no date, the sheet goes by every trip.
+- Choosing a date never changes the notebook.
+- A date never makes a lane look safer than it does without one.
+
+**For the owner to confirm:** the ticket leaves older trips out altogether, but then a date could hide
+a strike, and the sheet would say "Take lane" where the pole has touched. The brief's rule on strikes
+outranks it, so this much of the older trips stays, and the sheet says so when it shows any:
+
+- **Every conflict** stays visible, whatever its dates. Its lower figure still governs, a contradicted
+  pass still counts for nothing, and a lower pass from before the conflict is still marked for a recheck.
+- **A strike or measurement that's too low for this load** still makes its lane "Too low".
+
+Any other older strike or measurement is left out, even from the lane's bounds.
+
+Where the ticket is silent, the page does as follows:
+
+- A date after today isn't remembered, just as a load that can't be read isn't. The one before it is.
+- A date is remembered even while the load or margin can't be read.
+- A remembered date stays on its day, and doesn't move along with today.
 
 ### Merging
 
