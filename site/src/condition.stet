@@ -32,12 +32,12 @@ pub data LaneState {
 spec fn is_rated(book: Notebook, obstacle: Obstacle, state: LaneState, today: Date) -> Bool {
   (id, lane) = (obstacle.id, state.lane)
   here = logged.notes(book, id, lane)
-  has_pass = logged.is_borne_out(book, id, lane, 0)
-  has_fresh_pass = logged.is_freshly_passed(book, obstacle, lane, 0, today)
+  has_pass = logged.is_borne_out(book, id, lane, 0, none)
+  has_fresh_pass = logged.is_freshly_passed(book, obstacle, lane, 0, today, none)
   lost_pass = here.any(note => note.kind == :pass and logged.is_paved_over(book, id, note))
   is_all_fresh = every need: Length {
-    if logged.is_borne_out(book, id, lane, need) {
-      logged.is_freshly_passed(book, obstacle, lane, need, today)
+    if logged.is_borne_out(book, id, lane, need, none) {
+      logged.is_freshly_passed(book, obstacle, lane, need, today, none)
     }
   }
 
@@ -61,8 +61,8 @@ pub fn lane_states(book: Notebook, obstacle: Obstacle, today: Date) -> List<Lane
   claim every index, state in result {
     state.lane == index + 1
       and state.evidence.notes == logged.notes(book, obstacle.id, state.lane)
-      and logged.is_bracket(book, obstacle.id, state.lane, state.bracket)
-      and logged.is_fresh_floor(book, obstacle, state.lane, today, state.fresh_floor)
+      and logged.is_bracket(book, obstacle.id, state.lane, state.bracket, none, 0)
+      and logged.is_fresh_floor(book, obstacle, state.lane, today, state.fresh_floor, none)
       and logged.are_conflicts(book, obstacle.id, state.lane, state.conflicts)
   }
 
@@ -78,23 +78,23 @@ fn lane_state(book: Notebook, obstacle: Obstacle, lane: Lane, today: Date) -> La
 
   // The two highest passes say which loads are cleared, and which are freshly so.
   prove every need: Length {
-    logged.is_borne_out(book, obstacle.id, lane, need)
+    logged.is_borne_out(book, obstacle.id, lane, need, none)
       == (state.highest_pass is some(most) and need <= most)
   }
 
   prove every need: Length {
-    logged.is_freshly_passed(book, obstacle, lane, need, today)
+    logged.is_freshly_passed(book, obstacle, lane, need, today, none)
       == (state.highest_fresh_pass is some(most) and need <= most)
   }
 
-  prove logged.is_borne_out(book, obstacle.id, lane, 0) == (state.highest_pass is not none)
-  prove logged.is_freshly_passed(book, obstacle, lane, 0, today)
+  prove logged.is_borne_out(book, obstacle.id, lane, 0, none) == (state.highest_pass is not none)
+  prove logged.is_freshly_passed(book, obstacle, lane, 0, today, none)
     == (state.highest_fresh_pass is not none)
   prove (state.condition() == :conflict)
     == state.evidence.notes.any(it => logged.opens_conflict(book, obstacle.id, lane, it))
   prove if state.condition() == :partly_stale and state.highest_pass is some(most) {
-    logged.is_borne_out(book, obstacle.id, lane, most)
-      and not logged.is_freshly_passed(book, obstacle, lane, most, today)
+    logged.is_borne_out(book, obstacle.id, lane, most, none)
+      and not logged.is_freshly_passed(book, obstacle, lane, most, today, none)
   }
 
   state

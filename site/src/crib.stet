@@ -40,22 +40,22 @@ pub fn Call.status(self) -> Status {
 }
 
 // The lane has the verdict that the trips call for, and the note that it quotes is why.
-spec fn is_judged(book: Notebook, id: ObstacleId, call: Call, load: Load) -> Bool {
+spec fn is_judged(book: Notebook, id: ObstacleId, call: Call, load: Load, since: Date?) -> Bool {
   (lane, need) = (call.lane, load.height + load.margin)
   here = logged.notes(book, id, lane)
   has_reason = match call.verdict {
-    :cleared(note) => here.has(note) and logged.clears(book, id, lane, need, note)
+    :cleared(note) => here.has(note) and logged.clears(book, id, lane, need, note, since)
     :measured(note) => here.has(note)
       and note.kind == :measurement
       and note.height >= need
-      and logged.shows_room(book, id, lane, note)
+      and logged.shows_room(book, id, lane, note, since)
     :too_low(note) => here.has(note) and logged.leaves_no_room(note, need)
     :unproven =>
-      not here.any(note => note.height >= need and logged.shows_room(book, id, lane, note))
+      not here.any(note => note.height >= need and logged.shows_room(book, id, lane, note, since))
   }
 
   has_reason
-    and (call.verdict is :cleared(_)) == logged.is_borne_out(book, id, lane, need)
+    and (call.verdict is :cleared(_)) == logged.is_borne_out(book, id, lane, need, since)
     and (call.verdict is :too_low(_)) == logged.is_ruled_out(book, id, lane, need)
 }
 
@@ -66,14 +66,15 @@ spec fn is_doubted(
   call: Call,
   load: Load,
   today: Date,
+  since: Date?,
 ) -> Bool {
   need = load.height + load.margin
-  is_sure = logged.is_sure(book, obstacle, call.lane, need, today)
+  is_sure = logged.is_sure(book, obstacle, call.lane, need, today, since)
   has_reason = match (call.verdict, call.doubt) {
     (:cleared(pass), some(:conflict)) =>
       logged.predates_conflict(book, obstacle.id, call.lane, pass)
-    (:cleared(pass), some(:stale)) =>
-      pass.day <= today and not logged.is_freshly_passed(book, obstacle, call.lane, need, today)
+    (:cleared(pass), some(:stale)) => pass.day <= today
+      and not logged.is_freshly_passed(book, obstacle, call.lane, need, today, since)
     (:cleared(pass), some(:future)) => pass.day > today
     (:cleared(_) | :too_low(_), doubt) => doubt is none
     (:measured(_) | :unproven, doubt) => doubt is not (none | some(:stale | :future))
@@ -83,9 +84,9 @@ spec fn is_doubted(
 }
 
 // The highest pass is the most that a load and its margin can come to in this lane.
-spec fn is_topped(book: Notebook, id: ObstacleId, call: Call) -> Bool {
+spec fn is_topped(book: Notebook, id: ObstacleId, call: Call, since: Date?) -> Bool {
   every need: Length {
-    logged.is_borne_out(book, id, call.lane, need)
+    logged.is_borne_out(book, id, call.lane, need, since)
       == (call.highest_pass is some(most) and need <= most)
   }
 }
@@ -98,29 +99,36 @@ pub fn shelf_life(book: Notebook, obstacle: Obstacle, today: Date) -> ShelfLife 
   ShelfLife { today, days: book.settings.fresh_days(obstacle.structure) }
 }
 
-fn call(book: Notebook, obstacle: Obstacle, lane: Lane, load: Load, today: Date) -> Call {
+fn call(
+  book: Notebook,
+  obstacle: Obstacle,
+  lane: Lane,
+  load: Load,
+  today: Date,
+  since: Date?,
+) -> Call {
   claim result.lane == lane
-  claim is_judged(book, obstacle.id, result, load)
-  claim is_doubted(book, obstacle, result, load, today)
-  claim is_topped(book, obstacle.id, result)
-  claim logged.is_bracket(book, obstacle.id, lane, result.bracket)
-  claim logged.is_fresh_floor(book, obstacle, lane, today, result.fresh_floor)
+  claim is_judged(book, obstacle.id, result, load, since)
+  claim is_doubted(book, obstacle, result, load, today, since)
+  claim is_topped(book, obstacle.id, result, since)
+  claim logged.is_bracket(book, obstacle.id, lane, result.bracket, since, load.height + load.margin)
+  claim logged.is_fresh_floor(book, obstacle, lane, today, result.fresh_floor, since)
   claim logged.are_conflicts(book, obstacle.id, lane, result.conflicts)
 
-  found = book.evidence(obstacle.id, lane)
+  found = book.evidence(obstacle.id, lane, since: since)
   freshness = shelf_life(book, obstacle, today)
 
   // The verdict quotes the latest pass, so the lane is sure just if that one is.
   prove if verdicts.verdict(found, load) is :cleared(pass) {
     every note in found.notes {
-      if logged.clears(book, obstacle.id, lane, load.need(), note) {
+      if logged.clears(book, obstacle.id, lane, load.need(), note, since) {
         note.day <= pass.day and note.day.day_number() <= pass.day.day_number()
       }
     }
   }
 
   prove if verdicts.verdict(found, load) is :cleared(pass) {
-    logged.is_sure(book, obstacle, lane, load.need(), today)
+    logged.is_sure(book, obstacle, lane, load.need(), today, since)
       == (logged.is_fresh(book, obstacle, pass, today)
         and not logged.predates_conflict(book, obstacle.id, lane, pass))
   }
@@ -134,7 +142,7 @@ fn call(book: Notebook, obstacle: Obstacle, lane: Lane, load: Load, today: Date)
     lane,
     verdict: verdicts.verdict(found, load),
     doubt: verdicts.doubt(found, load, freshness),
-    bracket: found.bracket(),
+    bracket: found.bracket(need: load.need()),
     fresh_floor: found.fresh_floor(freshness),
     conflicts: found.conflicts(),
     highest_pass: verdicts.highest_pass(found),
@@ -182,36 +190,41 @@ pub fn Stop.order(self) -> Order {
 }
 
 // Every lane has its own call, from left to right, with its verdict, doubt, bounds and conflicts.
-spec fn is_called(book: Notebook, stop: Stop, load: Load, today: Date) -> Bool {
+spec fn is_called(book: Notebook, stop: Stop, load: Load, today: Date, since: Date?) -> Bool {
   id = stop.obstacle.id
   stop.calls.size == stop.obstacle.lanes and every index, call in stop.calls {
     call.lane == index + 1
-      and is_judged(book, id, call, load)
-      and is_doubted(book, stop.obstacle, call, load, today)
-      and is_topped(book, id, call)
-      and logged.is_bracket(book, id, call.lane, call.bracket)
-      and logged.is_fresh_floor(book, stop.obstacle, call.lane, today, call.fresh_floor)
+      and is_judged(book, id, call, load, since)
+      and is_doubted(book, stop.obstacle, call, load, today, since)
+      and is_topped(book, id, call, since)
+      and logged.is_bracket(book, id, call.lane, call.bracket, since, load.height + load.margin)
+      and logged.is_fresh_floor(book, stop.obstacle, call.lane, today, call.fresh_floor, since)
       and logged.are_conflicts(book, id, call.lane, call.conflicts)
   }
 }
 
 // A lane is picked whenever one is cleared. The load is never sent where something as low has
 // struck, or where less room was measured.
-spec fn is_well_picked(book: Notebook, stop: Stop, load: Load) -> Bool {
+spec fn is_well_picked(book: Notebook, stop: Stop, load: Load, since: Date?) -> Bool {
   (id, need) = (stop.obstacle.id, load.height + load.margin)
   match stop.pick {
-    some(lane) =>
-      logged.is_borne_out(book, id, lane, need) and not logged.is_ruled_out(book, id, lane, need)
-    none => every lane in 1..=stop.obstacle.lanes { not logged.is_borne_out(book, id, lane, need) }
+    some(lane) => logged.is_borne_out(book, id, lane, need, since)
+      and not logged.is_ruled_out(book, id, lane, need)
+    none => every lane in 1..=stop.obstacle.lanes {
+      not logged.is_borne_out(book, id, lane, need, since)
+    }
   }
 }
 
 // The order is the best one that the trips allow, and no better.
-spec fn is_well_ordered(book: Notebook, stop: Stop, load: Load, today: Date) -> Bool {
+spec fn is_well_ordered(book: Notebook, stop: Stop, load: Load, today: Date, since: Date?) -> Bool {
   (obstacle, need) = (stop.obstacle, load.height + load.margin)
-  has_sure = any lane in 1..=obstacle.lanes { logged.is_sure(book, obstacle, lane, need, today) }
+  has_sure = any lane in 1..=obstacle.lanes {
+    logged.is_sure(book, obstacle, lane, need, today, since)
+  }
+
   has_cleared = any lane in 1..=obstacle.lanes {
-    logged.is_borne_out(book, obstacle.id, lane, need)
+    logged.is_borne_out(book, obstacle.id, lane, need, since)
   }
 
   is_blocked = every lane in 1..=obstacle.lanes {
@@ -219,43 +232,58 @@ spec fn is_well_ordered(book: Notebook, stop: Stop, load: Load, today: Date) -> 
   }
 
   match stop.order() {
-    :take_lane(lane) => stop.pick == lane and logged.is_sure(book, obstacle, lane, need, today)
-    :recheck_lane(lane) =>
-      stop.pick == lane and logged.is_borne_out(book, obstacle.id, lane, need) and not has_sure
+    :take_lane(lane) =>
+      stop.pick == lane and logged.is_sure(book, obstacle, lane, need, today, since)
+    :recheck_lane(lane) => stop.pick == lane
+      and logged.is_borne_out(book, obstacle.id, lane, need, since)
+      and not has_sure
     :survey_first => not has_cleared and not is_blocked
     :go_around => is_blocked
   }
 }
 
-fn next_stop(book: Notebook, earlier: [Stop], obstacle: Obstacle, load: Load, today: Date) -> Stop {
+fn next_stop(
+  book: Notebook,
+  earlier: [Stop],
+  obstacle: Obstacle,
+  load: Load,
+  today: Date,
+  since: Date?,
+) -> Stop {
   claim result.obstacle == obstacle and result.number == earlier.size + 1
-  claim is_called(book, result, load, today) and is_well_picked(book, result, load)
-  claim is_well_ordered(book, result, load, today)
+  claim is_called(book, result, load, today, since) and is_well_picked(book, result, load, since)
+  claim is_well_ordered(book, result, load, today, since)
 
-  calls = obstacle.lane_numbers().map(lane => call(book, obstacle, lane, load, today))
+  calls = obstacle.lane_numbers().map(lane => call(book, obstacle, lane, load, today, since))
 
   // Naming each lane's call spares the prover a long search.
   prove every lane in 1..=obstacle.lanes {
-    calls[lane - 1].lane == lane and is_judged(book, obstacle.id, calls[lane - 1], load)
+    calls[lane - 1].lane == lane and is_judged(book, obstacle.id, calls[lane - 1], load, since)
   }
 
   Stop { number: earlier.size + 1, obstacle, calls, pick: pick_lane(calls, earlier.last()?.pick) }
 }
 
-pub fn sheet(book: Notebook, route: Route, load: Load, today: Date) -> List<Stop> {
+pub fn sheet(
+  book: Notebook,
+  route: Route,
+  load: Load,
+  today: Date,
+  since: Date? = none,
+) -> List<Stop> {
   // No obstacle is left out or moved, and each is as the notebook has it.
   claim result.map(stop => stop.obstacle.id) == route.stops
   claim every index, stop in result {
     stop.number == index + 1 and book.obstacles.get(stop.obstacle.id) == stop.obstacle
   }
 
-  claim every stop in result { is_called(book, stop, load, today) }
-  claim every stop in result { is_well_picked(book, stop, load) }
-  claim every stop in result { is_well_ordered(book, stop, load, today) }
+  claim every stop in result { is_called(book, stop, load, today, since) }
+  claim every stop in result { is_well_picked(book, stop, load, since) }
+  claim every stop in result { is_well_ordered(book, stop, load, today, since) }
 
   var stops = List<Stop>()
   for obstacle in book.obstacles_on(route) {
-    stops.push(next_stop(book, stops, obstacle, load, today))
+    stops.push(next_stop(book, stops, obstacle, load, today, since))
   }
 
   stops

@@ -1,7 +1,7 @@
 import ./evidence { Kind }
-import ./model { Clash, Tile, World }
+import ./model { Clash, Since, Tile, World }
 import ./records { Structure, Trip }
-import ./samples { bridge, day, inches, note, route, trip }
+import ./samples { bridge, day, inches, note, one_bridge, route, trip }
 
 // It needs 186 inches.
 const load = Load { height: 180 * 254, margin: 6 * 254 }
@@ -132,4 +132,73 @@ test "every call, doubt, bound, conflict and order is a plain model's" (world: W
   stop = sheet(world.notebook(), route([1]), load, day(model.page_day))[0]
   expect stop.calls.map(tile_of) == [world.tile(1), world.tile(2)]
   expect stop.order() == world.order()
+}
+
+test "so they are with a date" (world: World, since: Since) {
+  first_day = model.date_of(since)
+  stop = sheet(world.notebook(), route([1]), load, day(model.page_day), since: first_day)[0]
+  expect stop.calls.map(tile_of) == [1, 2].map(lane => world.tile(lane, since: since))
+  expect stop.order() == world.order(since: since)
+}
+
+// The ticket's own words, which hold in full unless there's a conflict or a lane is too low.
+test "a date gives the sheet that deleting the older trips would" (world: World, since: Since) {
+  (book, first_day, today) = (world.notebook(), model.date_of(since), day(model.page_day))
+  var trimmed = copy book
+  for id, it in book.trips {
+    if it.day < first_day { trimmed.remove_trip(id) }
+  }
+
+  dated = sheet(book, route([1]), load, today, since: first_day)[0].calls
+  wanted = sheet(trimmed, route([1]), load, today)[0].calls
+  for index, whole in sheet(book, route([1]), load, today)[0].calls {
+    if whole.conflicts.is_empty() and whole.status() != :too_low {
+      expect dated[index] == wanted[index]
+    }
+  }
+}
+
+// Judges one lane on day 100, by the trips since day 50.
+fn recent_call(trips: [Trip]) -> Call {
+  sheet(one_bridge(trips), route([1]), load, day(100), since: day(50))[0].calls[0]
+}
+
+test "a pass or a measurement shows room from the date's own day on" {
+  for (kind, status) in [(Kind.pass, Status.sure), (:measurement, :measured)] {
+    expect recent_call([trip(50, 190, [(1, 1, kind)])]).status() == status
+    older = recent_call([trip(49, 190, [(1, 1, kind)])])
+    expect (older.status(), older.doubt) == (:unproven, some(:no_pass))
+    expect older.bracket == Bracket { floor: none, ceiling: none }
+  }
+}
+
+test "an older strike or measurement that rules out the load still does" {
+  for (kind, height) in [(Kind.strike, 186), (:measurement, 185)] {
+    older = trip(10, height, [(1, 1, kind)])
+    expect recent_call([older]).verdict == :too_low(note(kind, height, 10))
+
+    passed_since = recent_call([older, trip(90, 200, [(1, 1, :pass)])])
+    expect passed_since.status() == :too_low and passed_since.conflicts.size == 1
+    expect passed_since.bracket == Bracket { floor: none, ceiling: note(kind, height, 10) }
+  }
+}
+
+test "an older strike above the load is left out, unless it contradicts a pass" {
+  strike = trip(10, 195, [(1, 1, :strike)])
+  under = recent_call([strike, trip(90, 194, [(1, 1, :pass)])])
+  expect under.status() == :sure and under.bracket.ceiling is none
+
+  over = recent_call([strike, trip(90, 195, [(1, 1, :pass)])])
+  expect (over.status(), over.doubt) == (:unproven, some(:conflict))
+  expect over.bracket.ceiling == note(:strike, 195, 10)
+}
+
+test "a strike that contradicts an older pass still calls for a recheck" {
+  found = recent_call([
+    trip(10, 200, [(1, 1, :pass)]),
+    trip(60, 190, [(1, 1, :pass)]),
+    trip(70, 195, [(1, 1, :strike)]),
+  ])
+  expect (found.status(), found.doubt) == (:doubtful, some(:conflict))
+  expect found.conflicts.map(it => it.quoted) == [note(:pass, 200, 10)]
 }

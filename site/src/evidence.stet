@@ -1,7 +1,7 @@
 // What is known about one lane under one obstacle, and how far each note can still be trusted.
 import json { Json }
 import time { Date }
-import ./heights { Height }
+import ./heights { Height, Length }
 
 pub type TripId = distinct Int
 
@@ -16,8 +16,13 @@ pub Kind is Json
 pub data Note { trip: TripId, day: Date, kind: Kind, height: Height }
 pub data Repaving { trip: TripId, day: Date }
 
-// The notes are one lane's, in any order. The repavings are the whole obstacle's.
-pub data Evidence { notes: List<Note>, repavings: List<Repaving> }
+// The notes are one lane's, in any order. The repavings are the whole obstacle's. A note from
+// before `since` shows no room. It's kept all the same, so that a date can't hide a danger.
+pub data Evidence { notes: List<Note>, repavings: List<Repaving>, since: Date? = none }
+
+pub fn Evidence.is_recent(self, note: Note) -> Bool {
+  if @since is some(first_day) { first_day <= note.day } else { true }
+}
 
 // Whether this note shows that something so tall wouldn't fit.
 pub fn Note.rules_out(self, height: Int) -> Bool {
@@ -54,7 +59,10 @@ pub fn Evidence.is_contradicted(self, note: Note) -> Bool {
 // Whether a note still shows that there's room at its height. A pass that's contradicted shows
 // nothing, because the strike doesn't say how far below its pole the obstacle now hangs.
 pub fn Evidence.vouches(self, note: Note) -> Bool {
-  note.kind != :strike and not @is_canceled(note) and not @is_contradicted(note)
+  note.kind != :strike
+    and @is_recent(note)
+    and not @is_canceled(note)
+    and not @is_contradicted(note)
 }
 
 // The strikes and measurements, which are few among the passes.
@@ -67,14 +75,23 @@ pub fn Evidence.vouching(self) -> List<Note> {
 
   limits = @limits()
   @notes.filter(note => {
-    note.kind != :strike and not @is_canceled(note) and not limits.any(it => it.contradicts(note))
+    note.kind != :strike
+      and @is_recent(note)
+      and not @is_canceled(note)
+      and not limits.any(it => it.contradicts(note))
   })
 }
 
 // The notes that set the known bounds. The clearance is at least `floor`, and at most `ceiling`.
 pub data Bracket { floor: Note?, ceiling: Note? }
 
-pub fn Evidence.bracket(self) -> Bracket {
+// An older strike or measurement is left out, unless it's too low for the load or is in a conflict.
+fn Evidence.heeds(self, limit: Note, need: Length) -> Bool {
+  @is_recent(limit) or limit.rules_out(need) or @notes.any(note => limit.contradicts(note))
+}
+
+// The height that's needed matters only if there's a date.
+pub fn Evidence.bracket(self, need: Length = 0) -> Bracket {
   // The floor is the highest note that still vouches for the lane.
   claim match result.floor {
     some(floor) => @notes.has(floor)
@@ -83,12 +100,15 @@ pub fn Evidence.bracket(self) -> Bracket {
     none => not @notes.any(note => @vouches(note))
   }
 
-  // The lowest strike or measurement governs, however old it is.
+  // The lowest strike or measurement that's heeded governs. With no date, all are, however old.
   claim match result.ceiling {
     some(ceiling) => @notes.has(ceiling)
       and ceiling.kind != :pass
-      and @notes.all(note => note.kind == :pass or ceiling.height <= note.height)
-    none => @notes.all(note => note.kind == :pass)
+      and @heeds(ceiling, need)
+      and @notes.all(
+        note => note.kind == :pass or not @heeds(note, need) or ceiling.height <= note.height
+      )
+    none => @notes.all(note => note.kind == :pass or not @heeds(note, need))
   }
 
   // The bounds never cross.
@@ -99,7 +119,9 @@ pub fn Evidence.bracket(self) -> Bracket {
   // Among equal heights, the latest note is the one to quote.
   Bracket {
     floor: @vouching().max_by(note => (note.height, note.day.day_number())),
-    ceiling: @limits().min_by(note => (note.height, -note.day.day_number())),
+    ceiling: @limits()
+      .filter(note => @heeds(note, need))
+      .min_by(note => (note.height, -note.day.day_number())),
   }
 }
 
@@ -155,6 +177,7 @@ fn Evidence.conflict_with(self, lower: Note) -> Conflict? {
 // The evidence as it stood at the end of a day.
 pub fn Evidence.as_of(self, day: Date) -> Evidence {
   Evidence {
+    ..self,
     notes: @notes.filter(note => note.day <= day),
     repavings: @repavings.filter(repaving => repaving.day <= day),
   }
@@ -191,10 +214,11 @@ pub table Standing | label: Str {
   limit            | "Upper limit"
 }
 
-// What a note counts for now.
+// What a note counts for now, apart from any date that a crib sheet has.
 pub fn Evidence.standing(self, note: Note, shelf_life: ShelfLife) -> Standing {
-  claim (result is :fresh | :stale) == @vouches(note)
-  claim (result == :fresh) == (@vouches(note) and shelf_life.is_fresh(note))
+  spec counts = Evidence { ..self, since: none }.vouches(note)
+  claim (result is :fresh | :stale) == counts
+  claim (result == :fresh) == (counts and shelf_life.is_fresh(note))
 
   if note.kind == :strike { return :limit }
   if @is_canceled(note) {

@@ -115,7 +115,7 @@ spec fn is_newly_paved(before: Notebook, after: Notebook, id: ObstacleId, lane: 
     note.kind == :pass
       and logged.is_paved_over(after, id, note)
       and logged.notes(before, id, lane)
-        .any(it => it.trip == note.trip and logged.clears(before, id, lane, 0, it))
+        .any(it => it.trip == note.trip and logged.clears(before, id, lane, 0, it, none))
   })
 }
 

@@ -1,7 +1,7 @@
 // The rules of README.md, in terms of the trips as they were logged.
 //
 // Only claims use these. They call none of the code that works out a sheet, so that a slip there
-// can't change them too.
+// can't change them too. `since` is the crib sheet's date, which is none on every other screen.
 import time { Date }
 import ./evidence { Bracket, Conflict, Note }
 import ./heights { Height }
@@ -34,39 +34,80 @@ pub spec fn is_ruled_out(book: Notebook, id: ObstacleId, lane: Lane, height: Int
   notes(book, id, lane).any(note => leaves_no_room(note, height))
 }
 
-// A pass or a measurement that's neither canceled nor contradicted.
-pub spec fn shows_room(book: Notebook, id: ObstacleId, lane: Lane, note: Note) -> Bool {
+// The crib sheet has a date, and this note's trip is from before it.
+spec fn is_older(note: Note, since: Date?) -> Bool { since is some(day) and note.day < day }
+
+// A pass or a measurement that's neither too old for the date, nor canceled, nor contradicted. A
+// note of any date can contradict it.
+pub spec fn shows_room(
+  book: Notebook,
+  id: ObstacleId,
+  lane: Lane,
+  note: Note,
+  since: Date?,
+) -> Bool {
   note.kind != :strike
+    and not is_older(note, since)
     and not is_paved_over(book, id, note)
     and not is_ruled_out(book, id, lane, note.height)
 }
 
 // A pole at least this high passed in this lane, and that pass still counts.
-pub spec fn clears(book: Notebook, id: ObstacleId, lane: Lane, need: Int, note: Note) -> Bool {
-  note.kind == :pass and note.height >= need and shows_room(book, id, lane, note)
+pub spec fn clears(
+  book: Notebook,
+  id: ObstacleId,
+  lane: Lane,
+  need: Int,
+  note: Note,
+  since: Date?,
+) -> Bool {
+  note.kind == :pass and note.height >= need and shows_room(book, id, lane, note, since)
 }
 
 // The notebook's promise about a lane that it calls previously cleared.
-pub spec fn is_borne_out(book: Notebook, id: ObstacleId, lane: Lane, need: Int) -> Bool {
-  notes(book, id, lane).any(note => clears(book, id, lane, need, note))
+pub spec fn is_borne_out(
+  book: Notebook,
+  id: ObstacleId,
+  lane: Lane,
+  need: Int,
+  since: Date?,
+) -> Bool {
+  notes(book, id, lane).any(note => clears(book, id, lane, need, note, since))
 }
 
-// The floor is the highest note that shows room, and the ceiling is the lowest strike or
-// measurement. A bound is missing only if there's no such note.
-pub spec fn is_bracket(book: Notebook, id: ObstacleId, lane: Lane, bracket: Bracket) -> Bool {
+// A strike or a measurement. One from before the date has to rule the load out or be in a conflict.
+spec fn is_limit(here: [Note], note: Note, since: Date?, need: Int) -> Bool {
+  note.kind != :pass
+    and (not is_older(note, since)
+      or leaves_no_room(note, need)
+      or here.any(it => contradicts(note, it)))
+}
+
+// The floor is the highest note that shows room, and the ceiling is the lowest limit. A bound is
+// missing only if there's no such note.
+pub spec fn is_bracket(
+  book: Notebook,
+  id: ObstacleId,
+  lane: Lane,
+  bracket: Bracket,
+  since: Date?,
+  need: Int,
+) -> Bool {
   here = notes(book, id, lane)
   is_floor = match bracket.floor {
     some(floor) => here.has(floor)
-      and shows_room(book, id, lane, floor)
-      and here.all(note => note.height <= floor.height or not shows_room(book, id, lane, note))
-    none => not here.any(note => shows_room(book, id, lane, note))
+      and shows_room(book, id, lane, floor, since)
+      and here.all(
+        note => note.height <= floor.height or not shows_room(book, id, lane, note, since)
+      )
+    none => not here.any(note => shows_room(book, id, lane, note, since))
   }
 
   is_ceiling = match bracket.ceiling {
     some(ceiling) => here.has(ceiling)
-      and ceiling.kind != :pass
-      and here.all(note => note.height >= ceiling.height or note.kind == :pass)
-    none => here.all(note => note.kind == :pass)
+      and is_limit(here, ceiling, since, need)
+      and here.all(note => note.height >= ceiling.height or not is_limit(here, note, since, need))
+    none => not here.any(note => is_limit(here, note, since, need))
   }
 
   is_floor and is_ceiling
@@ -121,9 +162,10 @@ pub spec fn is_freshly_passed(
   lane: Lane,
   need: Int,
   today: Date,
+  since: Date?,
 ) -> Bool {
   notes(book, obstacle.id, lane).any(note => {
-    clears(book, obstacle.id, lane, need, note) and is_fresh(book, obstacle, note, today)
+    clears(book, obstacle.id, lane, need, note, since) and is_fresh(book, obstacle, note, today)
   })
 }
 
@@ -134,10 +176,11 @@ pub spec fn is_fresh_floor(
   lane: Lane,
   today: Date,
   floor: Height?,
+  since: Date?,
 ) -> Bool {
   (id, here) = (obstacle.id, notes(book, obstacle.id, lane))
   is_highest = every note in here {
-    if shows_room(book, id, lane, note) and is_fresh(book, obstacle, note, today) {
+    if shows_room(book, id, lane, note, since) and is_fresh(book, obstacle, note, today) {
       floor is some(height) and note.height <= height
     }
   }
@@ -145,7 +188,7 @@ pub spec fn is_fresh_floor(
   is_highest
     and (floor is none or here.any(note => {
       floor == note.height
-        and shows_room(book, id, lane, note)
+        and shows_room(book, id, lane, note, since)
         and is_fresh(book, obstacle, note, today)
     }))
 }
@@ -163,11 +206,12 @@ pub spec fn is_sure(
   lane: Lane,
   need: Int,
   today: Date,
+  since: Date?,
 ) -> Bool {
   (id, here) = (obstacle.id, notes(book, obstacle.id, lane))
-  here.all(pass => not clears(book, id, lane, need, pass) or pass.day <= today)
+  here.all(pass => not clears(book, id, lane, need, pass, since) or pass.day <= today)
     and here.any(pass => {
-      clears(book, id, lane, need, pass)
+      clears(book, id, lane, need, pass, since)
         and is_fresh(book, obstacle, pass, today)
         and not predates_conflict(book, id, lane, pass)
     })

@@ -1,5 +1,6 @@
 // A slow, plain version of README.md's rules, for tests to compare the page with. It counts in
 // whole inches and days, and calls none of the page's rules.
+import time { Date }
 import ./condition { Condition }
 import ./crib { Order, Status }
 import ./evidence { Kind }
@@ -31,6 +32,11 @@ pub data Run { day: Day, lane: Side, height: Inches, deed: Deed }
 type Runs = List<Run> where it.size <= 8
 pub data World { structure: Structure, runs: Runs }
 
+// A day that the crib sheet can go back to.
+pub type Since = Int where 1 <= it <= today
+
+pub fn date_of(number: Int) -> Date { day(page_day + number - today) }
+
 // Its days are moved so that today is the day of a page test.
 pub fn World.notebook(self) -> Notebook {
   var book = Notebook(settings: Settings { rigid_days: 2, sagging_days: 1 })
@@ -42,7 +48,7 @@ pub fn World.notebook(self) -> Notebook {
     if run.deed.kind is some(kind) { findings.push((1, run.lane, kind)) }
     book.save_trip(Trip {
       ..trip(index, run.height, findings, repaved: repaved),
-      day: day(page_day + run.day - today),
+      day: date_of(run.day),
     })
   }
 
@@ -90,16 +96,20 @@ pub data Tile {
   clashes: List<Clash>,
 }
 
-pub fn World.tile(self, lane: Int) -> Tile {
+pub fn World.tile(self, lane: Int, since: Since = 1) -> Tile {
   marks = @marks(lane)
   roomy = marks.filter(it => it.kind != :strike)
-  standing = roomy.filter(it => not it.is_canceled and not marks.any(low => blocks(low, it.height)))
+  recent = roomy.filter(it => it.day >= since)
+  standing =
+    recent.filter(it => not it.is_canceled and not marks.any(low => blocks(low, it.height)))
   oldest_fresh = @oldest_fresh()
 
+  var limits = marks.filter(it => it.kind != :pass and (it.day >= since or blocks(it, need)))
   var clashes = List<Clash>(), last_open_clash = 0
   for low in marks {
     higher = roomy.filter(it => blocks(low, it.height))
     if higher.is_empty() { continue }
+    limits.push(low)
     is_settled = higher.all(it => it.is_canceled)
     quoted = higher.filter(it => is_settled or not it.is_canceled).map(it => it.height).max() else 0
     clashes.push(Clash {
@@ -120,7 +130,7 @@ pub fn World.tile(self, lane: Int) -> Tile {
     some(last) if last >= oldest_fresh => (Status.sure, none)
     some(_) => (Status.doubtful, some(Doubt.stale))
     none if standing.any(it => it.height >= need) => (Status.measured, some(Doubt.only_measured))
-    none => (Status.unproven, some(lack(roomy, standing)))
+    none => (Status.unproven, some(lack(recent, standing)))
   }
 
   Tile {
@@ -128,7 +138,7 @@ pub fn World.tile(self, lane: Int) -> Tile {
     doubt: judged.1,
     floor: standing.map(it => it.height).max(),
     fresh_floor: standing.filter(it => oldest_fresh <= it.day <= today).map(it => it.height).max(),
-    ceiling: marks.filter(it => it.kind != :pass).map(it => it.height).min(),
+    ceiling: limits.map(it => it.height).min(),
     highest_pass: passes.map(it => it.height).max(),
     clashes,
   }
@@ -147,8 +157,8 @@ fn lack(roomy: [Mark], standing: [Mark]) -> Doubt {
 }
 
 // At a route's first obstacle, the load takes the roomier of two equal lanes, or else the left one.
-pub fn World.order(self) -> Order {
-  (left, right) = (@tile(1), @tile(2))
+pub fn World.order(self, since: Since = 1) -> Order {
+  (left, right) = (@tile(1, since: since), @tile(2, since: since))
   is_right_roomier = (right.highest_pass else 0) > (left.highest_pass else 0)
   match (left.status, right.status) {
     (:sure, :sure) => :take_lane(if is_right_roomier { 2 } else { 1 })

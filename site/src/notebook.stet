@@ -362,8 +362,8 @@ fn note_of(trip: Trip, reading: Reading) -> Note {
 }
 
 // Gathers what every trip says about one lane.
-pub fn Notebook.evidence(self, id: ObstacleId, lane: Lane) -> Evidence {
-  claim result.notes == logged.notes(self, id, lane)
+pub fn Notebook.evidence(self, id: ObstacleId, lane: Lane, since: Date? = none) -> Evidence {
+  claim result.notes == logged.notes(self, id, lane) and result.since == since
 
   // Each note is from this lane of this obstacle, and none from there is left out.
   claim every note in result.notes {
@@ -397,7 +397,7 @@ pub fn Notebook.evidence(self, id: ObstacleId, lane: Lane) -> Evidence {
   }
 
   claim every note in result.notes {
-    result.vouches(note) == logged.shows_room(self, id, lane, note)
+    result.vouches(note) == logged.shows_room(self, id, lane, note, since)
   }
 
   claim logged.are_conflicts(self, id, lane, result.conflicts())
@@ -409,7 +409,7 @@ pub fn Notebook.evidence(self, id: ObstacleId, lane: Lane) -> Evidence {
     if trip.repaved.has(id) { repavings.push(Repaving { trip: trip.id, day: trip.day }) }
   }
 
-  Evidence { notes, repavings }
+  Evidence { notes, repavings, since }
 }
 
 // The latest of the trips that are dated after today, and how many others there are.

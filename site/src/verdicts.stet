@@ -105,7 +105,7 @@ fn why_unproven(lane: Evidence, load: Load) -> Doubt {
   claim if result == :conflict { lane.notes.any(note => lane.is_contradicted(note)) }
   claim if result == :repaved { lane.notes.any(note => lane.is_canceled(note)) }
 
-  found_room = lane.notes.filter(note => note.kind != :strike)
+  found_room = lane.notes.filter(note => note.kind != :strike and lane.is_recent(note))
   high_enough = found_room.filter(note => note.height >= load.need())
 
   if high_enough.any(note => not lane.is_canceled(note)) { return :conflict }
