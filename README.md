@@ -122,7 +122,8 @@ Any other older strike or measurement is left out, even from the lane's bounds.
 
 Where the ticket is silent, the page does as follows:
 
-- A date after today isn't remembered, just as a load that can't be read isn't. The one before it is.
+- A date after today is remembered too, so a reload shows the message again, and not a sheet from every trip.
+- A date that's only half typed counts as none, and goes when the field is left.
 - A date is remembered even while the load or margin can't be read.
 - A remembered date stays on its day, and doesn't move along with today.
 

@@ -1,16 +1,17 @@
 // The lane-by-lane part of the crib sheet.
+import time { Date }
 import ./crib { Call, Stop }
 import ./marks { ConflictNote, StatusIcon, StructureIcon }
 import ./store
 import ./words
 
-pub view CribRows(stops: List<Stop>) {
+pub view CribRows(stops: List<Stop>, since: Date?) {
   <ol class="stops">
-    for stop in stops { <StopRow stop={stop}/> }
+    for stop in stops { <StopRow stop={stop} since={since}/> }
   </ol>
 }
 
-view StopRow(stop: Stop) {
+view StopRow(stop: Stop, since: Date?) {
   <li class="stop" data-status={stop.status()}>
     <header>
       <span class="stop-number">{stop.number}</span>
@@ -22,7 +23,7 @@ view StopRow(stop: Stop) {
     </header>
     <ul class="lanes">
       for call in stop.calls {
-        <LaneTile call={call} is_picked={stop.pick == call.lane}/>
+        <LaneTile call={call} is_picked={stop.pick == call.lane} since={since}/>
       }
     </ul>
     for call in stop.calls {
@@ -33,13 +34,13 @@ view StopRow(stop: Stop) {
   </li>
 }
 
-view LaneTile(call: Call, is_picked: Bool) {
+view LaneTile(call: Call, is_picked: Bool, since: Date?) {
   <li class="lane" class.picked={is_picked} data-status={call.status()}>
     <div class="lane-head">
       <span>"Lane {call.lane}"</span>
       <span class="bounds">{words.bounds(call.bracket, store.units)}</span>
     </div>
     <strong><StatusIcon status={call.status()}/>{call.status().label}</strong>
-    <small>{words.reason(call, store.units, store.today)}</small>
+    <small>{words.reason(call, store.units, store.today, since)}</small>
   </li>
 }

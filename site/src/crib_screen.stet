@@ -3,6 +3,7 @@ import icons { Icon }
 import json { Json }
 import locale
 import storage
+import time { Date }
 import ./crib
 import ./crib_rows { CribRows }
 import ./height_field { HeightField }
@@ -14,15 +15,26 @@ import ./records { Route, RouteId }
 import ./store
 import ./summary { Sign, SurveyList }
 import ./verdicts { Load }
+import ./words
 
 // What the last crib sheet was for.
-data Plan { route: RouteId? = none, height: Height = 15 * foot, margin: Margin = 6 * inch }
+data Plan {
+  route: RouteId? = none,
+  height: Height = 15 * foot,
+  margin: Margin = 6 * inch,
+  since: Date? = none,
+}
+
 Plan is Json
 
 live last_plan = storage.slot("plan", Plan {})
 
-pub fn remember_plan(route: RouteId?, load: Load) {
-  @last_plan.set(Plan { route, height: load.height, margin: load.margin })
+// A load that can't be read leaves the last one in place, but doesn't hold back the date.
+pub fn remember_plan(route: RouteId?, load: Load?, since: Date?) {
+  @last_plan.set(match load {
+    some(it) => Plan { route, height: it.height, margin: it.margin, since }
+    none => Plan { ..@last_plan.value, since }
+  })
 }
 
 view CribScreen() at "/" in Frame {
@@ -59,6 +71,7 @@ view Planner() {
   var route_id = @last_plan.value.route
   var height_text = store.units.show_exactly(@last_plan.value.height)
   var margin_text = store.units.show_margin(@last_plan.value.margin)
+  var since = @last_plan.value.since
 
   live routes = store.book.routes.values()
   live route = @routes.first_where(it => @route_id == it.id) else @routes.first()
@@ -70,10 +83,12 @@ view Planner() {
     none
   }
 
-  task remember {
-    restart on @load, @route_id
+  live is_in_future = @since is some(day) and day > store.today
 
-    if @load is some(load) { remember_plan(@route_id, load) }
+  task remember {
+    restart on @load, @route_id, @since
+
+    remember_plan(@route_id, @load, @since)
   }
 
   <header>
@@ -120,29 +135,40 @@ view Planner() {
         </small>
       }
     </label>
+    <div class="since">
+      <label>
+        "Trips since"
+        <input type="date" max={store.today} aria-invalid={@is_in_future} value={edit @since}/>
+      </label>
+      // A phone's date picker may have no way to empty the field.
+      <button aria-label="Clear the date" on.click={@since = none}>"Clear"</button>
+    </div>
   </div>
-  if @route is some(route) and @load is some(load) {
-    <Sheet route={route} load={load}/>
+  if @is_in_future {
+    <p class="empty" role="status">"Choose today or an earlier day."</p>
+  } else if @route is some(route) and @load is some(load) {
+    <Sheet route={route} load={load} since={@since}/>
   } else {
     <p class="empty" role="status">"Enter the load's height and a margin to see its crib sheet."</p>
   }
 }
 
-view Sheet(route: Route, load: Load) {
-  live stops = crib.sheet(store.book, route, load, store.today)
+view Sheet(route: Route, load: Load, since: Date?) {
+  live stops = crib.sheet(store.book, route, load, store.today, since: since)
 
   <p class="print-only">
     <b>{route.name}</b>
     " · load {store.units.show_exactly(load.height)}"
     " · margin {store.units.show_margin(load.margin)}"
+    if since is some(day) { " · {words.trips_since(day)}" }
     " · as of {locale.date(store.today)}"
   </p>
   if outlook.route_status(@stops) is some(status) {
-    <Sign stops={@stops} status={status} load={load}/>
+    <Sign stops={@stops} status={status} load={load} since={since}/>
     <Profile stops={@stops} load={load}/>
     <div class="sheet">
-      <SurveyList stops={@stops} route={route.id} load={load}/>
-      <CribRows stops={@stops}/>
+      <SurveyList stops={@stops} route={route.id} load={load} since={since}/>
+      <CribRows stops={@stops} since={since}/>
     </div>
     <p class="muted">
       "Lanes count from the driver's left. A past pass is no guarantee, so run the pole ahead of the load."

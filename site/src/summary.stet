@@ -1,13 +1,15 @@
 // The sign at the top of a crib sheet, and the list of places to survey again.
 import locale
+import time { Date }
 import ./crib { Status, Stop }
 import ./marks { StatusIcon }
 import ./outlook
 import ./records { RouteId }
 import ./store
 import ./verdicts { Load }
+import ./words
 
-pub view Sign(stops: List<Stop>, status: Status, load: Load) {
+pub view Sign(stops: List<Stop>, status: Status, load: Load, since: Date?) {
   live cleared = stops.count(stop => stop.status().is_cleared)
   live conflicts = stops.sum(stop => stop.calls.sum(call => call.conflicts.size))
 
@@ -16,6 +18,7 @@ pub view Sign(stops: List<Stop>, status: Status, load: Load) {
       <h2><StatusIcon status={status}/>{headline(stops, status)}</h2>
       <p>
         "{@cleared} of {stops.size.with_noun("obstacle", "obstacles")} previously cleared"
+        if since is some(day) { " by {words.trips_since(day)}" }
         if @conflicts > 0 {
           ", with {@conflicts.with_noun("conflict", "conflicts")} on record"
         }
@@ -49,7 +52,7 @@ fn limit(stops: [Stop], load: Load) -> Text {
   "With this margin, past passes cover loads up to {store.units.show(pass - load.margin)}, set by {name}."
 }
 
-pub view SurveyList(stops: List<Stop>, route: RouteId, load: Load) {
+pub view SurveyList(stops: List<Stop>, route: RouteId, load: Load, since: Date?) {
   live needed = outlook.must_survey(stops)
   live optional = outlook.could_survey(stops)
 
@@ -60,13 +63,13 @@ pub view SurveyList(stops: List<Stop>, route: RouteId, load: Load) {
     } else {
       <p>"Set the pole to " <b>{store.units.show_rounded_up(load.need())}</b> " or higher."</p>
       <ul class="needed">
-        for stop in @needed { <Errand stop={stop}/> }
+        for stop in @needed { <Errand stop={stop} since={since}/> }
       </ul>
     }
     if not @optional.is_empty() {
       <h3>"Spare lanes, if there's time"</h3>
       <ul class="optional">
-        for stop in @optional { <Errand stop={stop}/> }
+        for stop in @optional { <Errand stop={stop} since={since}/> }
       </ul>
     }
     <a class="button primary screen-only" href="/trips/new?route={Int(route)}">
@@ -75,13 +78,13 @@ pub view SurveyList(stops: List<Stop>, route: RouteId, load: Load) {
   </aside>
 }
 
-view Errand(stop: Stop) {
+view Errand(stop: Stop, since: Date?) {
   <li>
     <b>"{stop.number}. {stop.obstacle.name}"</b>
     for call in outlook.lanes_to_survey(stop) {
       <small data-status={call.status()}>
         <StatusIcon status={call.status()}/>
-        "Lane {call.lane}: {call.doubt?.label else ""}"
+        "Lane {call.lane}: {words.doubt(call, since)}"
       </small>
     }
   </li>

@@ -5,6 +5,7 @@ import ./crib { Call, Order }
 import ./evidence { Bracket, Conflict, Note }
 import ./heights { Units }
 import ./records { Obstacle, Trip }
+import ./verdicts { Doubt }
 
 pub fn age(day: Date, today: Date) -> Text {
   days = today.day_number() - day.day_number()
@@ -48,13 +49,21 @@ pub fn order(given: Order) -> Text {
   }
 }
 
+pub fn trips_since(day: Date) -> Text { "trips since {locale.date(day)}" }
+
+// Why a lane should be surveyed again.
+pub fn doubt(call: Call, since: Date?) -> Text {
+  if call.doubt == Doubt.no_pass and since is some(day) { return "No pass since {locale.date(day)}" }
+  call.doubt?.label else ""
+}
+
 // What a call rests on, or what it lacks.
-pub fn reason(call: Call, units: Units, today: Date) -> Text {
+pub fn reason(call: Call, units: Units, today: Date, since: Date?) -> Text {
   match call.verdict {
     :cleared(note) | :measured(note) | :too_low(note) => {
       "{note.kind.label} at {units.show(note.height)}, {age(note.day, today)}"
     }
-    :unproven => call.doubt?.label else ""
+    :unproven => doubt(call, since)
   }
 }
 
