@@ -52,6 +52,9 @@ test "a year of daily trips on a long route still gives a crib sheet" {
   tab = open_tab("/")
   tab.store(:unsent, "notebook", json.encode(book))
   expect tab.count(css(".order", text: "Take lane 2")) == 25
+  tab.type("Trips since", "2026-12-31")
+  expect tab.count(css(".lane small", text: "Needs a higher pole")) == 25
+  tab.click("Clear the date")
   tab.type("Load height", "15 4")
   expect tab.count(css(".order", text: "Survey first")) == 25
 }

@@ -1,4 +1,5 @@
 // What a crib sheet adds up to: whether the load can go, and where to survey first.
+import time { Date }
 import ./crib { Call, Status, Stop }
 import ./heights { Height, Length }
 
@@ -54,6 +55,15 @@ pub fn lanes_to_survey(stop: Stop) -> List<Call> {
   stop.calls
     .filter(it => it.doubt is some(doubt) and (doubt.is_decay or stop.status() != :sure))
     .sorted_by(it => Int(it.status()))
+}
+
+// Whether the sheet shows a note from before this day, as a limit or in a conflict.
+pub fn quotes_older(stops: [Stop], day: Date) -> Bool {
+  stops.any(stop => stop.calls.any(call => {
+    (call.bracket.ceiling is some(ceiling) and ceiling.day < day)
+      or (call.verdict is :too_low(limit) and limit.day < day)
+      or call.conflicts.any(it => it.lower.day < day or it.higher.any(note => note.day < day))
+  }))
 }
 
 // The obstacle whose best pass is the lowest, and that pass if it has one.

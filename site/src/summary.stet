@@ -23,6 +23,9 @@ pub view Sign(stops: List<Stop>, status: Status, load: Load, since: Date?) {
           ", with {@conflicts.with_noun("conflict", "conflicts")} on record"
         }
         ". {limit(stops, load)}"
+        if since is some(day) and outlook.quotes_older(stops, day) {
+          " Older notes still count where they rule this load out or are in a conflict."
+        }
       </p>
     </div>
     <div class="need">

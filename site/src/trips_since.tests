@@ -89,9 +89,11 @@ test "the date can be as late as today, and no later" {
   expect tab.texts(css(".bounds")) == ["unknown", "unknown", "unknown"]
   expect not tab.is_visible("Choose today or an earlier day.")
 
-  tab.type("Trips since", "2027-03-02")
-  expect tab.count(css(".sign, .profile, .survey, .stop, .print-only")) == 0
-  expect tab.is_visible("Choose today or an earlier day.")
+  for later in ["2027-03-02", "9999-12-31"] {
+    tab.type("Trips since", later)
+    expect tab.count(css(".sign, .profile, .survey, .stop, .print-only")) == 0
+    expect tab.is_visible("Choose today or an earlier day.")
+  }
 }
 
 test "a trip that's logged afterward counts, and the date stays" {
@@ -118,6 +120,38 @@ test "the age limits still apply" {
   expect tab.texts(css(".order")) == ["Recheck lane 2", "Survey first"]
   expect tab.texts(css(".needed li:first-child"))
     == ["1. Ash Lane 2: Pass has gone stale Lane 1: No pass since Jan 30, 2027"]
+}
+
+const older_notes = "Older notes still count where they rule this load out or are in a conflict."
+
+test "a date doesn't hide an older strike that a recent pass contradicts" {
+  tab = open_since("2027-01-30", more: [trip(on("2026-12-15"), 182, [(1, 2, :strike)])])
+  expect tab.texts(css(".order")) == ["Survey first", "Survey first"]
+  expect tab.texts(css(".lane"))[1]
+    == `Lane 2 at most 15' 2" Too low Touched at 15' 2", 2 months ago`
+  expect tab.texts(css(".conflict")) == [
+    `Conflict in lane 2: cleared at 16' 0" on Jan 30, 2027, but touched at 15' 2" on Dec 15, 2026. The lower figure governs.`,
+  ]
+  expect tab.count(css(".span .solid")) == 1 and tab.has_text(css(".sign p"), older_notes)
+}
+
+test "an older strike that's in no conflict shows only while it rules the load out" {
+  tab = open_since("2027-01-30", more: [trip(on("2026-12-15"), 198, [(1, 2, :strike)])])
+  expect tab.texts(css(".bounds"))[1] == `at least 16' 0"`
+  expect not tab.has_text(css(".sign p"), older_notes)
+
+  tab.type("Load height", "16 3")
+  expect tab.texts(css(".lane"))[1]
+    == `Lane 2 16' 0" to 16' 6" Too low Touched at 16' 6", 2 months ago`
+  expect tab.has_text(css(".sign p"), older_notes)
+}
+
+test "a recent strike's conflict with an older pass stays visible" {
+  strike = trip(on("2027-02-25"), 198, [(2, 1, :strike)])
+  tab = open_since("2027-01-30", more: [strike])
+  expect tab.count(css(".conflict")) == 1 and tab.has_text(css(".sign p"), older_notes)
+  tab.type("Trips since", "2026-12-01")
+  expect tab.count(css(".conflict")) == 1 and not tab.has_text(css(".sign p"), older_notes)
 }
 
 test "the date doesn't reach the notebook, an obstacle's page or a backup" {
