@@ -91,6 +91,28 @@ spec fn is_topped(book: Notebook, id: ObstacleId, call: Call, since: Date?) -> B
   }
 }
 
+// The harm: a permit is asked for on a note that's too old for it.
+spec fn rests_on_trips_since(call: Call, since: Date?) -> Bool {
+  day = since else return true
+  (if call.verdict is :cleared(note) | :measured(note) { note.day >= day })
+    and (if call.bracket.floor is some(floor) { floor.day >= day })
+}
+
+// The harm: a date hides the note that would have kept the load out of a lane. Whatever the date,
+// the lane is no safer than it is by all of the trips.
+spec fn hides_no_danger(
+  book: Notebook,
+  obstacle: Obstacle,
+  call: Call,
+  load: Load,
+  today: Date,
+) -> Bool {
+  (id, lane, need) = (obstacle.id, call.lane, load.height + load.margin)
+  (if call.status() == :sure { logged.is_sure(book, obstacle, lane, need, today, none) })
+    and (if call.status().is_cleared { logged.is_borne_out(book, id, lane, need, none) })
+    and (if logged.is_ruled_out(book, id, lane, need) { call.status() == :too_low })
+}
+
 pub fn shelf_life(book: Notebook, obstacle: Obstacle, today: Date) -> ShelfLife {
   claim every note: Note {
     result.is_fresh(note) == logged.is_fresh(book, obstacle, note, today)
@@ -114,6 +136,8 @@ fn call(
   claim logged.is_bracket(book, obstacle.id, lane, result.bracket, since, load.height + load.margin)
   claim logged.is_fresh_floor(book, obstacle, lane, today, result.fresh_floor, since)
   claim logged.are_conflicts(book, obstacle.id, lane, result.conflicts)
+  claim rests_on_trips_since(result, since)
+  claim hides_no_danger(book, obstacle, result, load, today)
 
   found = book.evidence(obstacle.id, lane, since: since)
   freshness = shelf_life(book, obstacle, today)
@@ -136,6 +160,18 @@ fn call(
   prove if verdicts.verdict(found, load) is :cleared(pass) {
     (verdicts.doubt(found, load, freshness) == Doubt.conflict)
       == logged.predates_conflict(book, obstacle.id, lane, pass)
+  }
+
+  prove if verdicts.verdict(found, load) is :cleared(pass) {
+    if verdicts.doubt(found, load, freshness) == Doubt.stale {
+      pass.day <= today
+        and not logged.is_freshly_passed(book, obstacle, lane, load.need(), today, since)
+    }
+  }
+
+  // A pass that the date leaves out is older than the one that's quoted, so it isn't in the future.
+  prove if logged.is_sure(book, obstacle, lane, load.need(), today, since) {
+    logged.is_sure(book, obstacle, lane, load.need(), today, none)
   }
 
   Call {
@@ -200,6 +236,8 @@ spec fn is_called(book: Notebook, stop: Stop, load: Load, today: Date, since: Da
       and logged.is_bracket(book, id, call.lane, call.bracket, since, load.height + load.margin)
       and logged.is_fresh_floor(book, stop.obstacle, call.lane, today, call.fresh_floor, since)
       and logged.are_conflicts(book, id, call.lane, call.conflicts)
+      and rests_on_trips_since(call, since)
+      and hides_no_danger(book, stop.obstacle, call, load, today)
   }
 }
 

@@ -53,7 +53,10 @@ pub fn trips_since(day: Date) -> Text { "trips since {locale.date(day)}" }
 
 // Why a lane should be surveyed again.
 pub fn doubt(call: Call, since: Date?) -> Text {
-  if call.doubt == Doubt.no_pass and since is some(day) { return "No pass since {locale.date(day)}" }
+  if call.doubt == Doubt.no_pass and since is some(day) {
+    return "No pass since {locale.date(day)}"
+  }
+
   call.doubt?.label else ""
 }
 
