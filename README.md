@@ -62,7 +62,8 @@ Where the brief is silent, the page does as follows. These are the owner's to ov
   Work that was half done has to be reported again when it's finished.
 - A measurement narrows the bounds, and can contradict a pass, but never clears a lane by itself.
   After repaving it's only an upper limit.
-- Strikes never expire. If a wire is raised or a bridge rebuilt, add it as a new obstacle.
+- Strikes never expire, though a sheet with a date leaves out an older one that's no danger (see
+  [Trips since](#trips-since)). If a wire is raised or a bridge rebuilt, add it as a new obstacle.
 - A pass goes stale after 365 days, or 180 under a wire or a signal. It still clears the lane, which
   is then marked for a recheck.
 - The obstacle list and an obstacle's page judge a lane by its passes that still count. The first of
@@ -108,11 +109,12 @@ These always hold:
 - A pass from before the date never clears a lane.
 - With no date, the sheet goes by every trip.
 - Choosing a date never changes the notebook.
-- A date never makes a lane look safer than it does without one.
+- A date never clears a lane that isn't cleared without one, takes away a recheck while leaving the
+  lane cleared, or takes away a "Too low".
 
 **For the owner to confirm:** the ticket leaves older trips out altogether, but then a date could hide
 a strike, and the sheet would say "Take lane" where the pole has touched. The brief's rule on strikes
-outranks it, so this much of the older trips stays, and the sheet says so when it shows any:
+outranks it, so this much of the older trips stays, and the summary says so when it shows any:
 
 - **Every conflict** stays visible, whatever its dates. Its lower figure still governs, a contradicted
   pass still counts for nothing, and a lower pass from before the conflict is still marked for a recheck.
@@ -122,7 +124,8 @@ Any other older strike or measurement is left out, even from the lane's bounds.
 
 Where the ticket is silent, the page does as follows:
 
-- A date after today is remembered too, so a reload shows the message again, and not a sheet from every trip.
+- A date after today is remembered too, so a reload shows the message again, and not a sheet from
+  every trip.
 - A date that's only half typed counts as none, and goes when the field is left.
 - A date is remembered even while the load or margin can't be read.
 - A remembered date stays on its day, and doesn't move along with today.
@@ -194,6 +197,12 @@ applies them.
   that still counts. The fresh part of that is the highest such note within the age limit.
 - Every two notes that contradict each other are in their lane's conflicts, whatever the load. Nothing
   else is, and only repaving settles one. One that's open quotes a note that hasn't been paved over.
+- With a **Trips since** date, all of that holds with two changes. Only a pass or a measurement from that
+  day on shows room. An older strike or measurement is an upper bound only if it rules the load out
+  or is in a conflict.
+- So a pass from before the date never clears a lane, or sets its lower bound. A lane that's cleared
+  with a date is cleared without one, and one that's in no doubt is in none without. "Too low" and the
+  conflicts go by every trip, whatever the date.
 
 **What it adds up to** (outlook.stet)
 
@@ -205,9 +214,10 @@ applies them.
 
 **The obstacle list, and an obstacle's page** (condition.stet)
 
-- An obstacle's own page gets the same bounds and conflicts as the sheet.
+- An obstacle's own page gets the same bounds and conflicts as a sheet with no date.
 - Each lane has just the condition that the rules above give it. So it's never "Fresh" without a pass
-  that counts and is within the age limit, nor while a crib sheet for any load calls its pass stale.
+  that counts and is within the age limit, nor while a crib sheet with no date calls its pass stale,
+  for any load.
 - An obstacle has the most pressing condition of its lanes. That's always an open conflict if it has
   one, and "Fresh" only if every lane is. The order of the four between is only tested.
 
@@ -267,6 +277,8 @@ The proofs stop at the values that the screens are given. These are only tested:
   sentence, and taking the margin off the route's lowest best pass.
 - That the screens pass the rules the right notebook, load and date, and that the form's buttons mark
   the right lanes.
+- That "Trips since" is remembered and cleared, refuses a day after today, and leaves the notebook
+  alone, and when the summary says that older notes still count.
 - Reading and writing heights as text, so also that a reopened trip keeps its figures. Every height is tried.
 - The choice between equally good lanes, the reason given for a lane that isn't proven, a lane's
   history, the warning after a trip is saved, and the default limits of 365 and 180 days.
@@ -277,6 +289,7 @@ The proofs stop at the values that the screens are given. These are only tested:
 
 Page tests compare the figures and drawings with answers worked out by hand. Generated notebooks are
 compared with a plain model (model.tests), in the sheet's calls, the lanes' conditions and on the screen.
+With a date, the calls are compared with that model, and with the sheet that deleting the older trips gives.
 In team.tests, three drivers edit and swap notebooks at random, and each merge is checked against a plain model.
 
     stet prove --thorough && stet test --thorough --scripts
