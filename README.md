@@ -177,40 +177,48 @@ Where the ticket on merging is silent, the page does as follows:
 
 ## What's proved
 
-`stet prove` proves these for every notebook, load and date. The claims on the sheet are in terms of
-the trips as they were logged: logged.stet states the rules again, and calls none of the code that
-applies them.
+`stet prove` proves these for every notebook, load and date. They're about what the page works out from
+the notebook and the day that it's given. That a tab has the latest notebook and the right day, saves
+its changes, and shows the answers truly is [only tested](#whats-only-tested).
+
+The claims on the sheet are in terms of the trips as they were logged: logged.stet states the rules
+again, and calls none of the code that applies them.
 
 **The crib sheet** (crib.stet)
 
 - It has every obstacle of the route, in order, and every lane of each.
-- A lane is cleared if, and only if, a trip passed in it at the load's height plus the margin, no
-  other trip reports repaving there on that day or later, and no strike or measurement in that lane
-  contradicts the pass. It's too low if, and only if, something that low struck or less room was
-  measured. The note that's quoted for it is a logged one that shows so.
-- The order is "Take lane" just when a lane has such a pass that's within the age limit for that kind
-  of obstacle, with no open conflict since and no such pass dated after today. Otherwise it's "Recheck
-  lane" if a lane is cleared, "Go around" if all are too low, and "Survey first" if neither. The lane
-  that it names is one that earned that order. A pass that's given as stale is older than the limit,
-  and one that's given as in the future is dated after today.
-- A lane's upper bound is its lowest strike or measurement, and its lower bound is the highest note
-  that still counts. The fresh part of that is the highest such note within the age limit.
+- A pass **counts** unless another trip reports repaving there on that day or later, or a strike or
+  measurement in its lane contradicts it.
+- A lane is **cleared** if, and only if, a pass that counts was at the load's height plus the margin, or
+  higher. It's **too low** if, and only if, a pole that high or lower struck, or less room was measured.
+  The note that's quoted for it is a logged one that shows so.
+- A lane is **sure** just if a pass that clears it is within the age limit and has had no open conflict
+  since, and none that clears it is dated after today. A pass that's given as stale is older than the
+  limit, and one that's given as in the future is dated after today.
+- The order is "Take lane" if a lane is sure. Otherwise it's "Recheck lane" if a lane is cleared, "Go
+  around" if all are too low, and "Survey first" if neither. The lane that it names earned that order.
+- A lane's upper bound is its lowest strike or measurement, and its lower bound is the highest pass or
+  measurement that counts. The fresh part of that is the highest one within the age limit.
 - Every two notes that contradict each other are in their lane's conflicts, whatever the load. Nothing
   else is, and only repaving settles one. One that's open quotes a note that hasn't been paved over.
 - With a **Trips since** date, all of that holds with two changes. Only a pass or a measurement from that
   day on shows room. An older strike or measurement is an upper bound only if it rules the load out
   or is in a conflict.
 - So a pass from before the date never clears a lane, or sets its lower bound. A lane that's cleared
-  with a date is cleared without one, and one that's in no doubt is in none without. "Too low" and the
-  conflicts go by every trip, whatever the date.
+  or sure with a date is so without one too. "Too low" and the conflicts go by every trip, whatever
+  the date.
 
 **What it adds up to** (outlook.stet)
 
-- A route is called clear only if it has obstacles, and each has a lane that's in no doubt.
-- Every obstacle has such a lane, or is too low in every lane, or is on the survey list, with each
-  lane that's in doubt. A spare lane is listed just if it's stale, repaved, in conflict or
-  cleared by a pass from the future.
-- The route's lowest best pass is exactly the most that's cleared at every obstacle.
+- A route is called clear only if it has obstacles, and each has a sure lane.
+- Every obstacle has a sure lane, or is too low in every lane, or is on the survey list, with each of
+  its lanes that isn't too low.
+- Beside a sure lane, a spare one is listed just if the reason given for it is a stale pass, repaving, a
+  conflict or a pass from the future. Which reason a lane that isn't cleared gets is only tested. One
+  that's too low, needs a higher pole or has no pass since the date is left off, even if it has a
+  conflict or old passes.
+- The height that the summary says past passes cover, before the margin is taken off, is exactly the
+  most that's cleared at every obstacle. It includes passes that need a recheck.
 
 **The obstacle list, and an obstacle's page** (condition.stet)
 
@@ -224,20 +232,22 @@ applies them.
 **Getting notes in, and keeping them** (draft.stet, notebook.stet, backup.stet)
 
 - A trip has every mark, measurement and repaving in its form, and no others. It has the form's pole,
-  name and remarks too. A form is refused just if it's empty, undated, dated in the future, or lacks a
-  height that can be read. These claims take the reading of a typed height as given, and prove only
-  that it can't panic.
+  date, name and remarks too. A form gives no trip just if it's empty, undated, dated in the future, or
+  lacks a height that can be read. That a typed height is read rightly is only tested.
 - A trip that's reopened has all of its passes, strikes, measurements and repavings in the form, and no
   others. Changing the route or adding an obstacle keeps what's been marked or measured.
-- Saving or deleting one thing leaves the other trips, obstacles and routes as they were. Deleting an
-  obstacle takes out only its own readings, repavings and stops.
-- A save replaces a trip, an obstacle or a route only if that's still as its caller says that it saw
-  it. That each screen says so truly is only tested.
+- Saving or deleting one thing leaves the other trips, obstacles and routes as they were, except that
+  a trip can add its obstacles to the end of the route driven. Deleting an obstacle takes out only its
+  own readings, repavings and stops.
+- A route is saved in the order that the Routes screen gives. That dragging a stop, or Undo, gives the
+  right order is only tested.
+- A save is refused if its trip, obstacle or route has changed from the copy that the screen started
+  with. That each screen hands over the right copy is only tested.
 - No route or trip names an obstacle or a lane that isn't there. That's proved of each change, and
   checked at run time when a notebook is read from storage or a file.
 - If any trip is dated after today, the latest is found and the others are counted, and otherwise none
   is. That every screen and the printed sheet then show the notice is only tested.
-- A backup is opened just as it's decoded, or refused if it has a trip from the future.
+- A backup that can be read is opened whole, unless it has a trip from the future.
 
 **Merging** (pairing.stet, dispute.stet, merge.stet, gains.stet). merged.stet states the rules again.
 
@@ -264,19 +274,21 @@ applies them.
 
 **The page** (app.stet), as far as Stet's experimental model of a page is right
 
-- The store's calls that delete a trip, an obstacle or a route, or replace the notebook, follow a yes
-  in a dialog. A trip that's passed to it for saving is one that a form gave. Only the functions that
-  app.stet lists can write to the browser's storage.
-  No claim says what the dialog asks.
+- Deleting a trip, an obstacle or a route, or replacing the notebook, takes a yes in a dialog. No claim
+  says what the dialog asks. Correcting a trip, "Take theirs" and taking a stop off a route aren't
+  covered, though each can drop a strike from a sheet.
+- A trip that's logged or corrected is saved just as its form gave it.
+- Only the functions that app.stet lists can write to the browser's storage.
 
 ## What's only tested
 
-The proofs stop at the values that the screens are given. These are only tested:
+The proofs stop at the values that the screens are given. These are only tested, and
+[REVIEWS.md](REVIEWS.md) lists the bugs that have been found in them:
 
 - Everything that's drawn or worded, including that each lane gets its tile and each conflict its
-  sentence, and taking the margin off the route's lowest best pass.
-- That the screens pass the rules the right notebook, load and date, and that the form's buttons mark
-  the right lanes.
+  sentence, and taking the margin off the height that past passes cover.
+- That the screens go by the right notebook, load, "Trips since" and today's date, and that the form's
+  buttons mark the right lanes.
 - That "Trips since" is remembered and cleared, refuses a day after today, and leaves the notebook
   alone, and when the summary says that older notes still count.
 - Reading and writing heights as text, so also that a reopened trip keeps its figures. Every height is tried.
