@@ -84,3 +84,71 @@ I tried each of these. They look deliberate, and README.md gives most of them, b
   a strike at 16' 6" three days ago, and a 17' 0" pass from before the date. The conflict still showed.
 - **A second tab can drop the date.** I set it in tab A, and changed the margin in tab B, which was open
   already. When tab A next opened its sheet, the date was gone, and two "Survey first" were "Take lane 1".
+
+## January 9, 2027, again, at edf46c1
+
+I looked where the review above didn't, and didn't retry its bugs. The code is the same. I drove the
+released page in Chromium, with real keys, clicks and touches. The phone was Chromium's emulation of one.
+Below, the route is Ash, Birch and Cedar, lane 1 of each was passed at 17' 0" on November 10, 2026, and
+the margin is 6".
+
+These went as they should:
+
+- Every screen fitted a 360-pixel phone. The sheet printed legibly from dark mode, and ran on to 16
+  pages for 60 stops.
+- Every screen opened with the server stopped, and a trip outlasted killing the browser just after Save.
+  A tab that was frozen, or came back by Back, showed another tab's new strike.
+- Dragging stops by mouse, touch and keys, also while the route changed in another tab. Losing an
+  obstacle, or the whole notebook, under each screen that shows them. Back from a half-written trip.
+- Backups that were empty, cut short, doubled, deeply nested, or had one id twice or a byte order mark.
+- Short years and impossible dates in a trip, bad age limits, the least and greatest loads, odd
+  addresses, markup and emoji in a name, five locales, and sorting and searching 60 trips.
+
+### Bugs, worst first
+
+1. **On a phone, scrolling down to the sheet can change the load.**
+   - Input: on a touch screen of 390 by 844, enter a load of 16' 9". The sheet says "Survey 3 places before
+     you go". Swipe straight up to read it, starting on the track of the slider that runs across the
+     screen, about a fifth of the way along.
+   - Right: the page scrolls and the load stays 16' 9", since the finger never moved along the slider.
+   - Seen: the page scrolled, and the load became 13' 4" as its field went out of sight. The sheet said
+     "Previously cleared all the way", and "Take lane 1" at all three. Only its figures, such as "Load +
+     margin", gave that away. A swipe from the middle gave 15' 6". A reload kept the wrong load.
+2. **A load or margin that's refused comes back as a smaller one.**
+   - Input: with a load of 16' 9", type `16.75` over it, key by key. It's refused, and there's no sheet.
+     Go to Trips and back, or reload.
+   - Right: the load is 16' 9", the last one that was entered, or there's still no sheet. A test in
+     crib_screen.tests says that what can't be read "isn't remembered".
+   - Seen: the load was 16' 0", with no warning, and "Survey 3 places" had become "Previously cleared all
+     the way". In the same way, a margin of `0.5 ft` came back as 0", and `1/2 ft` as 1".
+3. **An age limit is lost if Settings is left by Back.**
+   - Input: go from the sheet for 15' 0" to Settings, and type 30 for a bridge's days. With the cursor
+     still in the field, press the browser's Back.
+   - Right: the sheet says "Recheck lane 1", as the passes are 60 days old, or the page says that the
+     limit wasn't saved. There's no Save button, and leaving the field in the usual way saves it.
+   - Seen: "Previously cleared all the way", with the limit still at 365 and no warning. A reload loses
+     it too. Back also loses a route's new name.
+
+### For the owner to decide
+
+I tried each of these. They look deliberate, but they could hurt someone.
+
+- **An obstacle that's added in a trip's form can miss the route.** On a trip along the route, I made a
+  new wire and marked no lane. Then I added it to an older trip, by correcting that, as touched. Neither
+  form offered to put it on the route, and the sheet stayed "Previously cleared all the way" without it.
+- **After a merge, our route can lack a hazard that theirs has.** Each driver had made a "Main", and
+  theirs also had a wire that was touched at 15' 0". The other three obstacles were paired. The wire went
+  only on "Main (merged)", and our "Main" stayed green for a load of 15' 0".
+- **A merge says "Nothing new" of another driver's corrections.** They had changed Birch from a bridge to
+  a wire, which goes stale in half the time, and put the stops in another order. The preview showed neither.
+- **"Take lane" can choose a lane with an open conflict over a clean one.** For a load of 15' 0", a wire's
+  lane 1 had dropped from 17' 0" to a strike at 15' 7", and was then passed at 15' 6". Lane 2 was passed
+  at 17' 0" that same day. The order was "Take lane 1", the lane of the stop before. The conflict showed.
+- **"Open a backup" takes the file's age limits without saying so.** Our 30 days became their 365, and
+  three "Recheck lane 1" became "Take lane 1". The dialog counts only trips and obstacles.
+- **A trip's year can be far out.** Repavings dated 2017 and 1027, in place of 2027, were saved with no
+  question. One that's dated so early cancels no pass.
+- **Ages are rounded down.** A pass that's 60 days old reads "1 month ago", on paper too, and a tile gives
+  no date. That could be taken as within a permit's 30 days.
+- **A half-written trip doesn't gain a lane.** With Birch marked, I gave it a second lane in another tab.
+  The form still had one, even after a reload, so nothing could be marked in the new lane.
