@@ -1,0 +1,49 @@
+// Scrolling a crib sheet with a finger.
+import test_tabs { BrowserTab, css, wait }
+import ./driving { open_saved, three_bridges, verdict }
+
+with test_tabs
+
+const slider = "Try other heights"
+
+fn open_narrow(has_touch_screen: Bool) -> BrowserTab {
+  tab = open_saved(three_bridges(), has_touch_screen: has_touch_screen)
+  tab.resize(390, 844)
+  tab.type("Load height", "16 9")
+  tab.reload()
+  tab
+}
+
+// Swipes up by 250 pixels from a point of the target, and says whether the page scrolled.
+fn swipe(tab: BrowserTab, target: Str, along: F64, drift: F64 = 0.0) -> Bool {
+  box = tab.bounding_box(target)
+  (x, y) = (box.width * along, box.height / 2.0)
+  tab.finger_down(target, x, y)
+  tab.finger_move(target, x + drift, y - 250.0)
+  tab.finger_up()
+  tab.bounding_box(target).y < box.y
+}
+
+fn expect_same_load(tab: BrowserTab) {
+  expect tab.value("Load height") == `16' 9"`
+  expect verdict(tab) == "Survey 3 places before you go"
+}
+
+// A laptop can have a touch screen, though it tells the page that it has a mouse.
+test "a swipe from the slider scrolls the page, and leaves the load alone" {
+  set_time_limit(120s)
+  is_phone = each(true, false)
+  tab = open_narrow(is_phone)
+  if is_phone and not tab.is_visible(slider) { return }
+  expect swipe(tab, slider, each(0.2, 0.5, 0.67))  // The last is its knob.
+  expect_same_load(tab)
+  tab.reload()
+  expect_same_load(tab)
+}
+
+test "on a desk, the slider's left arrow takes an inch off the load" {
+  tab = open_saved(three_bridges())
+  tab.type("Load height", "16 9")
+  tab.press_in(slider, "left")
+  expect tab.value("Load height") == `16' 8"`
+}
