@@ -15,11 +15,11 @@ fn open_narrow(has_touch_screen: Bool) -> BrowserTab {
 }
 
 // Swipes up by 250 pixels from a point of the target, and says whether the page scrolled.
-fn swipe(tab: BrowserTab, target: Str, along: F64, drift: F64 = 0.0) -> Bool {
+fn swipe(tab: BrowserTab, target: Str, along: F64) -> Bool {
   box = tab.bounding_box(target)
   (x, y) = (box.width * along, box.height / 2.0)
   tab.finger_down(target, x, y)
-  tab.finger_move(target, x + drift, y - 250.0)
+  tab.finger_move(target, x, y - 250.0)
   tab.finger_up()
   tab.bounding_box(target).y < box.y
 }
@@ -46,4 +46,23 @@ test "on a desk, the slider's left arrow takes an inch off the load" {
   tab.type("Load height", "16 9")
   tab.press_in(slider, "left")
   expect tab.value("Load height") == `16' 8"`
+}
+
+// The controls are found on the page, so this covers one that's added later.
+test "no swipe changes the sheet, whichever control it starts on and however it slants" {
+  set_time_limit(120s)
+  tab = open_narrow(each(true, false))
+  (main, before) = (css("main"), tab.screen())
+  corner = tab.bounding_box(main)
+  for box in tab.bounding_boxes(css("main :is(input, select, button)")) {
+    for (along, slant) in [(0.1, 0.0), (0.9, 0.2), (0.1, 1.0)] {
+      (x, y) = (box.x - corner.x + box.width * along, box.y - corner.y + box.height / 2.0)
+      tab.finger_down(main, x, y)
+      tab.finger_move(main, x + slant * (corner.width / 2.0 - x), y - 40.0)
+      tab.finger_up()
+      tab.scroll_by(main, 0.0, -1000.0)
+      expect_same_load(tab)
+      expect tab.screen() == before
+    }
+  }
 }
