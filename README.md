@@ -93,6 +93,17 @@ Where the brief is silent, the page does as follows. These are the owner's to ov
 - A backup that was made elsewhere can have several notes for one lane on one trip, such as a pass and
   a strike. That trip's form lists the lane again for each, and keeps every height exactly.
 
+### What a sheet goes by
+
+These always hold:
+
+- A sheet is only ever for a load and margin that we chose, and never for a piece of a refused one.
+
+In detail:
+
+- Scrolling leaves the load alone. The height slider is left off phones and tablets. On a laptop with
+  a touch screen, it heeds the mouse and keys, but not a finger or a pen.
+
 ### Trips since
 
 The crib sheet has an optional date, which starts empty. No other screen uses it, nor do backups or merging.

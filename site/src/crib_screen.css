@@ -22,6 +22,13 @@
   .since { grid-column: 1 / -1; order: 2 }
 }
 
+@media (pointer: coarse) { .load-form > input { display: none } }
+
+@media (pointer: coarse) and (width >= 48rem) {
+  .load-form { grid-template-columns: 2fr 1fr 1fr auto }
+  .since { grid-column: auto }
+}
+
 .welcome {
   display: grid;
   grid-template-columns: repeat(auto-fit, minmax(15rem, 1fr));

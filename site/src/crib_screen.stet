@@ -110,15 +110,7 @@ view Planner() {
       </select>
     </label>
     <HeightField label="Load height" units={store.units} text={edit @height_text}/>
-    <input
-      type="range"
-      aria-label="Try other heights"
-      aria-valuetext={@height_text}
-      min={store.units.steps_down(12 * foot)}
-      max={store.units.steps_down(19 * foot)}
-      value={store.units.steps_up(@height else @last_plan.value.height)}
-      on.input={@height_text = store.units.show(value * store.units.step)}
-    />
+    <Slider height={@height else @last_plan.value.height} text={edit @height_text}/>
     <label>
       "Margin"
       <input
@@ -151,6 +143,24 @@ view Planner() {
   } else {
     <p class="empty" role="status">"Enter the load's height and a margin to see its crib sheet."</p>
   }
+}
+
+// A slider jumps to where a finger lands, even if it has only come to scroll. So this one heeds
+// just a mouse and keys, and the style sheet leaves it off a phone.
+view Slider(height: Height, edit text: Text) {
+  var is_touched = false
+
+  <input
+    type="range"
+    aria-label="Try other heights"
+    aria-valuetext={@text}
+    min={store.units.steps_down(12 * foot)}
+    max={store.units.steps_down(19 * foot)}
+    value={store.units.steps_up(height)}
+    on.pointerdown={@is_touched = event.touch or event.pen}
+    on.keydown={@is_touched = false}
+    on.input={if not @is_touched { @text = store.units.show(value * store.units.step) }}
+  />
 }
 
 view Sheet(route: Route, load: Load, since: Date?) {

@@ -1,5 +1,5 @@
 // Scrolling a crib sheet with a finger.
-import test_tabs { BrowserTab, css, wait }
+import test_tabs { BrowserTab, css }
 import ./driving { open_saved, three_bridges, verdict }
 
 with test_tabs
@@ -46,6 +46,16 @@ test "on a desk, the slider's left arrow takes an inch off the load" {
   tab.type("Load height", "16 9")
   tab.press_in(slider, "left")
   expect tab.value("Load height") == `16' 8"`
+}
+
+test "after a swipe, the knob is where it was, and a mouse or a key still moves it" {
+  set_time_limit(120s)
+  tab = open_narrow(false)
+  expect swipe(tab, slider, 0.2) and tab.value(slider) == "201"
+  tab.scroll_by(css("main"), 0.0, -1000.0)
+  is_by_mouse = each(true, false)
+  if is_by_mouse { tab.click(slider) } else { tab.press_in(slider, "left") }
+  expect tab.value("Load height") == if is_by_mouse { `15' 6"` } else { `16' 8"` }
 }
 
 // The controls are found on the page, so this covers one that's added later.
