@@ -1,6 +1,8 @@
 // What the crib sheet's fields come back with. `type` goes key by key, over what was there.
-import test_tabs { BrowserTab, css }
+import test_tabs { BrowserTab, css, open_tab }
 import ./driving { open_saved, three_bridges, verdict }
+import ./records { Route, RouteId }
+import ./samples { route }
 
 with test_tabs
 
@@ -40,4 +42,78 @@ test "a refused margin comes back empty, even after a change of units" {
 
   tab.type("Margin", "3")
   expect verdict(tab) == "Previously cleared all the way"
+}
+
+// What's typed, and what should come back. Most of the refused ones begin like a good one.
+table TypedLoad | typed: Str | kept: Str {
+  whole         | "16"       | `16' 0"`
+  with_inches   | "16 9"     | `16' 9"`
+  metric        | "4.7 m"    | "4.70 m"
+  decimal       | "16.75"    | ""
+  spare_inches  | "15 12"    | ""
+  too_high      | "160"      | ""
+  blank         | ""         | ""
+}
+
+table TypedMargin | typed: Str | kept: Str {
+  zero            | "0"        | `0"`
+  inches          | "9"        | `9"`
+  decimal         | "0.5 ft"   | ""
+  fraction        | "1/2 ft"   | ""
+  too_wide        | "120"      | ""
+  blank           | ""         | ""
+}
+
+type Entry = load(TypedLoad) | margin(TypedMargin) | spur | date
+type Absence = other_screen | reload | new_tab | units_elsewhere
+
+type Visit { entries: List<Entry>, then: Absence } where entries.size <= 4
+type Visits = List<Visit> where it.size <= 3
+
+test "each field comes back as it was left, or empty if it was refused" (visits: Visits) {
+  set_time_limit(120s)
+  var book = three_bridges()
+  book.save_route(Route { ..route([1]), id: RouteId(2), name: "Spur" })
+  var tab = open_saved(book)
+  var load = `15' 0"`, margin = `6"`, since = "", stops = 3
+  for visit in visits {
+    for entry in visit.entries {
+      match entry {
+        :load(it) => {
+          tab.type("Load height", it.typed)
+          load = it.kept
+        }
+        :margin(it) => {
+          tab.type("Margin", it.typed)
+          margin = it.kept
+        }
+        :spur => {
+          tab.type("Route", "Spur")
+          stops = 1
+        }
+        :date => {
+          since = "2026-12-01"
+          tab.type("Trips since", since)
+        }
+      }
+    }
+
+    match visit.then {
+      :other_screen => for screen in ["Trips", "Crib sheet"] { tab.click(screen) }
+      :reload => tab.reload()
+      :new_tab => {
+        tab.close()
+        tab = open_tab("/")
+      }
+      :units_elsewhere => {
+        other = open_tab("/settings")
+        for units in ["Meters", "Feet and inches"] { other.type("Units", units) }
+        other.close()
+      }
+    }
+
+    expect fields(tab) == [load, margin, since]
+    expect tab.value("Route") == if stops == 1 { "2" } else { "1" }
+    expect tab.count(css(".stop")) == if load == "" or margin == "" { 0 } else { stops }
+  }
 }
