@@ -103,6 +103,9 @@ In detail:
 
 - Scrolling leaves the load alone. The height slider is left off phones and tablets. On a laptop with
   a touch screen, it heeds the mouse and keys, but not a finger or a pen.
+- A load or margin that's left refused or blank comes back empty, with no sheet until it's filled in.
+  The other field, the route and the date come back as they were left. If the browser won't store
+  even that, a notice says so, and a reload brings back the last that it did store.
 
 ### Trips since
 

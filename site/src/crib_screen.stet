@@ -8,7 +8,7 @@ import ./crib
 import ./crib_rows { CribRows }
 import ./height_field { HeightField }
 import ./frame { Frame }
-import ./heights { Height, Margin, foot, inch, read_height, read_margin }
+import ./heights { Height, Margin, Units, foot, inch, min_height, read_height, read_margin }
 import ./outlook
 import ./profile { Profile }
 import ./records { Route, RouteId }
@@ -17,24 +17,42 @@ import ./summary { Sign, SurveyList }
 import ./verdicts { Load }
 import ./words
 
-// What the last crib sheet was for.
+// The fields as they were last left. A figure that was refused is kept as a blank.
 data Plan {
   route: RouteId? = none,
   height: Height = 15 * foot,
   margin: Margin = 6 * inch,
   since: Date? = none,
+  is_height_blank: Bool = false,
+  is_margin_blank: Bool = false,
 }
 
 Plan is Json
 
+// A blank takes less room than any figure, so it replaces a piece of one even if storage is full.
+fn Plan.of(route: RouteId?, height: Height?, margin: Margin?, since: Date?) -> Plan {
+  Plan {
+    route,
+    height: height else min_height,
+    margin: margin else 0,
+    since,
+    is_height_blank: height is none,
+    is_margin_blank: margin is none,
+  }
+}
+
+fn Plan.height_text(self, units: Units) -> Text {
+  if @is_height_blank { "" } else { units.show_exactly(@height) }
+}
+
+fn Plan.margin_text(self, units: Units) -> Text {
+  if @is_margin_blank { "" } else { units.show_margin(@margin) }
+}
+
 live last_plan = storage.slot("plan", Plan {})
 
-// A load that can't be read leaves the last one in place, but doesn't hold back the date.
-pub fn remember_plan(route: RouteId?, load: Load?, since: Date?) {
-  @last_plan.set(match load {
-    some(it) => Plan { route, height: it.height, margin: it.margin, since }
-    none => Plan { ..@last_plan.value, since }
-  })
+pub fn remember_plan(route: RouteId?, height: Height?, margin: Margin?, since: Date?) {
+  @last_plan.set(Plan.of(route, height, margin, since))
 }
 
 view CribScreen() at "/" in Frame {
@@ -69,8 +87,8 @@ view Welcome() {
 
 view Planner() {
   var route_id = @last_plan.value.route
-  var height_text = store.units.show_exactly(@last_plan.value.height)
-  var margin_text = store.units.show_margin(@last_plan.value.margin)
+  var height_text = @last_plan.value.height_text(store.units)
+  var margin_text = @last_plan.value.margin_text(store.units)
   var since = @last_plan.value.since
 
   live routes = store.book.routes.values()
@@ -86,9 +104,9 @@ view Planner() {
   live is_in_future = @since is some(day) and day > store.today
 
   task remember {
-    restart on @load, @route_id, @since
+    restart on @route_id, @height, @margin, @since
 
-    remember_plan(@route_id, @load, @since)
+    remember_plan(@route_id, @height, @margin, @since)
   }
 
   <header>
@@ -110,7 +128,7 @@ view Planner() {
       </select>
     </label>
     <HeightField label="Load height" units={store.units} text={edit @height_text}/>
-    <Slider height={@height else @last_plan.value.height} text={edit @height_text}/>
+    <Slider height={@height else (15 * foot)} text={edit @height_text}/>
     <label>
       "Margin"
       <input

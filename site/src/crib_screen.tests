@@ -79,8 +79,16 @@ test "a height or margin that can't be read takes the sheet away, and isn't reme
 
   tab.type("Load height", "tall")
   tab.reload()
-  expect (tab.value("Load height"), tab.value("Margin")) == (`14' 2"`, `4"`)
+  expect (tab.value("Load height"), tab.value("Margin")) == ("", `4"`)
+  expect tab.count(css(".stop")) == 0
+  tab.type("Load height", "14 2")
   expect tab.count(css(".stop")) == 4
+}
+
+test "a refusal needs no more storage than the figure before it" (height: Height, margin: Margin) {
+  room = json.encode(Plan.of(none, height, margin, none)).size
+  expect json.encode(Plan.of(none, none, margin, none)).size <= room
+  expect json.encode(Plan.of(none, height, none, none)).size <= room
 }
 
 test "in meters, a load that's typed as 5 10 isn't taken for five feet ten" {

@@ -215,7 +215,7 @@ test "a load that can't be read doesn't hold back the date" {
   tab.type("Load height", "tall")
   tab.type("Trips since", "2027-02-01")
   tab.reload()
-  expect (tab.value("Load height"), tab.value("Trips since")) == (`15' 6"`, "2027-02-01")
+  expect (tab.value("Load height"), tab.value("Trips since")) == ("", "2027-02-01")
 }
 
 test "a year that's only half typed counts as no date, and can be cleared" {
