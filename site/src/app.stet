@@ -2,6 +2,7 @@
 import calls { CallError }
 import site
 import widgets/dialog
+import ./calendar { Calendar, DeviceCalendar }
 import ./crib_screen
 import ./draft { Draft }
 import ./example
@@ -19,6 +20,8 @@ import ./unsaved
 
 // Drivers are often out of signal, so the page keeps a copy of itself.
 const config = site.Config { offline: site.Offline { files: ["icon.svg"] } }
+
+with Calendar = DeviceCalendar {}
 
 // Nothing is deleted without a yes.
 claim before store.remove_trip(_) { dialog.confirm returned true }

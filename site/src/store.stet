@@ -1,7 +1,6 @@
 // The notebook as it's kept in this browser, and today's date.
-import locale
 import storage
-import time { Date }
+import ./calendar { Calendar }
 import ./evidence { TripId }
 import ./example { example_notebook }
 import ./merge { Merge }
@@ -11,7 +10,7 @@ import ./unsaved
 
 const storage_key = "notebook"
 
-pub var today = local_today()
+pub var today = Calendar.today()
 
 // Until it's saved, the example counts back from this day. That stays put while the page is open or
 // has a half-written trip, since a correction is refused if its trip has changed.
@@ -26,13 +25,11 @@ pub live units = @book.settings.units
 pub live has_save_failed = @slot.has_failed
 pub live is_unreadable = @slot.is_unreadable
 
-fn local_today() -> Date { locale.local_date(Clock.now()) else time.date(Clock.now()) }
-
 // Evidence goes on aging in a tab that's left open.
 task follow_calendar {
   loop {
     await sleep(1m)
-    @today = local_today()
+    @today = Calendar.today()
   }
 }
 
