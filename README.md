@@ -106,6 +106,8 @@ In detail:
 - A load or margin that's left refused or blank comes back empty, with no sheet until it's filled in.
   The other field, the route and the date come back as they were left. If the browser won't store
   even that, a notice says so, and a reload brings back the last that it did store.
+- Within two seconds of midnight, or of the device's waking, every screen goes by the device's date. A
+  trip's form that's already open keeps its date.
 
 ### Trips since
 

@@ -1,8 +1,11 @@
-// The device's date. It's a port so that a test can move it, as a sleep does, with no timer running.
+// The device's date. It's a port so that a test can move it, as a sleep does, with no timer
+// running.
 import locale
 import time { Date }
 
-pub port Calendar { today() -> Date }
+pub port Calendar {
+  today() -> Date
+}
 
 pub data DeviceCalendar {}
 

@@ -1,4 +1,5 @@
 // Trips that are dated after today, which in a page test is March 1, 2027.
+import clock { FakeClock }
 import json
 import test_tabs { css, wait }
 import ./driving { open_notebook, orders }
@@ -59,11 +60,15 @@ test "there's a notice just while a trip of any kind is dated after today" (worl
   expect tab.has_text(css(".notice"), ". {ahead.size - 1} other trip") == (ahead.size > 1)
 }
 
-test "the notice lasts until the trip's date comes round, in a tab that's left open" {
+// A test usually starts at nine in the morning.
+fn minute_to_midnight() -> FakeClock { FakeClock { ms: FakeClock().ms + (15h - 1m).ms() } }
+
+test "the notice lasts until the trip's date comes round, in a tab that's left open"
+    with Clock = minute_to_midnight() {
   tab = open_notebook(one_bridge([pass_on("2027-03-02", "Early run")]))
-  wait(14h)  // A test starts at nine in the morning.
+  wait(58s)
   expect tab.has_text(css(".notice"), "“Early run” is dated Mar 2, 2027")
-  wait(2h)
+  wait(4s)
   expect tab.count(css(".notice")) == 0
 }
 

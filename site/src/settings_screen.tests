@@ -1,4 +1,5 @@
-import test_tabs { css, open_tab, role, wait }
+import test_tabs { css, open_tab, role }
+import ./calendar { Calendar, FakeCalendar, sleep_for_days }
 import ./driving { log_trip, orders }
 
 with test_tabs
@@ -19,12 +20,13 @@ test "changing units changes no call, and the pole that's asked for is enough" {
 }
 
 // The last high pass under the wires is 150 days old, and so is the one at the rail bridge.
-test "wires go stale by their own limit, even in a tab that's left open" {
+test "wires go stale by their own limit, even in a tab that's left open"
+    with Calendar = FakeCalendar {} {
   tab = open_tab("/settings")
   tab.type("Days until a wire or signal goes stale", "150")
   tab.press("enter")
   expect orders(tab)[5] == "Take lane 1"
-  wait(24h)
+  sleep_for_days(1)
   expect tab.texts(css(".order"))[2..6]
     == ["Take lane 1", "Take lane 2", "Survey first", "Recheck lane 1"]
 }

@@ -25,10 +25,11 @@ pub live units = @book.settings.units
 pub live has_save_failed = @slot.has_failed
 pub live is_unreadable = @slot.is_unreadable
 
-// Evidence goes on aging in a tab that's left open.
+// Evidence goes on aging in a tab that's left open. No event says that the device has woken, and a
+// timer that's set for midnight would stop while it slept, so this keeps asking.
 task follow_calendar {
   loop {
-    await sleep(1m)
+    await sleep(1s)
     @today = Calendar.today()
   }
 }

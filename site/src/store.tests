@@ -1,7 +1,8 @@
 import json
-import test_tabs { BrowserTab, css, open_tab, role, wait }
+import test_tabs { BrowserTab, css, open_tab, role }
+import ./calendar { Calendar, FakeCalendar, sleep_for_days }
 
-with test_tabs
+with test_tabs, Calendar = FakeCalendar {}
 
 fn saved(tab: BrowserTab) -> Text { tab.stored(:unsent, storage_key) else "" }
 
@@ -70,7 +71,7 @@ test "in the untouched example, a correction that's left open over midnight is s
   tab = open_tab("/trips")
   tab.click("Control house to Windy Ridge")
   tab.type("Remarks", "Windy")
-  wait(24h)
+  sleep_for_days(1)
   tab.click("Save trip")
   expect tab.texts(role(:alert)) == []
   expect tab.texts(css("tbody tr:first-child small")) == ["Windy"]
@@ -81,7 +82,7 @@ type Interruption = midnight | reload | new_obstacle | new_setting
 fn interrupt(tab: BrowserTab, interruption: Interruption) {
   address = tab.address()
   match interruption {
-    :midnight => wait(24h)
+    :midnight => sleep_for_days(1)
     :reload => tab.reload()
     :new_obstacle => {
       tab.type("Add an obstacle", "Banner")
@@ -112,7 +113,7 @@ test "with one tab open, nothing gets a correction refused or moves its date" {
 test "the untouched example counts back from today again on the next visit" {
   tab = open_tab("/trips/18")
   tab.type("Remarks", "Windy")
-  wait(24h)
+  sleep_for_days(1)
   for control in ["Cancel", "Discard"] { tab.click(control) }
   tab.visit("/trips/18")
   expect tab.value("Date") == "2027-02-12" and saved(tab) == ""

@@ -1,6 +1,7 @@
 // The crib sheet's date. Today is March 1, 2027, and the load needs 15' 9".
 import json
-import test_tabs { BrowserTab, css, open_tab, wait }
+import test_tabs { BrowserTab, css, open_tab }
+import ./calendar { Calendar, FakeCalendar, sleep_for_days }
 import ./driving { log_trip, open_notebook }
 import ./notebook { Notebook }
 import ./records { Obstacle, Route, Trip }
@@ -228,9 +229,9 @@ test "a year that's only half typed counts as no date, and can be cleared" {
   expect tab.value("Load height") == `15' 6"`
 }
 
-test "tomorrow's date is allowed once it comes" {
+test "tomorrow's date is allowed once it comes" with Calendar = FakeCalendar {} {
   tab = open_since("2027-03-02")
-  wait(24h)
+  sleep_for_days(1)
   expect tab.texts(css(".bounds")) == ["unknown", "unknown", "unknown"]
   tab.reload()
   expect tab.value("Trips since") == "2027-03-02"
