@@ -1,7 +1,10 @@
 // A tab that couldn't save, beside one that could. These go by links, since `visit` reloads.
 import json
 import test_tabs { BrowserTab, css, open_tab, role }
-import ./driving { open_saved, orders, three_bridges, verdict }
+import ./driving { open_saved, three_bridges, verdict }
+import ./notebook { Notebook }
+import ./records { Trip }
+import ./samples { trip }
 import ./swapping { offer_text, stored_book }
 
 with test_tabs
@@ -63,4 +66,70 @@ test "if no other tab has changed the notebook, a tab saves everything once ther
   expect notices(a) == []
   a.reload()
   expect saved_titles(a) == ["Day 364", "Pass", "Second"]
+}
+
+fn open_backup(tab: BrowserTab, title: Str) {
+  var book = three_bridges()
+  book.save_trip(Trip { ..trip(0, 192, [(1, 1, :pass)]), title })
+  tab.click("Settings")
+  tab.add_file("backup.json", "application/json", json.encode(book).bytes)
+  tab.click("Open a backup")
+  tab.type("Open a backup", "backup.json")
+  for control in ["Replace", "Crib sheet"] { tab.click(control) }
+}
+
+type Deed = strike | pass | backup
+data Turn { is_first_tab: Bool, deed: Deed, has_room: Bool }
+type Turns = List<Turn> where it.size <= 5
+
+// A notebook is the titles of its trips. `unsaved` is a tab's own, while it has one.
+data TabModel { unsaved: List<Text>? = none, is_behind: Bool = false }
+
+test "whatever two tabs do, a sheet has every saved strike, and neither overwrites the other" (
+  turns: Turns,
+) {
+  set_time_limit(120s)
+  tabs = [open_saved(three_bridges()), open_tab("/")]
+  var saved: List<Text> = ["Day 364"]
+  var models = [TabModel {}, TabModel {}]
+  for number, turn in turns {
+    (me, other) = if turn.is_first_tab { (0, 1) } else { (1, 0) }
+    title = "{turn.deed.name} {number}"
+    tabs[me].set_storage_full(not turn.has_room)
+    match turn.deed {
+      :strike => log(tabs[me], title, "15", "Touched lane 1 at Birch")
+      :pass => log(tabs[me], title, "16", "Cleared lane 1 at Ash")
+      :backup => open_backup(tabs[me], title)
+    }
+
+    tabs[me].set_storage_full(false)
+    var titles: List<Text> = ["Day 364"]
+    if turn.deed != :backup { titles = models[me].unsaved else saved }
+    titles.push(title)
+    if models[me].is_behind {
+      if turn.deed != :backup { models[me].unsaved = titles }
+    } else if turn.has_room {
+      saved = titles
+      models[me].unsaved = none
+      models[other].is_behind = models[other].unsaved is not none
+    } else {
+      models[me].unsaved = titles
+    }
+
+    expect saved_titles(tabs[0]) == saved.sorted()
+    for index, model in models {
+      has_strike = (model.unsaved else saved).any(it => it.starts_with("strike"))
+      birch = if has_strike { "Go around" } else { "Take lane 1" }
+      expect tabs[index].texts(css(".stop:nth-child(2) .order"))
+        == if model.is_behind { [] } else { [birch] }
+      expect notices(tabs[index]).has(warning) == model.is_behind
+    }
+  }
+
+  for index, model in models {
+    titles = model.unsaved else continue
+    tabs[index].click("Download them")
+    download = tabs[index].downloads().last() else panic("there's no download")
+    expect json.decode<Notebook>(download.text()).trips.values().map(it => it.title) == titles
+  }
 }
