@@ -98,6 +98,7 @@ Where the brief is silent, the page does as follows. These are the owner's to ov
 These always hold:
 
 - A sheet is only ever for a load and margin that we chose, and never for a piece of a refused one.
+- A sheet goes by today's date and every saved strike, or isn't shown.
 
 In detail:
 
@@ -108,6 +109,10 @@ In detail:
   even that, a notice says so, and a reload brings back the last that it did store.
 - Within two seconds of midnight, or of the device's waking, every screen goes by the device's date. A
   trip's form that's already open keeps its date.
+- A tab that couldn't save keeps its changes, and saves them with the next one that there's room for.
+  But once another tab has changed the saved notebook, it shows no crib sheet, and each screen says
+  "Another tab has changed the notebook. Download your changes, reload, and merge them." Until it's
+  reloaded, further changes go only into that download, and it refuses to replace the notebook.
 
 ### Trips since
 

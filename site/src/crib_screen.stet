@@ -154,7 +154,9 @@ view Planner() {
       <button aria-label="Clear the date" on.click={@since = none}>"Clear"</button>
     </div>
   </div>
-  if @is_in_future {
+  if store.is_behind {
+    <p class="empty" role="status">"There's no crib sheet, since this tab may be missing a strike."</p>
+  } else if @is_in_future {
     <p class="empty" role="status">"Choose today or an earlier day."</p>
   } else if @route is some(route) and @load is some(load) {
     <Sheet route={route} load={load} since={@since}/>

@@ -11,6 +11,8 @@ import ./notebook { Misdated, Notebook }
 import ./store
 import ./unsaved
 
+const behind_warning = "Another tab has changed the notebook. Download your changes, reload, and merge them."
+
 pub fn download_backup() {
   Files.download(File([json.encode(store.book)], "clearance-notebook-{store.today}.json"))
 }
@@ -46,7 +48,10 @@ pub action open_example() {
 fn replace_with(book: Notebook, question: Str) {
   detail = "It replaces the one that's here, which has {contents(store.book)}."
   if await dialog.confirm(question, detail, accept: "Replace", is_destructive: true) {
-    store.replace_notebook(book)
+    if not store.replace_notebook(book) {
+      return toasts.show("Nothing was replaced. {behind_warning}", kind: :error, duration: 12s)
+    }
+
     unsaved.forget_all()
     router.push("/")
   }
@@ -69,7 +74,11 @@ pub view Notices() {
   if store.has_save_failed {
     <div class="notice urgent" role="alert">
       <span>
-        "This browser couldn't save your latest changes, so they'll be lost when you close the page."
+        if store.is_behind {
+          {behind_warning}
+        } else {
+          "This browser couldn't save your latest changes, so they'll be lost when you close the page."
+        }
       </span>
       <button class="small" on.click={download_backup()}>"Download them"</button>
     </div>

@@ -25,6 +25,25 @@ pub live units = @book.settings.units
 pub live has_save_failed = @slot.has_failed
 pub live is_unreadable = @slot.is_unreadable
 
+// A slot that couldn't save stops following other tabs. So this keeps the saved text that its
+// changes were made to, and the tab is behind once the saved text is any other.
+var base_text: Text? = none
+var has_base_moved = false
+pub live is_behind = @slot.has_failed and @has_base_moved
+
+live other_tabs = storage.watch(storage_key, on.outside_change: compare_with_saved())
+
+fn compare_with_saved() {
+  text = Storage.get(:unsent, storage_key)
+  if not @slot.has_failed { @base_text = text }
+  @has_base_moved = text != @base_text
+}
+
+fn change_book<E>(change: pure fn(edit Notebook) fails E) fails E {
+  compare_with_saved()
+  @slot.change(change)
+}
+
 // Evidence goes on aging in a tab that's left open. No event says that the device has woken, and a
 // timer that's set for midnight would stop while it slept, so this keeps asking.
 task follow_calendar {
@@ -39,33 +58,39 @@ pub fn new_id() -> Int { Random.below(1_000_000_000_000) }
 
 // If a route is given, any of the trip's obstacles that it lacks are added to it.
 pub fn save_trip(trip: Trip, seen: read Trip?, route: RouteId?) {
-  @slot.change(book => {
+  change_book(book => {
     book.save_trip(trip, seen: seen)
     if route is some(id) { book.extend_route(id, trip.obstacles()) }
   })
 }
 
 pub fn save_obstacle(obstacle: Obstacle, seen: read Obstacle?) {
-  @slot.change(book => book.save_obstacle(obstacle, seen: seen))
+  change_book(book => book.save_obstacle(obstacle, seen: seen))
 }
 
 pub fn save_route(route: Route, seen: read Route?) {
-  @slot.change(book => book.save_route(route, seen: seen))
+  change_book(book => book.save_route(route, seen: seen))
 }
 
-pub fn remove_trip(id: TripId) { @slot.change(book => book.remove_trip(id)) }
+pub fn remove_trip(id: TripId) { change_book(book => book.remove_trip(id)) }
 
-pub fn remove_obstacle(id: ObstacleId) { @slot.change(book => book.remove_obstacle(id)) }
+pub fn remove_obstacle(id: ObstacleId) { change_book(book => book.remove_obstacle(id)) }
 
-pub fn remove_route(id: RouteId) { @slot.change(book => book.remove_route(id)) }
+pub fn remove_route(id: RouteId) { change_book(book => book.remove_route(id)) }
 
 pub fn change_settings(change: pure fn(edit Settings)) {
-  @slot.change(book => change(edit book.settings))
+  change_book(book => change(edit book.settings))
 }
 
-pub fn merge_notebook(plan: Merge) { @slot.change(book => plan.apply(edit book)) }
+pub fn merge_notebook(plan: Merge) { change_book(book => plan.apply(edit book)) }
 
-pub fn replace_notebook(book: Notebook) { @slot.set(book) }
+// Returns false if this tab is behind, since it would erase notes that it has never shown.
+pub fn replace_notebook(book: Notebook) -> Bool {
+  compare_with_saved()
+  if @is_behind { return false }
+  @slot.set(book)
+  true
+}
 
 // A notebook that can't be read stays in its place until the next save, which sets it aside.
 pub fn unreadable_text() -> Text? {

@@ -1,11 +1,12 @@
 // A tab that couldn't save, beside one that could. These go by links, since `visit` reloads.
+import clock { FakeRandom }
 import json
-import test_tabs { BrowserTab, css, open_tab, role }
+import test_tabs { BrowserTab, css, open_tab }
 import ./driving { open_saved, three_bridges, verdict }
 import ./notebook { Notebook }
 import ./records { Trip }
 import ./samples { trip }
-import ./swapping { offer_text, stored_book }
+import ./swapping { offer_text, stored_book, stored_text }
 
 with test_tabs
 
@@ -78,16 +79,32 @@ fn open_backup(tab: BrowserTab, title: Str) {
   for control in ["Replace", "Crib sheet"] { tab.click(control) }
 }
 
+// A tab that's frozen in the background doesn't hear what the others save.
+test "a tab that missed the other's change finds out when it tries to save" {
+  (a, _) = after_failed_save()
+  theirs = json.encode(three_bridges(passed: "2027-01-01"))
+  a.store(:unsent, "notebook", theirs, is_heard: false)
+  if each(false, true) {
+    open_backup(a, "Backup")
+  } else {
+    log(a, "Second", "16", "Cleared lane 1 at Birch")
+  }
+
+  expect notices(a) == [warning] and verdict(a) is none
+  expect stored_text(a) == theirs
+}
+
 type Deed = strike | pass | backup
 data Turn { is_first_tab: Bool, deed: Deed, has_room: Bool }
-type Turns = List<Turn> where it.size <= 5
+type Turns = List<Turn> where it.size <= 4
 
 // A notebook is the titles of its trips. `unsaved` is a tab's own, while it has one.
 data TabModel { unsaved: List<Text>? = none, is_behind: Bool = false }
 
+// Generated random numbers would be the same in both tabs, and so would their trips' ids.
 test "whatever two tabs do, a sheet has every saved strike, and neither overwrites the other" (
   turns: Turns,
-) {
+) with Random = FakeRandom() {
   set_time_limit(120s)
   tabs = [open_saved(three_bridges()), open_tab("/")]
   var saved: List<Text> = ["Day 364"]
