@@ -1,6 +1,5 @@
 // The device's date. It's a port so that a test can move it, as a sleep does, with no timer
 // running.
-import locale
 import time { Date }
 
 pub port Calendar {
@@ -10,5 +9,6 @@ pub port Calendar {
 pub data DeviceCalendar {}
 
 pub DeviceCalendar is Calendar {
-  fn today(self) -> Date { locale.local_date(Clock.now()) else time.date(Clock.now()) }
+  // `locale.local_date` can lag behind a device that has woken in another time zone.
+  fn today(self) -> Date { time.date(Clock.now() + 1m * Window.utc_offset_minutes()) }
 }

@@ -1,5 +1,5 @@
 // A device that sleeps, while its date moves on and the page's timers don't.
-import test_tabs { css, open_tab, wait }
+import test_tabs { css, open_blank_tab, open_tab, wait }
 import ./calendar { Calendar, FakeCalendar, sleep_for_days }
 import ./driving { open_saved, three_bridges }
 import ./swapping { stored_book }
@@ -62,4 +62,13 @@ test "a trip's form that's open keeps its date over a sleep" with Calendar = Fak
   if each(false, true) { tab.type("Pole height", "16") }
   sleep_for_days(3)
   expect tab.value("Date") == "2027-03-01"
+}
+
+// A test starts at nine in the morning, in UTC.
+test "today is the date in the device's own time zone" {
+  (zone, date) = each(("Pacific/Honolulu", "2027-02-28"), ("America/Anchorage", "2027-03-01"))
+  tab = open_blank_tab()
+  tab.set_time_zone(zone)
+  tab.visit("/trips/new")
+  expect tab.value("Date") == date
 }
