@@ -38,3 +38,63 @@ test "a refused limit leaves the old one, and not a part of what was typed" {
   tab.click("Settings")
   expect tab.value(bridge_days) == "365"
 }
+
+table Field | screen: Str | label: Str                               | before: Str {
+  bridge    | "Settings"  | bridge_days                              | "365"
+  wire      | "Settings"  | "Days until a wire or signal goes stale" | "180"
+  name      | "Routes"    | "Name of Main"                           | "Main"
+}
+
+// A phone may kill a tab that's out of sight, and tell it nothing.
+type Exit = enter | tab_key | link | back | forward | reload | address | close | hide
+
+fn leave(tab: BrowserTab, exit: Exit) {
+  match exit {
+    :enter => tab.press("enter")
+    :tab_key => tab.press("tab")
+    :link => tab.click("Trips")
+    :back => tab.back()
+    :forward => tab.forward()
+    :reload => tab.reload()
+    :address => tab.visit("/trips")
+    :close => tab.close()
+    :hide => tab.hide()
+  }
+}
+
+fn saved_values(tab: BrowserTab) -> List<Text> {
+  book = stored_book(tab)
+  ["{book.settings.rigid_days}", "{book.settings.sagging_days}", book.routes.values()[0].name]
+}
+
+test "however a screen is left, all of a valid entry is saved, and none of a refused one" {
+  set_time_limit(120s)
+  (field, exit) = (each(Field.all), each(Exit.all))
+  (typed, is_valid) = if field == :name {
+    each(("North", true), (" ", false))
+  } else {
+    each(("30", true), ("9999", false), ("30 days", false))
+  }
+
+  (tab, witness) = (open_saved(three_bridges()), open_tab("/"))
+  for screen in [field.screen, "Obstacles"] { tab.click(screen) }
+  tab.back()
+  tab.type(field.label, typed)
+  expect saved_values(witness) == ["365", "180", "Main"]
+  leave(tab, exit)
+  expect saved_values(witness)
+    == Field.all.map(it => Text(if it == field and is_valid { typed } else { it.before }))
+}
+
+test "an entry that can't be saved isn't lost without a warning" {
+  field = each(Field.all)
+  tab = start_typing(field.screen, field.label, "30")
+  tab.set_storage_full(true)
+  if each(false, true) {
+    tab.back()
+    expect tab.has_text(css(".notice"), "couldn't save your latest changes")
+  } else {
+    tab.reload()
+    expect tab.browser_messages() == ["Leave site?"]
+  }
+}
