@@ -114,6 +114,14 @@ In detail:
   "Another tab has changed the notebook. Download your changes, reload, and merge them." Until it's
   reloaded, further changes go only into that download, and it refuses to replace the notebook.
 
+### Age limits and route names
+
+A valid age limit or a route's new name is never lost without warning. Each is saved when the cursor
+leaves its field, or when the screen is left in any way: by a link, Back, a reload, closing the tab or
+putting it out of sight. If that save fails at a reload or a close, the browser asks first. A refused
+limit or a blank name leaves the old one. A route that's only being named is still added just by **Add
+route**.
+
 ### Trips since
 
 The crib sheet has an optional date, which starts empty. No other screen uses it, nor do backups or merging.

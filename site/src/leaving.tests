@@ -1,6 +1,6 @@
 // Leaving a screen with the cursor still in a field that has no Save button.
-import test_tabs { BrowserTab, css, open_tab }
-import ./driving { open_saved, orders, three_bridges }
+import test_tabs { BrowserTab, css, open_tab, wait }
+import ./driving { open_saved, three_bridges }
 import ./swapping { stored_book }
 
 with test_tabs
@@ -14,16 +14,22 @@ fn start_typing(screen: Str, field: Str, text: Str) -> BrowserTab {
   tab
 }
 
+// The page takes a moment over it, and a test's clock only moves while the test waits.
+fn go_back(tab: BrowserTab) {
+  tab.back()
+  wait(50ms)
+}
+
 test "an age limit outlasts Back and a reload" {
   tab = start_typing("Settings", bridge_days, "30")
   if each(false, true) { tab.reload() }
-  tab.back()
+  go_back(tab)
   expect tab.count(css(".order", text: "Recheck lane 1")) == 3
 }
 
 test "a route's new name outlasts Back" {
   tab = start_typing("Routes", "Name of Main", "North")
-  tab.back()
+  go_back(tab)
   expect tab.texts(css(".load-form option")) == ["North"]
 }
 
@@ -31,7 +37,7 @@ test "a refused limit leaves the old one, and not a part of what was typed" {
   tab = start_typing("Settings", bridge_days, "9999")
   match each("tab", "back", "reload") {
     "tab" => tab.press("tab")
-    "back" => tab.back()
+    "back" => go_back(tab)
     else => tab.reload()
   }
 
@@ -78,10 +84,12 @@ test "however a screen is left, all of a valid entry is saved, and none of a ref
 
   (tab, witness) = (open_saved(three_bridges()), open_tab("/"))
   for screen in [field.screen, "Obstacles"] { tab.click(screen) }
-  tab.back()
+  go_back(tab)
   tab.type(field.label, typed)
   expect saved_values(witness) == ["365", "180", "Main"]
   leave(tab, exit)
+  wait(50ms)
+  if exit is :link | :back | :forward { expect tab.texts(css("h1")) != [field.screen] }
   expect saved_values(witness)
     == Field.all.map(it => Text(if it == field and is_valid { typed } else { it.before }))
 }
@@ -91,7 +99,7 @@ test "an entry that can't be saved isn't lost without a warning" {
   tab = start_typing(field.screen, field.label, "30")
   tab.set_storage_full(true)
   if each(false, true) {
-    tab.back()
+    go_back(tab)
     expect tab.has_text(css(".notice"), "couldn't save your latest changes")
   } else {
     tab.reload()

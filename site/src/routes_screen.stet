@@ -4,6 +4,7 @@ import extra/sortable { Sortable }
 import widgets/toasts
 import ./deleting
 import ./frame { Frame }
+import ./leaving
 import ./marks { StructureIcon }
 import ./obstacle_picker { ObstaclePicker }
 import ./records { Obstacle, ObstacleId, Route, RouteId }
@@ -37,6 +38,8 @@ view RoutesScreen() at "/routes" in Frame {
 }
 
 view RouteCard(route: Route) {
+  live entry = leaving.save_on_leaving()
+
   fn reorder(move: sortable.Move<ObstacleId>) {
     var stops = route.stops
     move.apply(edit stops, id => id)
@@ -44,7 +47,7 @@ view RouteCard(route: Route) {
   }
 
   <article class="route panel" aria-label={route.name}>
-    <div class="heading">
+    <div class="heading" on.input={@entry.begin()} on.change={@entry.end()} on.focusout={@entry.end()}>
       <input
         aria-label="Name of {route.name}"
         value={route.name}

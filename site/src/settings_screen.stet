@@ -4,6 +4,7 @@ import uploads
 import ./frame { Frame }
 import ./heights { Units }
 import ./keeping
+import ./leaving
 import ./merging { MergeButton }
 import ./records { Settings }
 import ./store
@@ -19,7 +20,9 @@ view SettingsScreen() at "/settings" in Frame {
 }
 
 view Preferences(settings: Settings) {
-  <section>
+  live entry = leaving.save_on_leaving()
+
+  <section on.input={@entry.begin()} on.change={@entry.end()} on.focusout={@entry.end()}>
     <h2>"Heights and ages"</h2>
     <label>
       "Units"
