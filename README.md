@@ -112,7 +112,8 @@ In detail:
 - A tab that couldn't save keeps its changes, and saves them with the next one that there's room for.
   But once another tab has changed the saved notebook, it shows no crib sheet, and each screen says
   "Another tab has changed the notebook. Download your changes, reload, and merge them." Until it's
-  reloaded, further changes go only into that download, and it refuses to replace the notebook.
+  reloaded, further changes go only into that download, and it refuses to replace the notebook. The
+  notice adds that a merge won't carry over age limits, renaming or deleting.
 
 ### Age limits and route names
 

@@ -81,6 +81,9 @@ pub view Notices() {
         }
       </span>
       <button class="small" on.click={download_backup()}>"Download them"</button>
+      if store.is_behind {
+        <small>"A merge won't carry over age limits, renaming or deleting, so do those again."</small>
+      }
     </div>
   }
   if store.book.misdated(store.today) is some(found) { <MisdatedNotice found={found}/> }

@@ -47,6 +47,7 @@ test "a tab that couldn't save shows no sheet after another's strike, until it h
     expect notices(a) == [warning]
   }
 
+  expect a.has_text(css(".notice small"), "won't carry over age limits, renaming or deleting")
   a.click("Download them")
   a.reload()
   offer_text(a, a.downloads()[0].body)
