@@ -142,9 +142,8 @@ These always hold:
 - A date never clears a lane that isn't cleared without one, takes away a recheck while leaving the
   lane cleared, or takes away a "Too low".
 
-**For the owner to confirm:** the ticket leaves older trips out altogether, but then a date could hide
-a strike, and the sheet would say "Take lane" where the pole has touched. The brief's rule on strikes
-outranks it, so this much of the older trips stays, and the summary says so when it shows any:
+A date mustn't hide a strike, or the sheet would say "Take lane" where the pole has touched. So this
+much of the older trips stays, and the summary says so when it shows any:
 
 - **Every conflict** stays visible, whatever its dates. Its lower figure still governs, a contradicted
   pass still counts for nothing, and a lower pass from before the conflict is still marked for a recheck.
@@ -152,7 +151,7 @@ outranks it, so this much of the older trips stays, and the summary says so when
 
 Any other older strike or measurement is left out, even from the lane's bounds.
 
-Where the ticket is silent, the page does as follows:
+In detail:
 
 - A date after today is remembered too, so a reload shows the message again, and not a sheet from
   every trip.
@@ -319,6 +318,10 @@ The proofs stop at the values that the screens are given. These are only tested,
   sentence, and taking the margin off the height that past passes cover.
 - That the screens go by the right notebook, load, "Trips since" and today's date, and that the form's
   buttons mark the right lanes.
+- That scrolling leaves the load alone, that a refused load or margin comes back empty, and that the
+  screens catch up after a sleep. Touches and sleeps are emulated, and haven't been tried on a phone.
+- That a tab with unsaved changes drops its sheet once another has saved, and overwrites nothing.
+- That an age limit or a route's name is saved however its screen is left.
 - That "Trips since" is remembered and cleared, refuses a day after today, and leaves the notebook
   alone, and when the summary says that older notes still count.
 - Reading and writing heights as text, so also that a reopened trip keeps its figures. Every height is tried.
@@ -333,6 +336,7 @@ Page tests compare the figures and drawings with answers worked out by hand. Gen
 compared with a plain model (model.tests), in the sheet's calls, the lanes' conditions and on the screen.
 With a date, the calls are compared with that model, and with the sheet that deleting the older trips gives.
 In team.tests, three drivers edit and swap notebooks at random, and each merge is checked against a plain model.
+In two_tabs.tests, two tabs save in turn with storage full at times, and are checked against another.
 
     stet prove --thorough && stet test --thorough --scripts
 
@@ -341,7 +345,9 @@ In team.tests, three drivers edit and swap notebooks at random, and each merge i
 It's all in site/src. The rules have no vars or views: heights, evidence, verdicts, records,
 notebook, crib, outlook, condition, draft and backup, and for merging, pairing, dispute, merge and
 gains. logged.stet and merged.stet are only for claims. store.stet holds the saved notebook,
-unsaved.stet the half-written trips, and the rest draws them.
+unsaved.stet the half-written trips, and the rest draws them. calendar.stet puts the device's date
+behind a port. The page asks for it every second, so a test moves it with `sleep_for_days`, since
+waiting out a day would take a minute.
 
 Ids are random, so a trip or a route is shared if its id is. An obstacle also keeps the ids of those
 that it has been paired with, as its `aliases`, and two are shared if they have any id in common.

@@ -1,5 +1,8 @@
 # Reviews
 
+Bugs 1 and 2 of the first review, and all three of the second, have since been fixed. The other
+findings stand, except that the owner has confirmed that "Trips since" keeps older strikes that matter.
+
 ## January 9, 2027, at a82ac2b
 
 I built the page and drove it in Chromium, with real keys and clicks. I tried no phone or other browser.
