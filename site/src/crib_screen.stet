@@ -155,7 +155,9 @@ view Planner() {
     </div>
   </div>
   if store.is_behind {
-    <p class="empty" role="status">"There's no crib sheet, since this tab may be missing a strike."</p>
+    <p class="empty" role="status">
+      "There's no crib sheet, since this tab may be missing a strike."
+    </p>
   } else if @is_in_future {
     <p class="empty" role="status">"Choose today or an earlier day."</p>
   } else if @route is some(route) and @load is some(load) {

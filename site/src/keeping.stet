@@ -11,7 +11,8 @@ import ./notebook { Misdated, Notebook }
 import ./store
 import ./unsaved
 
-const behind_warning = "Another tab has changed the notebook. Download your changes, reload, and merge them."
+const behind_warning =
+  "Another tab has changed the notebook. Download your changes, reload, and merge them."
 
 pub fn download_backup() {
   Files.download(File([json.encode(store.book)], "clearance-notebook-{store.today}.json"))
@@ -82,7 +83,9 @@ pub view Notices() {
       </span>
       <button class="small" on.click={download_backup()}>"Download them"</button>
       if store.is_behind {
-        <small>"A merge won't carry over age limits, renaming or deleting, so do those again."</small>
+        <small>
+          "A merge won't carry over age limits, renaming or deleting, so do those again."
+        </small>
       }
     </div>
   }

@@ -47,7 +47,12 @@ view RouteCard(route: Route) {
   }
 
   <article class="route panel" aria-label={route.name}>
-    <div class="heading" on.input={@entry.begin()} on.change={@entry.end()} on.focusout={@entry.end()}>
+    <div
+      class="heading"
+      on.input={@entry.begin()}
+      on.change={@entry.end()}
+      on.focusout={@entry.end()}
+    >
       <input
         aria-label="Name of {route.name}"
         value={route.name}
