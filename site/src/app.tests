@@ -1,7 +1,6 @@
 import json
 import test_tabs { css, open_tab }
-import ./notebook { Notebook }
-import ./samples { bridge, route, trip }
+import ./samples { bridge, notebook_of, route, trip }
 
 with test_tabs
 
@@ -42,13 +41,11 @@ test "no screen breaks under random use" {
 test "a year of daily trips on a long route still gives a crib sheet" {
   set_time_limit(120s)
   ids = List.filled_by(25, index => index + 1)
-  var book = Notebook()
-  for id in ids { book.save_obstacle(bridge(id, 3)) }
-  book.save_route(route(ids))
-  for number in 0..365 {
-    book.save_trip(trip(number, 180 + number % 10, ids.map(id => (id, 2, :pass))))
-  }
+  trips = List.filled_by(365, number => {
+    trip(number, 180 + number % 10, ids.map(id => (id, 2, :pass)))
+  })
 
+  book = notebook_of(ids.map(id => bridge(id, 3)), routes: [route(ids)], trips: trips)
   tab = open_tab("/")
   tab.store(:unsent, "notebook", json.encode(book))
   expect tab.count(css(".order", text: "Take lane 2")) == 25

@@ -1,24 +1,21 @@
 import ./evidence { Kind }
 import ./model { Clash, Since, Tile, World }
 import ./records { Structure, Trip }
-import ./samples { bridge, day, inches, note, one_bridge, route, trip }
+import ./samples { bridge, day, note, notebook_of, one_bridge, route, trip }
 
 // It needs 186 inches.
 const load = Load { height: 180 * 254, margin: 6 * 254 }
 
-fn three_bridges(trips: [Trip]) -> Notebook {
-  var book = Notebook()
-  for id in 1..=3 { book.save_obstacle(bridge(id, 2)) }
-  for each_trip in trips { book.save_trip(each_trip) }
-  book
+fn two_lane_bridges(trips: [Trip]) -> Notebook {
+  notebook_of([1, 2, 3].map(id => bridge(id, 2)), trips: trips)
 }
 
 fn picks(trips: [Trip]) -> List<Lane?> {
-  sheet(three_bridges(trips), route([1, 2, 3]), load, day(400)).map(stop => stop.pick)
+  sheet(two_lane_bridges(trips), route([1, 2, 3]), load, day(400)).map(stop => stop.pick)
 }
 
 test "a pass in one lane says nothing of the next" {
-  book = three_bridges([trip(399, 190, [(1, 2, :pass)])])
+  book = two_lane_bridges([trip(399, 190, [(1, 2, :pass)])])
   stops = sheet(book, route([2, 1]), load, day(400))
   expect stops.map(stop => stop.calls.map(it => it.status()))
     == [[:unproven, :unproven], [:unproven, :sure]]
@@ -33,7 +30,7 @@ test "a pass doesn't count on the day of another trip's repaving, or over a stri
 }
 
 test "a lane that's too low still has its bounds, and each of its conflicts" {
-  book = three_bridges([
+  book = two_lane_bridges([
     trip(1, 170, [(1, 2, :pass)]),
     trip(2, 200, [(1, 2, :pass)]),
     trip(3, 180, [(1, 2, :strike)]),
@@ -54,7 +51,7 @@ test "in a new notebook, a pass is fresh for 365 days, or 180 under a wire or a 
     (:wire, 180),
     (:signal, 180),
   ] {
-    var book = three_bridges([trip(0, 190, [(1, 1, :pass)])])
+    var book = two_lane_bridges([trip(0, 190, [(1, 1, :pass)])])
     book.save_obstacle(Obstacle { ..bridge(1, 1), structure }, seen: bridge(1, 2))
     doubts = [-1, 0, limit, limit + 1].map(today => {
       sheet(book, route([1]), load, day(today))[0].calls[0].doubt
@@ -103,7 +100,7 @@ test "the sheet clears just the lanes that a plain model does" (outings: List<Ou
     trips.push(Trip { ..logged, day: day(outing.day) })
   }
 
-  for stop in sheet(three_bridges(trips), route([1, 2]), load, day(4)) {
+  for stop in sheet(two_lane_bridges(trips), route([1, 2]), load, day(4)) {
     expect stop.calls.map(it => it.status().is_cleared)
       == [1, 2].map(lane => is_cleared_by_model(outings, Int(stop.obstacle.id), lane))
   }
@@ -141,7 +138,7 @@ test "so they are with a date" (world: World, since: Since) {
   expect stop.order() == world.order(since: since)
 }
 
-// The ticket's own words, which hold in full unless there's a conflict or a lane is too low.
+// A date keeps older notes only in a lane that has a conflict or is too low, so those are skipped.
 test "a date gives the sheet that deleting the older trips would" (world: World, since: Since) {
   (book, first_day, today) = (world.notebook(), model.date_of(since), day(model.page_day))
   var trimmed = copy book

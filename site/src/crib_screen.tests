@@ -2,8 +2,7 @@
 import json
 import test_tabs { css, open_tab }
 import ./model { Tile, World }
-import ./notebook { Notebook }
-import ./samples { bridge, route, trip }
+import ./samples { one_bridge, trip }
 import ./words
 
 with test_tabs
@@ -42,12 +41,11 @@ test "a conflict is shown whatever the load" {
 }
 
 test "a conflict that's open names a pass from after the repaving" {
-  var book = Notebook()
-  book.save_obstacle(bridge(1, 1))
-  book.save_route(route([1]))
-  book.save_trip(trip(0, 204, [(1, 1, :pass)]))
-  book.save_trip(trip(1, 192, [(1, 1, :pass)], repaved: [1]))
-  book.save_trip(trip(2, 190, [(1, 1, :strike)]))
+  book = one_bridge([
+    trip(0, 204, [(1, 1, :pass)]),
+    trip(1, 192, [(1, 1, :pass)], repaved: [1]),
+    trip(2, 190, [(1, 1, :strike)]),
+  ])
   tab = open_tab("/")
   tab.store(:unsent, "notebook", json.encode(book))
   expect tab.texts(css(".conflict")) == [
@@ -67,7 +65,7 @@ test "the margin counts, to the inch" {
   expect tab.texts(css(".stop:nth-child(3) .lane strong")) == ["Not proven", "Measured only"]
 }
 
-test "a height or margin that can't be read takes the sheet away, and isn't remembered" {
+test "a height or margin that can't be read takes the sheet away, and comes back empty" {
   tab = open_tab("/")
   tab.type("Route", "Port to Millbrook substation")
   tab.type("Load height", "14 2")

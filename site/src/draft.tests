@@ -1,5 +1,5 @@
 import ./example { example_notebook }
-import ./samples { bridge, day, inches, trip }
+import ./samples { bridge, day, inches, notebook_of, trip }
 
 fn started() -> Draft {
   var draft = Draft { id: TripId(5), day: day(5), units: :feet, title: " Day 5 ", pole: "15 6" }
@@ -52,10 +52,8 @@ test "opening a trip and saving it changes nothing, in either units" (units: Uni
 }
 
 fn holding(logged: Trip, units: Units) -> Notebook {
-  var book = Notebook()
+  var book = notebook_of([bridge(1, 2), bridge(2, 2)], trips: [logged])
   book.settings.units = units
-  for id in 1..=2 { book.save_obstacle(bridge(id, 2)) }
-  book.save_trip(logged)
   book
 }
 

@@ -2,8 +2,6 @@
 import json
 import test_tabs { BrowserTab, css, open_blank_tab, open_tab }
 import ./notebook { Notebook }
-import ./records { Route }
-import ./samples { named, notebook_of, on, route, trip }
 
 // Opens a notebook's crib sheet for a load of 15' 6", with a margin of 3".
 pub fn open_notebook(book: Notebook, browser: Str = "tab") -> BrowserTab {
@@ -34,15 +32,6 @@ pub fn orders(tab: BrowserTab) -> List<Text> {
 
 // The heading of the dialog that's open, and then what it says will be lost.
 pub fn question(tab: BrowserTab) -> List<Text> { tab.texts(css("dialog h2, dialog p")) }
-
-// "Main" passes under Ash, Birch and Cedar, and one trip cleared all three at 17' 0".
-pub fn three_bridges(passed: Str = "2026-12-31") -> Notebook {
-  notebook_of(
-    [named(1, "Ash"), named(2, "Birch"), named(3, "Cedar")],
-    routes: [Route { ..route([1, 2, 3]), name: "Main" }],
-    trips: [trip(on(passed), 204, [(1, 1, :pass), (2, 1, :pass), (3, 1, :pass)])],
-  )
-}
 
 // Opens a notebook's crib sheet as a first visit has it, for 15' 0" with a margin of 6".
 pub fn open_saved(book: Notebook, has_touch_screen: Bool = false) -> BrowserTab {

@@ -1,6 +1,7 @@
 // Leaving a screen with the cursor still in a field that has no Save button.
 import test_tabs { BrowserTab, css, open_tab, wait }
-import ./driving { open_saved, three_bridges }
+import ./driving { open_saved }
+import ./samples { three_bridges }
 import ./swapping { stored_book }
 
 with test_tabs

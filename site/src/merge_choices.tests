@@ -1,12 +1,9 @@
 import json
-import test_tabs { BrowserTab, css, open_tab, role }
+import test_tabs { BrowserTab, css, role }
 import ./driving { open_notebook, orders }
-import ./records { Reading, Route }
-import ./samples { day, inches, named, notebook_of, on }
-import ./swapping {
-  additions, ash, base_trip, base_with, birch, main_route, offer, offer_text, run, stored_book,
-  upsets,
-}
+import ./records { Reading }
+import ./samples { ash, birch, day, main_route, named, named_trip, notebook_of, on }
+import ./swapping { additions, base_trip, base_with, offer, offer_text, stored_book, upsets }
 
 with test_tabs
 
@@ -30,7 +27,7 @@ test "our route gains their stops in place, and our obstacle their lane" {
         Obstacle { ..named(cedar, "Cedar"), structure: :wire },
       ],
       routes: [main_route([dock, ash, cedar, birch])],
-      trips: [base_trip(), run("Wide", "2027-02-20", 198, [(birch, 2, :pass)])],
+      trips: [base_trip(), named_trip("Wide", "2027-02-20", 198, [(birch, 2, :pass)])],
     ),
   )
 
@@ -55,7 +52,7 @@ fn with_base_as(version: Trip) -> Notebook {
 }
 
 fn touched_birch() -> Notebook {
-  with_base_as(run("Base", "2027-01-10", 192, [(ash, 1, :pass), (birch, 1, :strike)]))
+  with_base_as(named_trip("Base", "2027-01-10", 192, [(ash, 1, :pass), (birch, 1, :strike)]))
 }
 
 // What each version has that the other lacks.
@@ -94,7 +91,7 @@ test "a trip that differs needs a choice, and the one that drops a strike warns"
 }
 
 test "every kind of difference is shown, and what's upset follows the choice" {
-  tab = open_notebook(base_with([run("Early", "2027-01-05", 190, [(ash, 1, :pass)])]))
+  tab = open_notebook(base_with([named_trip("Early", "2027-01-05", 190, [(ash, 1, :pass)])]))
   low = Reading { obstacle: ObstacleId(birch), lane: 1, kind: :measurement, height: 47_200 }
   offer(tab, with_base_as(Trip {
     ..base_trip(),
@@ -130,7 +127,8 @@ test "a choice isn't carried over to a trip that another tab has changed since" 
   tab = open_notebook(base_with([]))
   offer(tab, touched_birch())
   tab.click("Take theirs")
-  ours = with_base_as(run("Base", "2027-01-10", 192, [(ash, 1, :strike), (birch, 1, :strike)]))
+  ours =
+    with_base_as(named_trip("Base", "2027-01-10", 192, [(ash, 1, :strike), (birch, 1, :strike)]))
   tab.store(:unsent, "notebook", json.encode(ours))
   tab.click("Merge")
   expect stored_book(tab) == ours and tab.is_disabled("Merge")
@@ -162,7 +160,7 @@ const our_north = "Pair with Mill bridge (Hwy 9 north)"
 
 fn our_mill() -> Notebook {
   notebook_of([named(1, "Mill bridge", place: "Hwy 9 north")], routes: [main_route([1])], trips: [
-    run("Ours", "2027-01-10", 192, [(1, 1, :pass)]),
+    named_trip("Ours", "2027-01-10", 192, [(1, 1, :pass)]),
   ])
 }
 
@@ -173,7 +171,7 @@ fn their_mills() -> Notebook {
       named(12, "Mill bridge", place: "Hwy 9 south"),
     ],
     routes: [main_route([11, 12], id: 2)],
-    trips: [run("Theirs", "2027-02-20", 188, [(11, 1, :strike)])],
+    trips: [named_trip("Theirs", "2027-02-20", 188, [(11, 1, :strike)])],
   )
 }
 
@@ -279,7 +277,7 @@ test "the preview fits a phone, with its buttons in reach" {
     theirs.save_obstacle(named(id + 10, "{long}{id}", place: long))
   }
 
-  theirs.save_trip(run(long, "2027-02-20", 188, [(ash, 1, :strike)]))
+  theirs.save_trip(named_trip(long, "2027-02-20", 188, [(ash, 1, :strike)]))
   tab = open_notebook(ours)
   tab.resize(360, 740)
   offer(tab, theirs)

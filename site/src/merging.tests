@@ -3,20 +3,18 @@ import test_tabs { css, open_tab, role }
 import ./driving { log_trip, open_notebook, orders }
 import ./evidence { TripId }
 import ./example { example_notebook }
-import ./records { ObstacleId, Settings, Trip }
-import ./samples { day, named, notebook_of, on, route, trip }
-import ./swapping {
-  additions, ash, base_with, birch, offer, offer_text, run, stored_book, stored_text, upsets,
-}
+import ./records { Settings, Trip }
+import ./samples { ash, birch, day, named, named_trip, notebook_of, on, route, trip }
+import ./swapping { additions, base_with, offer, offer_text, stored_book, stored_text, upsets }
 
 with test_tabs
 
 fn with_our_pass() -> Notebook {
-  base_with([run("Ours", "2027-02-01", 194, [(ash, 1, :pass)])])
+  base_with([named_trip("Ours", "2027-02-01", 194, [(ash, 1, :pass)])])
 }
 
 fn with_their_strike() -> Notebook {
-  base_with([run("Theirs", "2027-02-20", 188, [(ash, 1, :strike)])])
+  base_with([named_trip("Theirs", "2027-02-20", 188, [(ash, 1, :strike)])])
 }
 
 test "their strike reaches our sheet when we press Merge, and not before" {
@@ -83,7 +81,7 @@ test "a file that's damaged, from the future or of the example is refused with i
   for (text, why) in [
     (whole[..whole.size / 2], "isn't a notebook backup"),
     (
-      json.encode(base_with([run("Early", "2027-03-02", 192, [])]))[..],
+      json.encode(base_with([named_trip("Early", "2027-03-02", 192, [])]))[..],
       "“Early” is dated in the future",
     ),
     (json.encode(example_notebook(day(0)))[..], "a backup of the made-up example"),

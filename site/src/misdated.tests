@@ -4,16 +4,14 @@ import json
 import test_tabs { css, wait }
 import ./driving { open_notebook, orders }
 import ./model { World, page_day }
-import ./records { Trip }
-import ./samples { day, on, one_bridge, trip }
+import ./samples { day, named_trip, on, one_bridge, trip }
 
 with test_tabs
 
-fn pass_on(date: Str, title: Str) -> Trip { Trip { ..trip(on(date), 192, [(1, 1, :pass)]), title } }
-
 test "a trip from the future is named on every screen and on paper, until it's corrected" {
   repaving = trip(on("2027-03-01"), 192, [], repaved: [1])
-  tab = open_notebook(one_bridge([pass_on("2027-03-10", "Early run"), repaving]))
+  early = named_trip("Early run", "2027-03-10", 192, [(1, 1, :pass)])
+  tab = open_notebook(one_bridge([early, repaving]))
   named = "“Early run” is dated Mar 10, 2027"
   for address in [
     "/trips", "/trips/new", "/trips/424", "/obstacles", "/obstacles/1", "/routes", "/settings",
@@ -37,10 +35,13 @@ test "a trip from the future is named on every screen and on paper, until it's c
 }
 
 test "the notice names the latest trip from the future, and counts the others" {
-  todays = pass_on("2027-03-01", "First")
+  todays = named_trip("First", "2027-03-01", 192, [(1, 1, :pass)])
   tab = open_notebook(one_bridge([todays]))
   expect tab.count(css(".notice")) == 0
-  later = [pass_on("2027-03-10", "Last"), pass_on("2027-03-02", "Second")]
+  later = [
+    named_trip("Last", "2027-03-10", 192, [(1, 1, :pass)]),
+    named_trip("Second", "2027-03-02", 192, [(1, 1, :pass)]),
+  ]
   tab.store(:unsent, "notebook", json.encode(one_bridge([todays] + later)))
   expect tab.texts(css(".notice span")) == [
     "“Last” is dated Mar 10, 2027, which is in the future. Correct it, or check this device's date. 1 other trip is dated in the future too.",
@@ -65,7 +66,7 @@ fn minute_to_midnight() -> FakeClock { FakeClock { ms: FakeClock().ms + (15h - 1
 
 test "the notice lasts until the trip's date comes round, in a tab that's left open"
     with Clock = minute_to_midnight() {
-  tab = open_notebook(one_bridge([pass_on("2027-03-02", "Early run")]))
+  tab = open_notebook(one_bridge([named_trip("Early run", "2027-03-02", 192, [(1, 1, :pass)])]))
   wait(58s)
   expect tab.has_text(css(".notice"), "“Early run” is dated Mar 2, 2027")
   wait(4s)
@@ -74,7 +75,8 @@ test "the notice lasts until the trip's date comes round, in a tab that's left o
 
 test "the notice's link opens its own trip, even from another trip's form" {
   tab = open_notebook(one_bridge([
-    pass_on("2027-03-10", "Early run"), pass_on("2027-02-01", "Other"),
+    named_trip("Early run", "2027-03-10", 192, [(1, 1, :pass)]),
+    named_trip("Other", "2027-02-01", 192, [(1, 1, :pass)]),
   ]))
   tab.click("Trips")
   tab.click("Other")

@@ -6,7 +6,7 @@ import ./crib { Order, Status }
 import ./evidence { Kind }
 import ./notebook { Notebook }
 import ./records { Lane, Obstacle, Settings, Structure, Trip }
-import ./samples { bridge, day, route, trip }
+import ./samples { bridge, day, notebook_of, route, trip }
 import ./verdicts { Doubt }
 
 // There are few lanes, heights and days, so that notes often tie. The last day is in the future.
@@ -39,19 +39,20 @@ pub fn date_of(number: Int) -> Date { day(page_day + number - today) }
 
 // Its days are moved so that today is the day of a page test.
 pub fn World.notebook(self) -> Notebook {
-  var book = Notebook(settings: Settings { rigid_days: 2, sagging_days: 1 })
-  book.save_obstacle(Obstacle { ..bridge(1, 2), structure: @structure })
-  book.save_route(route([1]))
+  var trips = List<Trip>()
   for index, run in @runs {
     repaved: List<Int> = if run.deed.repaves { [1] } else { [] }
     var findings = List<(Int, Lane, Kind)>()
     if run.deed.kind is some(kind) { findings.push((1, run.lane, kind)) }
-    book.save_trip(Trip {
+    trips.push(Trip {
       ..trip(index, run.height, findings, repaved: repaved),
       day: date_of(run.day),
     })
   }
 
+  obstacle = Obstacle { ..bridge(1, 2), structure: @structure }
+  var book = notebook_of([obstacle], routes: [route([1])], trips: trips)
+  book.settings = Settings { rigid_days: 2, sagging_days: 1 }
   book
 }
 

@@ -1,13 +1,10 @@
 import ./samples { bridge, named, note, notebook_of, repaving, route, trip }
 
 fn two_bridges() -> Notebook {
-  var book = Notebook()
-  book.save_obstacle(bridge(1, 2))
-  book.save_obstacle(bridge(2, 2))
-  book.save_route(route([2, 1]))
-  book.save_trip(trip(1, 190, [(1, 1, :pass), (1, 2, :strike), (2, 1, :strike)]))
-  book.save_trip(trip(2, 180, [(1, 2, :pass)], repaved: [2]))
-  book
+  notebook_of([bridge(1, 2), bridge(2, 2)], routes: [route([2, 1])], trips: [
+    trip(1, 190, [(1, 1, :pass), (1, 2, :strike), (2, 1, :strike)]),
+    trip(2, 180, [(1, 2, :pass)], repaved: [2]),
+  ])
 }
 
 test "a lane's evidence has its own notes, and its obstacle's repavings" {

@@ -2,7 +2,7 @@ import test_tabs { css, open_tab, role }
 import ./driving { open_notebook }
 import ./evidence { Kind }
 import ./records { Lane, Trip }
-import ./samples { bridge, on, one_bridge, trip }
+import ./samples { bridge, notebook_of, on, one_bridge, route, trip }
 
 with test_tabs
 
@@ -22,10 +22,10 @@ test "the obstacles whose evidence needs attention come first" {
 }
 
 test "the list puts all six conditions in order" {
-  var book = one_bridge([])
-  for id in 2..=6 { book.save_obstacle(bridge(id, 1)) }
-  book.save_trip(trip(0, 192, [3, 4, 5, 6].map(id => (id, 1, :pass))))
-  book.save_trip(trip(400, 180, [(1, 1, :pass), (3, 1, :pass), (6, 1, :strike)], repaved: [5]))
+  book = notebook_of([1, 2, 3, 4, 5, 6].map(id => bridge(id, 1)), routes: [route([1])], trips: [
+    trip(0, 192, [3, 4, 5, 6].map(id => (id, 1, :pass))),
+    trip(400, 180, [(1, 1, :pass), (3, 1, :pass), (6, 1, :strike)], repaved: [5]),
+  ])
   tab = open_notebook(book)
   tab.click("Obstacles")
   expect tab.texts(css("tbody .tag"))

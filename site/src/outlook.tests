@@ -1,18 +1,17 @@
-import ./notebook { Notebook }
-import ./samples { bridge, day, inches, one_bridge, route, trip }
+import ./samples { bridge, day, inches, notebook_of, one_bridge, route, trip }
 import ./verdicts { Load }
 
 // For a load that needs 186 inches, bridge 1 is sure, with a stale lane beside it. Bridge 2 is
 // stale, 3 has only been poled lower, 4 is too low, and 5 has never been visited.
 fn stops_on(ids: [Int]) -> List<Stop> {
-  var book = Notebook()
-  for id in 1..=5 {
-    book.save_obstacle(bridge(id, if id == 1 { 3 } else { 2 }))
-  }
-
-  book.save_trip(trip(1, 200, [(1, 1, :pass), (2, 2, :pass)]))
-  book.save_trip(trip(398, 190, [(1, 2, :pass)]))
-  book.save_trip(trip(399, 180, [(3, 1, :pass), (3, 2, :strike), (4, 1, :strike), (4, 2, :strike)]))
+  book = notebook_of(
+    [bridge(1, 3), bridge(2, 2), bridge(3, 2), bridge(4, 2), bridge(5, 2)],
+    trips: [
+      trip(1, 200, [(1, 1, :pass), (2, 2, :pass)]),
+      trip(398, 190, [(1, 2, :pass)]),
+      trip(399, 180, [(3, 1, :pass), (3, 2, :strike), (4, 1, :strike), (4, 2, :strike)]),
+    ],
+  )
   crib.sheet(book, route(ids), Load { height: inches(180), margin: 6 * 254 }, day(400))
 }
 

@@ -1,8 +1,8 @@
 // What the crib sheet's fields come back with. `type` goes key by key, over what was there.
 import test_tabs { BrowserTab, css, open_tab }
-import ./driving { open_saved, three_bridges, verdict }
+import ./driving { open_saved, verdict }
 import ./records { Route, RouteId }
-import ./samples { route }
+import ./samples { route, three_bridges }
 
 with test_tabs
 

@@ -46,17 +46,16 @@ pub fn on(date: Str) -> Int {
   (Date.parse(date) else panic("no such day")).day_number() - day(0).day_number()
 }
 
-// A notebook whose route passes under one bridge.
-pub fn one_bridge(trips: [Trip], lanes: Lane = 1) -> Notebook {
-  var book = Notebook()
-  book.save_obstacle(bridge(1, lanes))
-  book.save_route(route([1]))
-  for logged in trips { book.save_trip(logged) }
-  book
-}
-
 pub fn named(id: Int, name: Str, place: Str = "", aliases: [Int] = []) -> Obstacle {
   Obstacle { ..bridge(id, 1), name, place, aliases: aliases.map(alias => ObstacleId(alias)) }
+}
+
+pub fn main_route(stops: [Int], id: Int = 1) -> Route {
+  Route { ..route(stops), id: RouteId(id), name: "Main" }
+}
+
+pub fn named_trip(title: Str, date: Str, pole: Int, findings: [(Int, Lane, Kind)]) -> Trip {
+  Trip { ..trip(on(date), pole, findings), title }
 }
 
 pub fn notebook_of(obstacles: [Obstacle], routes: [Route] = [], trips: [Trip] = []) -> Notebook {
@@ -65,4 +64,22 @@ pub fn notebook_of(obstacles: [Obstacle], routes: [Route] = [], trips: [Trip] = 
   for listed in routes { book.save_route(listed) }
   for logged in trips { book.save_trip(logged) }
   book
+}
+
+// A notebook whose route passes under one bridge.
+pub fn one_bridge(trips: [Trip], lanes: Lane = 1) -> Notebook {
+  notebook_of([bridge(1, lanes)], routes: [route([1])], trips: trips)
+}
+
+pub const ash = 1
+pub const birch = 2
+pub const cedar = 3
+
+// "Main" passes under Ash, Birch and Cedar, and one trip cleared all three at 17' 0".
+pub fn three_bridges(passed: Str = "2026-12-31") -> Notebook {
+  notebook_of(
+    [named(ash, "Ash"), named(birch, "Birch"), named(cedar, "Cedar")],
+    routes: [main_route([ash, birch, cedar])],
+    trips: [trip(on(passed), 204, [(ash, 1, :pass), (birch, 1, :pass), (cedar, 1, :pass)])],
+  )
 }

@@ -1,6 +1,7 @@
 // Scrolling a crib sheet with a finger.
 import test_tabs { BrowserTab, css }
-import ./driving { open_saved, three_bridges, verdict }
+import ./driving { open_saved, verdict }
+import ./samples { three_bridges }
 
 with test_tabs
 

@@ -1,4 +1,4 @@
-import test_tabs { css, open_tab, role }
+import test_tabs { css, open_tab }
 import ./calendar { Calendar, FakeCalendar, sleep_for_days }
 import ./driving { log_trip, orders }
 

@@ -1,24 +1,12 @@
 // What the page tests of merging share. Today is March 1, 2027.
 import json
 import test_tabs { BrowserTab, css }
-import ./evidence { Kind, TripId }
 import ./notebook { Notebook }
-import ./records { Lane, Route, RouteId, Trip }
-import ./samples { named, notebook_of, on, route, trip }
-
-pub const ash = 1
-pub const birch = 2
-
-pub fn main_route(stops: [Int], id: Int = 1) -> Route {
-  Route { ..route(stops), id: RouteId(id), name: "Main" }
-}
-
-pub fn run(title: Str, date: Str, pole: Int, findings: [(Int, Lane, Kind)]) -> Trip {
-  Trip { ..trip(on(date), pole, findings), title }
-}
+import ./records { Trip }
+import ./samples { ash, birch, main_route, named, named_trip, notebook_of }
 
 pub fn base_trip() -> Trip {
-  run("Base", "2027-01-10", 192, [(ash, 1, :pass), (birch, 1, :pass)])
+  named_trip("Base", "2027-01-10", 192, [(ash, 1, :pass), (birch, 1, :pass)])
 }
 
 // The backup that both drivers begin from, with the trips that one has logged since.

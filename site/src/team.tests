@@ -1,13 +1,12 @@
 // Three drivers edit their notebooks and swap backups at random. Each merge is compared with a
-// plain version of the ticket's rules, which calls none of the page's.
+// plain version of README.md's rules, which calls none of the page's.
 import json
-import time { Date }
 import ./dispute { Side }
-import ./evidence { Kind, TripId }
+import ./evidence { Kind }
 import ./merge { Merge }
 import ./notebook { Notebook }
 import ./pairing { Pairing }
-import ./records { Lane, Obstacle, ObstacleId, Route, RouteId, Trip }
+import ./records { Obstacle, ObstacleId, Route, RouteId, Trip }
 import ./samples { named, notebook_of, route, trip }
 
 type Driver = Int where 0 <= it <= 2

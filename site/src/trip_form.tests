@@ -4,7 +4,7 @@ import test_tabs { BrowserTab, css, open_tab, role }
 import ./driving { log_trip, orders, start_trip }
 import ./heights { Units, foot, meter }
 import ./notebook { Notebook }
-import ./samples { bridge, route, trip }
+import ./samples { one_bridge, trip }
 
 with test_tabs
 
@@ -86,11 +86,8 @@ test "correcting a trip replaces its notes" {
 }
 
 test "adding a remark keeps a conflict between two notes of that trip" {
-  var book = Notebook()
-  book.save_obstacle(bridge(1, 1))
-  book.save_route(route([1]))
-  book.save_trip(trip(400, 186, [(1, 1, :pass)]))
-  book.save_trip(trip(401, 190, [(1, 1, :pass), (1, 1, :strike)]))
+  book =
+    one_bridge([trip(400, 186, [(1, 1, :pass)]), trip(401, 190, [(1, 1, :pass), (1, 1, :strike)])])
   tab = open_tab("/")
   tab.store(:unsent, "notebook", json.encode(book))
   expect orders(tab) == ["Recheck lane 1"]

@@ -5,12 +5,12 @@ import ./calendar { Calendar, FakeCalendar, sleep_for_days }
 import ./driving { log_trip, open_notebook }
 import ./notebook { Notebook }
 import ./records { Obstacle, Route, Trip }
-import ./samples { named, notebook_of, on, route, trip }
+import ./samples { main_route, named, notebook_of, on, trip }
 
 with test_tabs
 
 // "Main" passes under Ash, which has two lanes, and then Birch.
-fn main_route(more: [Trip] = []) -> Notebook {
+fn ash_and_birch(more: [Trip] = []) -> Notebook {
   trips: List<Trip> = [
     trip(on("2026-12-01"), 204, [(1, 1, :pass), (2, 1, :pass)]),
     trip(on("2027-01-30"), 192, [(1, 2, :pass)]),
@@ -19,13 +19,13 @@ fn main_route(more: [Trip] = []) -> Notebook {
 
   notebook_of(
     [Obstacle { ..named(1, "Ash"), lanes: 2 }, named(2, "Birch")],
-    routes: [Route { ..route([1, 2]), name: "Main" }],
+    routes: [main_route([1, 2])],
     trips: trips + more,
   )
 }
 
 fn open_since(date: Str, more: [Trip] = []) -> BrowserTab {
-  tab = open_notebook(main_route(more: more))
+  tab = open_notebook(ash_and_birch(more: more))
   tab.type("Trips since", date)
   tab
 }
@@ -45,7 +45,7 @@ fn expect_no_date(tab: BrowserTab) {
 }
 
 test "with no date, or the first trip's, the sheet goes by every trip" {
-  tab = open_notebook(main_route())
+  tab = open_notebook(ash_and_birch())
   expect_no_date(tab)
   tab.type("Trips since", "2026-12-01")
   expect_every_trip(tab)
@@ -68,7 +68,7 @@ test "a date leaves older passes out of the lanes, the drawing, the summary and 
 }
 
 test "the printed heading has the date, if there is one" {
-  tab = open_notebook(main_route())
+  tab = open_notebook(ash_and_birch())
   tab.set_printing(true)
   expect tab.texts(css(".print-only")) == [`Main · load 15' 6" · margin 3" · as of Mar 1, 2027`]
   tab.set_printing(false)
@@ -114,7 +114,7 @@ test "repaving still cancels a recent pass" {
 }
 
 test "the age limits still apply" {
-  var book = main_route()
+  var book = ash_and_birch()
   book.settings.rigid_days = 20
   tab = open_notebook(book)
   tab.type("Trips since", "2027-01-30")
@@ -157,12 +157,12 @@ test "a recent strike's conflict with an older pass stays visible" {
 
 test "the date doesn't reach the notebook, an obstacle's page or a backup" {
   tab = open_since("2027-01-30")
-  expect tab.stored(:unsent, "notebook") == json.encode(main_route())
+  expect tab.stored(:unsent, "notebook") == json.encode(ash_and_birch())
   tab.visit("/obstacles/1")
   expect tab.texts(css(".figure")) == [`at least 17' 0"`, `at least 16' 0"`]
   tab.click("Settings")
   tab.click("Download a backup")
-  expect tab.downloads()[0].body == json.encode(main_route()).bytes
+  expect tab.downloads()[0].body == json.encode(ash_and_birch()).bytes
 }
 
 test "the date outlasts a reload and a change of units, until it's cleared" {
@@ -193,7 +193,7 @@ test "the date stays on another route, and doesn't save the example" {
 }
 
 test "a load and margin from before there was a date come back" {
-  tab = open_notebook(main_route())
+  tab = open_notebook(ash_and_birch())
   tab.click("Trips")
   tab.store(:local, "plan", `{"route":1,"height":43180,"margin":1016}`)
   tab.reload()

@@ -2,10 +2,10 @@
 import clock { FakeRandom }
 import json
 import test_tabs { BrowserTab, css, open_tab }
-import ./driving { open_saved, three_bridges, verdict }
+import ./driving { open_saved, verdict }
 import ./notebook { Notebook }
 import ./records { Trip }
-import ./samples { trip }
+import ./samples { three_bridges, trip }
 import ./swapping { offer_text, stored_book, stored_text }
 
 with test_tabs

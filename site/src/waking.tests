@@ -1,7 +1,8 @@
 // A device that sleeps, while its date moves on and the page's timers don't.
 import test_tabs { css, open_blank_tab, open_tab, wait }
 import ./calendar { Calendar, FakeCalendar, sleep_for_days }
-import ./driving { open_saved, three_bridges }
+import ./driving { open_saved }
+import ./samples { three_bridges }
 import ./swapping { stored_book }
 
 with test_tabs
