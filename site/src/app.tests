@@ -1,5 +1,5 @@
-import json
 import test_tabs { css, open_tab }
+import ./driving { open_notebook }
 import ./samples { bridge, notebook_of, route, trip }
 
 with test_tabs
@@ -46,8 +46,7 @@ test "a year of daily trips on a long route still gives a crib sheet" {
   })
 
   book = notebook_of(ids.map(id => bridge(id, 3)), routes: [route(ids)], trips: trips)
-  tab = open_tab("/")
-  tab.store(:unsent, "notebook", json.encode(book))
+  tab = open_notebook(book)
   expect tab.count(css(".order", text: "Take lane 2")) == 25
   tab.type("Trips since", "2026-12-31")
   expect tab.count(css(".lane small", text: "Needs a higher pole")) == 25

@@ -1,6 +1,7 @@
 // The example's answers were worked out by hand from the trips in example.stet.
 import json
 import test_tabs { css, open_tab }
+import ./driving { open_notebook }
 import ./model { Tile, World }
 import ./samples { one_bridge, trip }
 import ./words
@@ -46,8 +47,7 @@ test "a conflict that's open names a pass from after the repaving" {
     trip(1, 192, [(1, 1, :pass)], repaved: [1]),
     trip(2, 190, [(1, 1, :strike)]),
   ])
-  tab = open_tab("/")
-  tab.store(:unsent, "notebook", json.encode(book))
+  tab = open_notebook(book)
   expect tab.texts(css(".conflict")) == [
     `Conflict in lane 1: cleared at 16' 0" on Jan 2, 2026, but touched at 15' 10" on Jan 3, 2026. The lower figure governs.`,
   ]
@@ -122,8 +122,7 @@ fn bounds_of(tile: Tile) -> Text {
 
 test "the sheet, the obstacle's page and the list show what a plain model does" (world: World) {
   tiles = [world.tile(1), world.tile(2)]
-  tab = open_tab("/")
-  tab.store(:unsent, "notebook", json.encode(world.notebook()))
+  tab = open_notebook(world.notebook())
   expect tab.texts(css(".order")) == [words.order(world.order())]
   expect tab.texts(css(".lane strong")) == tiles.map(tile => Text(tile.status.label))
 

@@ -1,16 +1,12 @@
 import test_tabs { BrowserTab, css, open_tab, role }
-import ./driving { log_trip, open_notebook, orders, question }
+import ./driving { choose_file, log_trip, open_notebook, orders, question, store_text, stored_text }
 import ./samples { day, one_bridge, trip }
 
 with test_tabs
 
 fn open_backup(tab: BrowserTab, bytes: [u8]) {
   tab.visit("/settings")
-  tab.add_file("backup.json", "application/json", bytes)
-
-  // The chooser only opens from a press, and the question that follows belongs to that button.
-  tab.click("Open a backup")
-  tab.type("Open a backup", "backup.json")
+  choose_file(tab, "Open a backup", bytes)
 }
 
 test "a backup carries the notebook to another browser" {
@@ -70,7 +66,7 @@ test "a trip that the browser couldn't keep isn't called saved" {
 
 test "a saved notebook that can't be read is offered for download" {
   tab = open_tab("/")
-  tab.store(:unsent, "notebook", "garbled")
+  store_text(tab, "garbled")
   tab.reload()
   tab.click("Download it")
   expect tab.downloads()[0].body == "garbled".bytes
@@ -82,7 +78,7 @@ test "a saved notebook that can't be read can still be downloaded after any chan
   offer = "Download the unreadable notebook"
   tab = open_tab("/settings")
   expect not tab.is_visible(offer)
-  tab.store(:unsent, "notebook", "garbled")
+  store_text(tab, "garbled")
   tab.reload()
   change = each(Change.all)
   match change {
@@ -93,7 +89,7 @@ test "a saved notebook that can't be read can still be downloaded after any chan
   }
 
   if change is :fresh_start | :backup { tab.click("Replace") }
-  expect tab.stored(:unsent, "notebook") != "garbled"
+  expect stored_text(tab) != "garbled"
   tab.click("Settings")
   if each(false, true) { tab.reload() }
   tab.click(offer)

@@ -1,15 +1,14 @@
 // Leaving a screen with the cursor still in a field that has no Save button.
 import test_tabs { BrowserTab, css, open_tab, wait }
-import ./driving { open_saved }
+import ./driving { open_notebook, stored_book }
 import ./samples { three_bridges }
-import ./swapping { stored_book }
 
 with test_tabs
 
 const bridge_days = "Days until a bridge or gantry goes stale"
 
 fn start_typing(screen: Str, field: Str, text: Str) -> BrowserTab {
-  tab = open_saved(three_bridges())
+  tab = open_notebook(three_bridges())
   tab.click(screen)
   tab.type(field, text)
   tab
@@ -83,7 +82,7 @@ test "however a screen is left, all of a valid entry is saved, and none of a ref
     each(("30", true), ("9999", false), ("30 days", false))
   }
 
-  (tab, witness) = (open_saved(three_bridges()), open_tab("/"))
+  (tab, witness) = (open_notebook(three_bridges()), open_tab("/"))
   for screen in [field.screen, "Obstacles"] { tab.click(screen) }
   go_back(tab)
   tab.type(field.label, typed)

@@ -1,15 +1,14 @@
-import json
 import test_tabs { BrowserTab, css, role }
-import ./driving { open_notebook, orders }
+import ./driving { open_needing_15_9, orders, store_book, stored_book }
 import ./records { Reading }
 import ./samples { ash, birch, day, main_route, named, named_trip, notebook_of, on }
-import ./swapping { additions, base_trip, base_with, offer, offer_text, stored_book, upsets }
+import ./swapping { additions, base_trip, base_with, offer, offer_text, upsets }
 
 with test_tabs
 
 test "our route gains their stops in place, and our obstacle their lane" {
   (elm, dock, cedar) = (3, 4, 5)
-  tab = open_notebook(
+  tab = open_needing_15_9(
     notebook_of(
       [named(ash, "Ash"), named(birch, "Birch"), named(elm, "Elm")],
       routes: [main_route([ash, elm, birch])],
@@ -64,7 +63,7 @@ fn versions(tab: BrowserTab) -> (List<Text>, List<Text>) {
 fn warned(tab: BrowserTab) -> List<Text> { tab.texts(css("[data-side]:has(.conflict) label")) }
 
 test "a trip that differs needs a choice, and the one that drops a strike warns" {
-  tab = open_notebook(base_with([]))
+  tab = open_needing_15_9(base_with([]))
   offer(tab, touched_birch())
   expect tab.texts(css(".dispute legend")) == ["Base, Jan 10, 2027"]
   expect versions(tab)
@@ -91,7 +90,7 @@ test "a trip that differs needs a choice, and the one that drops a strike warns"
 }
 
 test "every kind of difference is shown, and what's upset follows the choice" {
-  tab = open_notebook(base_with([named_trip("Early", "2027-01-05", 190, [(ash, 1, :pass)])]))
+  tab = open_needing_15_9(base_with([named_trip("Early", "2027-01-05", 190, [(ash, 1, :pass)])]))
   low = Reading { obstacle: ObstacleId(birch), lane: 1, kind: :measurement, height: 47_200 }
   offer(tab, with_base_as(Trip {
     ..base_trip(),
@@ -124,12 +123,12 @@ test "every kind of difference is shown, and what's upset follows the choice" {
 }
 
 test "a choice isn't carried over to a trip that another tab has changed since" {
-  tab = open_notebook(base_with([]))
+  tab = open_needing_15_9(base_with([]))
   offer(tab, touched_birch())
   tab.click("Take theirs")
   ours =
     with_base_as(named_trip("Base", "2027-01-10", 192, [(ash, 1, :strike), (birch, 1, :strike)]))
-  tab.store(:unsent, "notebook", json.encode(ours))
+  store_book(tab, ours)
   tab.click("Merge")
   expect stored_book(tab) == ours and tab.is_disabled("Merge")
   expect warned(tab) == ["Take theirs"]
@@ -137,7 +136,7 @@ test "a choice isn't carried over to a trip that another tab has changed since" 
 }
 
 test "a half-written correction outlasts a merge, but can't undo Take theirs" {
-  tab = open_notebook(base_with([]))
+  tab = open_needing_15_9(base_with([]))
   address = "/trips/{Int(base_trip().id)}"
   tab.visit(address)
   tab.type("Remarks", "Windy")
@@ -182,7 +181,7 @@ fn contents(tab: BrowserTab) -> (Int, Int, List<Text>) {
 }
 
 test "notebooks that were begun apart start with their namesakes paired, and we can part them" {
-  tab = open_notebook(our_mill())
+  tab = open_needing_15_9(our_mill())
   offer(tab, their_mills())
   expect (tab.value(their_north), tab.value(their_south)) == ("1", "")
   expect upsets(tab) == ["New conflict in lane 1 of Mill bridge (Hwy 9 north)"]
@@ -201,7 +200,7 @@ test "notebooks that were begun apart start with their namesakes paired, and we 
 }
 
 test "one of ours is on offer only while it has no partner" {
-  tab = open_notebook(our_mill())
+  tab = open_needing_15_9(our_mill())
   offer(tab, their_mills())
   expect tab.texts(css(`[aria-label="` + their_south + `"] option:disabled`)) == [our_north]
   tab.type(their_north, "Add as new")
@@ -220,7 +219,7 @@ fn backup_of(tab: BrowserTab) -> List<u8> {
 
 // We pair their bridge with ours, and then rename it.
 fn after_pairing() -> BrowserTab {
-  tab = open_notebook(our_mill())
+  tab = open_needing_15_9(our_mill())
   offer(tab, their_mills())
   tab.click("Merge")
   tab.visit("/obstacles/1")
@@ -231,7 +230,7 @@ fn after_pairing() -> BrowserTab {
 }
 
 test "a pair outlasts a new name, and travels in our backups" {
-  (us, them) = (after_pairing(), open_notebook(their_mills(), browser: "theirs"))
+  (us, them) = (after_pairing(), open_needing_15_9(their_mills(), browser: "theirs"))
   offer(us, their_mills())
   expect us.is_visible("Nothing new")
 
@@ -246,7 +245,7 @@ test "a pair outlasts a new name, and travels in our backups" {
 }
 
 test "a driver who kept our pair apart is refused, as we are, until the spare one is deleted" {
-  (us, third) = (after_pairing(), open_notebook(our_mill(), browser: "third"))
+  (us, third) = (after_pairing(), open_needing_15_9(our_mill(), browser: "third"))
   offer(third, their_mills())
   third.type(their_north, "Add as new")
   third.click("Merge")
@@ -278,7 +277,7 @@ test "the preview fits a phone, with its buttons in reach" {
   }
 
   theirs.save_trip(named_trip(long, "2027-02-20", 188, [(ash, 1, :strike)]))
-  tab = open_notebook(ours)
+  tab = open_needing_15_9(ours)
   tab.resize(360, 740)
   offer(tab, theirs)
   expect not tab.overflows_horizontally(css("dialog"))

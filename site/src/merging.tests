@@ -1,11 +1,13 @@
 import json
 import test_tabs { css, open_tab, role }
-import ./driving { log_trip, open_notebook, orders }
+import ./driving {
+  choose_file, log_trip, open_needing_15_9, orders, store_book, stored_book, stored_text,
+}
 import ./evidence { TripId }
 import ./example { example_notebook }
 import ./records { Settings, Trip }
 import ./samples { ash, birch, day, named, named_trip, notebook_of, on, route, trip }
-import ./swapping { additions, base_with, offer, offer_text, stored_book, stored_text, upsets }
+import ./swapping { additions, base_with, offer, offer_text, upsets }
 
 with test_tabs
 
@@ -18,7 +20,7 @@ fn with_their_strike() -> Notebook {
 }
 
 test "their strike reaches our sheet when we press Merge, and not before" {
-  tab = open_notebook(with_our_pass())
+  tab = open_needing_15_9(with_our_pass())
   offer(tab, with_their_strike())
   expect tab.texts(css(".tally h3")) == [
     "1 new trip",
@@ -49,7 +51,7 @@ test "their repaving cancels our pass of that day, and our settings stay" {
   var theirs =
     base_with([Trip { ..trip(on("2027-01-10"), 192, [], repaved: [birch]), id: TripId(7) }])
   theirs.settings = Settings { units: :meters, rigid_days: 30 }
-  tab = open_notebook(base_with([]))
+  tab = open_needing_15_9(base_with([]))
   offer(tab, theirs)
   expect upsets(tab) == ["Repaving cancels our pass at Birch"]
   tab.click("Merge")
@@ -60,14 +62,14 @@ test "their repaving cancels our pass of that day, and our settings stay" {
 test "a backup from before there was merging can be merged" {
   text = json.encode(with_their_strike())
   expect text.contains(`,"aliases":[]`)
-  tab = open_notebook(with_our_pass())
+  tab = open_needing_15_9(with_our_pass())
   offer_text(tab, text.replace(`,"aliases":[]`, "").bytes)
   tab.click("Merge")
   expect orders(tab) == ["Go around", "Take lane 1"]
 }
 
 test "a backup with nothing new can still teach us a pair" {
-  tab = open_notebook(notebook_of([named(1, "Ash")], routes: [route([1])]))
+  tab = open_needing_15_9(notebook_of([named(1, "Ash")], routes: [route([1])]))
   offer(tab, notebook_of([named(2, "Ash Street", aliases: [1])]))
   expect tab.is_visible("Nothing new")
   tab.click("Merge")
@@ -77,7 +79,7 @@ test "a backup with nothing new can still teach us a pair" {
 
 test "a file that's damaged, from the future or of the example is refused with its reason" {
   whole = json.encode(with_their_strike())
-  tab = open_notebook(with_our_pass())
+  tab = open_needing_15_9(with_our_pass())
   for (text, why) in [
     (whole[..whole.size / 2], "isn't a notebook backup"),
     (
@@ -96,11 +98,11 @@ test "nothing is merged into the example" {
   tab = open_tab("/")
   offer(tab, with_their_strike())
   expect tab.has_text(css(".toast"), "merged into the made-up example")
-  expect tab.count(css("dialog")) == 0 and stored_text(tab) == ""
+  expect tab.count(css("dialog")) == 0 and stored_text(tab) is none
 }
 
 test "after another tab's change, Merge shows the preview afresh, and a half-written trip stays" {
-  tab = open_notebook(with_our_pass())
+  tab = open_needing_15_9(with_our_pass())
   tab.visit("/trips/new")
   tab.type("Remarks", "Half written")
   offer(tab, with_their_strike())
@@ -125,9 +127,9 @@ test "after another tab's change, Merge shows the preview afresh, and a half-wri
 }
 
 test "a tab that's behind doesn't merge over a change that it never heard of" {
-  tab = open_notebook(base_with([]))
+  tab = open_needing_15_9(base_with([]))
   offer(tab, with_their_strike())
-  tab.store(:unsent, "notebook", json.encode(with_our_pass()), is_heard: false)
+  store_book(tab, with_our_pass(), is_heard: false)
   tab.click("Merge")
   expect stored_book(tab) == with_our_pass()
   tab.click("Merge")
@@ -135,23 +137,23 @@ test "a tab that's behind doesn't merge over a change that it never heard of" {
 }
 
 test "of two tabs that merge one file, the second finds nothing new" {
-  (first, second) = (open_notebook(with_our_pass()), open_tab("/"))
+  (first, second) = (open_needing_15_9(with_our_pass()), open_tab("/"))
   for tab in [first, second] { offer(tab, with_their_strike()) }
   for tab in [first, second] { tab.click("Merge") }
   expect second.is_visible("Nothing new") and stored_book(second).trips.size == 3
 }
 
 test "if another tab has opened the example meanwhile, the preview gives way to a refusal" {
-  tab = open_notebook(with_our_pass())
+  tab = open_needing_15_9(with_our_pass())
   offer(tab, with_their_strike())
-  tab.store(:unsent, "notebook", json.encode(example_notebook(day(0))))
+  store_book(tab, example_notebook(day(0)))
   tab.click("Merge")
   expect tab.has_text(css(".toast"), "merged into the made-up example")
   expect tab.count(css("dialog")) == 0 and stored_book(tab) == example_notebook(day(0))
 }
 
 test "a merge that the browser couldn't keep isn't called done" {
-  tab = open_notebook(with_our_pass())
+  tab = open_needing_15_9(with_our_pass())
   offer(tab, with_their_strike())
   tab.set_storage_full(true)
   tab.click("Merge")
@@ -160,13 +162,11 @@ test "a merge that the browser couldn't keep isn't called done" {
 }
 
 test "a merge keeps a trip that the browser couldn't save earlier" {
-  tab = open_notebook(base_with([]))
+  tab = open_needing_15_9(base_with([]))
   tab.set_storage_full(true)
   log_trip(tab, "15", ["Touched lane 1 at Birch"])
   tab.click("Settings")
-  tab.add_file("theirs.json", "application/json", json.encode(with_their_strike()).bytes)
-  tab.click("Merge a backup")
-  tab.type("Merge a backup", "theirs.json")
+  choose_file(tab, "Merge a backup", json.encode(with_their_strike()).bytes)
   tab.set_storage_full(false)
   tab.click("Merge")
   expect orders(tab) == ["Go around", "Go around"]
@@ -185,7 +185,7 @@ fn busy_year(offset: Int, pole: Int) -> Notebook {
 
 test "two drivers' years of daily trips can be merged" {
   set_time_limit(120s)
-  tab = open_notebook(busy_year(0, 180))
+  tab = open_needing_15_9(busy_year(0, 180))
   expect tab.count(css(".order", text: "Survey first")) == 25
   offer(tab, busy_year(1000, 190))
   expect tab.texts(css(".tally h3"))[..2] == ["365 new trips", "0 new obstacles"]

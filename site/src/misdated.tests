@@ -1,8 +1,7 @@
 // Trips that are dated after today, which in a page test is March 1, 2027.
 import clock { FakeClock }
-import json
 import test_tabs { css, wait }
-import ./driving { open_notebook, orders }
+import ./driving { open_needing_15_9, orders, store_book }
 import ./model { World, page_day }
 import ./samples { day, named_trip, on, one_bridge, trip }
 
@@ -11,7 +10,7 @@ with test_tabs
 test "a trip from the future is named on every screen and on paper, until it's corrected" {
   repaving = trip(on("2027-03-01"), 192, [], repaved: [1])
   early = named_trip("Early run", "2027-03-10", 192, [(1, 1, :pass)])
-  tab = open_notebook(one_bridge([early, repaving]))
+  tab = open_needing_15_9(one_bridge([early, repaving]))
   named = "“Early run” is dated Mar 10, 2027"
   for address in [
     "/trips", "/trips/new", "/trips/424", "/obstacles", "/obstacles/1", "/routes", "/settings",
@@ -36,13 +35,13 @@ test "a trip from the future is named on every screen and on paper, until it's c
 
 test "the notice names the latest trip from the future, and counts the others" {
   todays = named_trip("First", "2027-03-01", 192, [(1, 1, :pass)])
-  tab = open_notebook(one_bridge([todays]))
+  tab = open_needing_15_9(one_bridge([todays]))
   expect tab.count(css(".notice")) == 0
   later = [
     named_trip("Last", "2027-03-10", 192, [(1, 1, :pass)]),
     named_trip("Second", "2027-03-02", 192, [(1, 1, :pass)]),
   ]
-  tab.store(:unsent, "notebook", json.encode(one_bridge([todays] + later)))
+  store_book(tab, one_bridge([todays] + later))
   expect tab.texts(css(".notice span")) == [
     "“Last” is dated Mar 10, 2027, which is in the future. Correct it, or check this device's date. 1 other trip is dated in the future too.",
   ]
@@ -51,7 +50,7 @@ test "the notice names the latest trip from the future, and counts the others" {
 test "there's a notice just while a trip of any kind is dated after today" (world: World) {
   book = world.notebook()
   ahead = book.trips.values().filter(it => it.day > day(page_day))
-  tab = open_notebook(book)
+  tab = open_needing_15_9(book)
   expect tab.count(css(".notice")) == min(ahead.size, 1)
   if ahead.is_empty() { return }
 
@@ -66,7 +65,7 @@ fn minute_to_midnight() -> FakeClock { FakeClock { ms: FakeClock().ms + (15h - 1
 
 test "the notice lasts until the trip's date comes round, in a tab that's left open"
     with Clock = minute_to_midnight() {
-  tab = open_notebook(one_bridge([named_trip("Early run", "2027-03-02", 192, [(1, 1, :pass)])]))
+  tab = open_needing_15_9(one_bridge([named_trip("Early run", "2027-03-02", 192, [(1, 1, :pass)])]))
   wait(58s)
   expect tab.has_text(css(".notice"), "“Early run” is dated Mar 2, 2027")
   wait(4s)
@@ -74,7 +73,7 @@ test "the notice lasts until the trip's date comes round, in a tab that's left o
 }
 
 test "the notice's link opens its own trip, even from another trip's form" {
-  tab = open_notebook(one_bridge([
+  tab = open_needing_15_9(one_bridge([
     named_trip("Early run", "2027-03-10", 192, [(1, 1, :pass)]),
     named_trip("Other", "2027-02-01", 192, [(1, 1, :pass)]),
   ]))

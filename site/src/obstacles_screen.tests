@@ -1,5 +1,5 @@
 import test_tabs { css, open_tab, role }
-import ./driving { open_notebook }
+import ./driving { open_needing_15_9 }
 import ./evidence { Kind }
 import ./records { Lane, Trip }
 import ./samples { bridge, notebook_of, on, one_bridge, route, trip }
@@ -26,7 +26,7 @@ test "the list puts all six conditions in order" {
     trip(0, 192, [3, 4, 5, 6].map(id => (id, 1, :pass))),
     trip(400, 180, [(1, 1, :pass), (3, 1, :pass), (6, 1, :strike)], repaved: [5]),
   ])
-  tab = open_notebook(book)
+  tab = open_needing_15_9(book)
   tab.click("Obstacles")
   expect tab.texts(css("tbody .tag"))
     == ["Conflict", "Repaved since", "Stale", "Partly stale", "No pass", "Fresh"]
@@ -38,7 +38,7 @@ fn noted(kind: Kind, height: Int, date: Str) -> Trip { trip(on(date), height, [(
 data Called { list: Text, lanes: List<Text>, bounds: List<Text>, order: Text }
 
 fn called(trips: [Trip], lanes: Lane = 1) -> Called {
-  tab = open_notebook(one_bridge(trips, lanes: lanes))
+  tab = open_needing_15_9(one_bridge(trips, lanes: lanes))
   order = tab.texts(css(".order"))[0]
   tab.click("Obstacles")
   list = tab.texts(css("tbody .tag"))[0]

@@ -1,6 +1,6 @@
 // What the crib sheet's fields come back with. `type` goes key by key, over what was there.
 import test_tabs { BrowserTab, css, open_tab }
-import ./driving { open_saved, verdict }
+import ./driving { open_notebook, verdict }
 import ./records { Route, RouteId }
 import ./samples { route, three_bridges }
 
@@ -17,7 +17,7 @@ fn switch_units(tab: BrowserTab, units: Str) {
 }
 
 test "a refused load comes back empty, beside the margin that was typed after it" {
-  tab = open_saved(three_bridges())
+  tab = open_notebook(three_bridges())
   for load in ["16 9", "16.75"] { tab.type("Load height", load) }
   tab.type("Margin", "9")
   for screen in ["Trips", "Crib sheet"] { tab.click(screen) }
@@ -29,7 +29,7 @@ test "a refused load comes back empty, beside the margin that was typed after it
 }
 
 test "a refused margin comes back empty, even after a change of units" {
-  tab = open_saved(three_bridges())
+  tab = open_notebook(three_bridges())
   tab.type("Load height", "16 9")
   tab.type("Trips since", "2026-12-01")
   tab.type("Margin", each("0.5 ft", "1/2 ft"))
@@ -74,7 +74,7 @@ test "each field comes back as it was left, or empty if it was refused" (visits:
   set_time_limit(120s)
   var book = three_bridges()
   book.save_route(Route { ..route([1]), id: RouteId(2), name: "Spur" })
-  var tab = open_saved(book)
+  var tab = open_notebook(book)
   var load = `15' 0"`, margin = `6"`, since = "", stops = 3
   for visit in visits {
     for entry in visit.entries {

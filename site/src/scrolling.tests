@@ -1,6 +1,6 @@
 // Scrolling a crib sheet with a finger.
 import test_tabs { BrowserTab, css }
-import ./driving { open_saved, verdict }
+import ./driving { open_notebook, verdict }
 import ./samples { three_bridges }
 
 with test_tabs
@@ -8,7 +8,7 @@ with test_tabs
 const slider = "Try other heights"
 
 fn open_narrow(has_touch_screen: Bool) -> BrowserTab {
-  tab = open_saved(three_bridges(), has_touch_screen: has_touch_screen)
+  tab = open_notebook(three_bridges(), has_touch_screen: has_touch_screen)
   tab.resize(390, 844)
   tab.type("Load height", "16 9")
   tab.reload()
@@ -43,7 +43,7 @@ test "a swipe from the slider scrolls the page, and leaves the load alone" {
 }
 
 test "on a desk, the slider's left arrow takes an inch off the load" {
-  tab = open_saved(three_bridges())
+  tab = open_notebook(three_bridges())
   tab.type("Load height", "16 9")
   tab.press_in(slider, "left")
   expect tab.value("Load height") == `16' 8"`

@@ -1,16 +1,14 @@
-import json
 import test_tabs { BrowserTab, css, open_tab, role }
 import ./calendar { Calendar, FakeCalendar, sleep_for_days }
+import ./driving { store_book, stored_book, stored_text }
 
 with test_tabs, Calendar = FakeCalendar {}
 
-fn saved(tab: BrowserTab) -> Text { tab.stored(:unsent, storage_key) else "" }
-
-// A tab that's frozen in the background doesn't hear what the others save.
+// Another tab takes these steps while this one is frozen in the background.
 fn miss_change(tab: BrowserTab, address: Str, steps: fn(BrowserTab)) {
   other = open_tab(address, browser: "other")
   steps(other)
-  tab.store(:unsent, storage_key, saved(other), is_heard: false)
+  store_book(tab, stored_book(other), is_heard: false)
 }
 
 test "renaming an obstacle doesn't undo another tab's change to it" {
@@ -48,10 +46,10 @@ test "a tab that's behind doesn't erase a strike" {
     other.click("Save trip")
   })
 
-  before = saved(tab)
+  before = stored_text(tab)
   tab.type("Remarks", "Windy")
   tab.click("Save trip")
-  expect saved(tab) == before
+  expect stored_text(tab) == before
   expect tab.has_text(role(:alert), "changed in another tab")
 }
 
@@ -106,7 +104,7 @@ test "with one tab open, nothing gets a correction refused or moves its date" {
   for _ in 0..2 { interrupt(tab, each(Interruption.all)) }
   tab.click("Save trip")
   expect tab.texts(role(:alert)) == []
-  trip = json.decode<Notebook>(saved(tab)).trips.get(TripId(18)) else panic("it's still there")
+  trip = stored_book(tab).trips.get(TripId(18)) else panic("it's still there")
   expect (trip.remarks, "{trip.day}") == ("Windy", date)
 }
 
@@ -116,5 +114,5 @@ test "the untouched example counts back from today again on the next visit" {
   sleep_for_days(1)
   for control in ["Cancel", "Discard"] { tab.click(control) }
   tab.visit("/trips/18")
-  expect tab.value("Date") == "2027-02-12" and saved(tab) == ""
+  expect tab.value("Date") == "2027-02-12" and stored_text(tab) is none
 }

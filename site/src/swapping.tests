@@ -1,6 +1,7 @@
 // What the page tests of merging share. Today is March 1, 2027.
 import json
 import test_tabs { BrowserTab, css }
+import ./driving { choose_file }
 import ./notebook { Notebook }
 import ./records { Trip }
 import ./samples { ash, birch, main_route, named, named_trip, notebook_of }
@@ -20,16 +21,10 @@ pub fn base_with(trips: [Trip]) -> Notebook {
 
 pub fn offer_text(tab: BrowserTab, text: [u8]) {
   tab.visit("/settings")
-  tab.add_file("theirs.json", "application/json", text)
-  tab.click("Merge a backup")
-  tab.type("Merge a backup", "theirs.json")
+  choose_file(tab, "Merge a backup", text)
 }
 
 pub fn offer(tab: BrowserTab, theirs: Notebook) { offer_text(tab, json.encode(theirs).bytes) }
-
-pub fn stored_text(tab: BrowserTab) -> Text { tab.stored(:unsent, "notebook") else "" }
-
-pub fn stored_book(tab: BrowserTab) -> Notebook { json.decode<Notebook>(stored_text(tab)) }
 
 // Each of the preview's counts that isn't zero, followed by its names.
 pub fn additions(tab: BrowserTab) -> List<Text> { tab.texts(css(".tally:not(.muted) :is(h3, li)")) }

@@ -1,9 +1,6 @@
-// A page test's first day is March 1, 2027.
-import json
 import test_tabs { BrowserTab, css, open_tab, role }
-import ./driving { log_trip, orders, start_trip }
+import ./driving { log_trip, open_notebook, orders, start_trip, stored_book }
 import ./heights { Units, foot, meter }
-import ./notebook { Notebook }
 import ./samples { one_bridge, trip }
 
 with test_tabs
@@ -88,8 +85,7 @@ test "correcting a trip replaces its notes" {
 test "adding a remark keeps a conflict between two notes of that trip" {
   book =
     one_bridge([trip(400, 186, [(1, 1, :pass)]), trip(401, 190, [(1, 1, :pass), (1, 1, :strike)])])
-  tab = open_tab("/")
-  tab.store(:unsent, "notebook", json.encode(book))
+  tab = open_notebook(book)
   expect orders(tab) == ["Recheck lane 1"]
   tab.visit("/trips/401")
   expect tab.texts(css(".entry > span, .entry [aria-pressed=true]"))
@@ -207,7 +203,6 @@ test "every height in a form is saved in the units that the form asked for" {
   other.type("Units", later.label)
   expect writer.is_visible("Read as {asked.show(figure * size)}")
   writer.click("Save trip")
-  book = json.decode<Notebook>(writer.stored(:unsent, "notebook") else "")
-  saved = book.trips.values().last() else panic("it has trips")
+  saved = stored_book(writer).trips.values().last() else panic("it has trips")
   expect saved.readings.map(it => Int(it.height)) == [figure * size, figure * size]
 }

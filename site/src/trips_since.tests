@@ -2,7 +2,7 @@
 import json
 import test_tabs { BrowserTab, css, open_tab }
 import ./calendar { Calendar, FakeCalendar, sleep_for_days }
-import ./driving { log_trip, open_notebook }
+import ./driving { log_trip, open_needing_15_9, stored_text }
 import ./notebook { Notebook }
 import ./records { Obstacle, Route, Trip }
 import ./samples { main_route, named, notebook_of, on, trip }
@@ -25,7 +25,7 @@ fn ash_and_birch(more: [Trip] = []) -> Notebook {
 }
 
 fn open_since(date: Str, more: [Trip] = []) -> BrowserTab {
-  tab = open_notebook(ash_and_birch(more: more))
+  tab = open_needing_15_9(ash_and_birch(more: more))
   tab.type("Trips since", date)
   tab
 }
@@ -45,7 +45,7 @@ fn expect_no_date(tab: BrowserTab) {
 }
 
 test "with no date, or the first trip's, the sheet goes by every trip" {
-  tab = open_notebook(ash_and_birch())
+  tab = open_needing_15_9(ash_and_birch())
   expect_no_date(tab)
   tab.type("Trips since", "2026-12-01")
   expect_every_trip(tab)
@@ -68,7 +68,7 @@ test "a date leaves older passes out of the lanes, the drawing, the summary and 
 }
 
 test "the printed heading has the date, if there is one" {
-  tab = open_notebook(ash_and_birch())
+  tab = open_needing_15_9(ash_and_birch())
   tab.set_printing(true)
   expect tab.texts(css(".print-only")) == [`Main · load 15' 6" · margin 3" · as of Mar 1, 2027`]
   tab.set_printing(false)
@@ -116,7 +116,7 @@ test "repaving still cancels a recent pass" {
 test "the age limits still apply" {
   var book = ash_and_birch()
   book.settings.rigid_days = 20
-  tab = open_notebook(book)
+  tab = open_needing_15_9(book)
   tab.type("Trips since", "2027-01-30")
   expect tab.texts(css(".order")) == ["Recheck lane 2", "Survey first"]
   expect tab.texts(css(".needed li:first-child"))
@@ -157,7 +157,7 @@ test "a recent strike's conflict with an older pass stays visible" {
 
 test "the date doesn't reach the notebook, an obstacle's page or a backup" {
   tab = open_since("2027-01-30")
-  expect tab.stored(:unsent, "notebook") == json.encode(ash_and_birch())
+  expect stored_text(tab) == json.encode(ash_and_birch())
   tab.visit("/obstacles/1")
   expect tab.texts(css(".figure")) == [`at least 17' 0"`, `at least 16' 0"`]
   tab.click("Settings")
@@ -189,11 +189,11 @@ test "the date stays on another route, and doesn't save the example" {
   tab.type("Route", "Port to Millbrook substation")
   expect tab.value("Trips since") == "2027-01-30"
   expect tab.has_text(css(".sign p"), "trips since Jan 30, 2027")
-  expect tab.stored(:unsent, "notebook") is none
+  expect stored_text(tab) is none
 }
 
 test "a load and margin from before there was a date come back" {
-  tab = open_notebook(ash_and_birch())
+  tab = open_needing_15_9(ash_and_birch())
   tab.click("Trips")
   tab.store(:local, "plan", `{"route":1,"height":43180,"margin":1016}`)
   tab.reload()

@@ -2,11 +2,10 @@
 import clock { FakeRandom }
 import json
 import test_tabs { BrowserTab, css, open_tab }
-import ./driving { open_saved, verdict }
+import ./driving { choose_file, open_notebook, store_text, stored_book, stored_text, verdict }
 import ./notebook { Notebook }
 import ./records { Trip }
 import ./samples { three_bridges, trip }
-import ./swapping { offer_text, stored_book, stored_text }
 
 with test_tabs
 
@@ -29,7 +28,7 @@ fn saved_titles(tab: BrowserTab) -> List<Text> {
 
 // Tab A has a trip that it couldn't save, and there's now room for one.
 fn after_failed_save() -> (BrowserTab, BrowserTab) {
-  (a, b) = (open_saved(three_bridges()), open_tab("/"))
+  (a, b) = (open_notebook(three_bridges()), open_tab("/"))
   a.set_storage_full(true)
   log(a, "Pass", "16", "Cleared lane 1 at Ash")
   a.set_storage_full(false)
@@ -50,7 +49,8 @@ test "a tab that couldn't save shows no sheet after another's strike, until it h
   expect a.has_text(css(".notice small"), "won't carry over age limits, renaming or deleting")
   a.click("Download them")
   a.reload()
-  offer_text(a, a.downloads()[0].body)
+  a.visit("/settings")
+  choose_file(a, "Merge a backup", a.downloads()[0].body)
   a.click("Merge")
   expect saved_titles(a) == ["Day 364", "Pass", "Strike"]
   for tab in [a, b] {
@@ -70,23 +70,20 @@ test "if no other tab has changed the notebook, a tab saves everything once ther
   expect saved_titles(a) == ["Day 364", "Pass", "Second"]
 }
 
-fn open_backup(tab: BrowserTab, title: Str) {
+fn replace_by_backup(tab: BrowserTab, title: Str) {
   var book = three_bridges()
   book.save_trip(Trip { ..trip(0, 192, [(1, 1, :pass)]), title })
   tab.click("Settings")
-  tab.add_file("backup.json", "application/json", json.encode(book).bytes)
-  tab.click("Open a backup")
-  tab.type("Open a backup", "backup.json")
+  choose_file(tab, "Open a backup", json.encode(book).bytes)
   for control in ["Replace", "Crib sheet"] { tab.click(control) }
 }
 
-// A tab that's frozen in the background doesn't hear what the others save.
 test "a tab that missed the other's change finds out when it tries to save" {
   (a, _) = after_failed_save()
   theirs = json.encode(three_bridges(passed: "2027-01-01"))
-  a.store(:unsent, "notebook", theirs, is_heard: false)
+  store_text(a, theirs, is_heard: false)
   if each(false, true) {
-    open_backup(a, "Backup")
+    replace_by_backup(a, "Backup")
   } else {
     log(a, "Second", "16", "Cleared lane 1 at Birch")
   }
@@ -107,7 +104,7 @@ test "whatever two tabs do, a sheet has every saved strike, and neither overwrit
   turns: Turns,
 ) with Random = FakeRandom() {
   set_time_limit(120s)
-  tabs = [open_saved(three_bridges()), open_tab("/")]
+  tabs = [open_notebook(three_bridges()), open_tab("/")]
   var saved: List<Text> = ["Day 364"]
   var models = [TabModel {}, TabModel {}]
   for number, turn in turns {
@@ -117,7 +114,7 @@ test "whatever two tabs do, a sheet has every saved strike, and neither overwrit
     match turn.deed {
       :strike => log(tabs[me], title, "15", "Touched lane 1 at Birch")
       :pass => log(tabs[me], title, "16", "Cleared lane 1 at Ash")
-      :backup => open_backup(tabs[me], title)
+      :backup => replace_by_backup(tabs[me], title)
     }
 
     tabs[me].set_storage_full(false)

@@ -1,15 +1,14 @@
 // A device that sleeps, while its date moves on and the page's timers don't.
 import test_tabs { css, open_blank_tab, open_tab, wait }
 import ./calendar { Calendar, FakeCalendar, sleep_for_days }
-import ./driving { open_saved }
+import ./driving { open_notebook, stored_book }
 import ./samples { three_bridges }
-import ./swapping { stored_book }
 
 with test_tabs
 
 test "two seconds after waking, the sheet and a new trip go by the device's date"
     with Calendar = FakeCalendar {} {
-  tab = open_saved(three_bridges(passed: "2026-03-02"))
+  tab = open_notebook(three_bridges(passed: "2026-03-02"))
   expect tab.count(css(".order", text: "Take lane 1")) == 3
   sleep_for_days(3)
   expect tab.count(css(".order", text: "Recheck lane 1")) == 3
@@ -47,7 +46,7 @@ test "two seconds after any sleep, a screen shows what it would if it were opene
   days: DaysAsleep,
   was_hidden: Bool,
 ) with Calendar = FakeCalendar {} {
-  tab = open_saved(three_bridges(passed: "2026-03-02"))
+  tab = open_notebook(three_bridges(passed: "2026-03-02"))
   tab.visit(address_of(screen))
   wait(Duration.from_ms(awake))
   if was_hidden { tab.hide() }
