@@ -1,9 +1,9 @@
 // The example's answers were worked out by hand from the trips in example.stet.
 import json
-import test_tabs { css, open_tab }
-import ./driving { open_notebook }
+import test_tabs { BrowserTab, css, open_tab }
+import ./driving { open_notebook, verdict }
 import ./model { Tile, World }
-import ./samples { one_bridge, trip }
+import ./samples { one_bridge, three_bridges, trip }
 import ./words
 
 with test_tabs
@@ -81,6 +81,34 @@ test "a height or margin that can't be read takes the sheet away, and comes back
   expect tab.count(css(".stop")) == 0
   tab.type("Load height", "14 2")
   expect tab.count(css(".stop")) == 4
+}
+
+// The hint under a field, and whether the field is marked invalid.
+fn feedback(tab: BrowserTab, field: Str) -> (Text, Bool) {
+  hint = tab.texts(css("[aria-label='{field}'] + small"))[0]
+  (hint, tab.attribute(field, "aria-invalid") == "true")
+}
+
+test "a blank margin is marked invalid, but a load only once it's refused" {
+  tab = open_notebook(three_bridges())
+  for field in ["Load height", "Margin"] { tab.type(field, "") }
+  expect feedback(tab, "Load height") == (`Write it like 15' 6" or 15 6`, false)
+  expect feedback(tab, "Margin") == (`Write it like 6"`, true)
+  expect tab.texts(css(".load-form .danger")) == [`Write it like 6"`]
+
+  tab.type("Load height", "15.6")
+  tab.type("Margin", "1'")
+  expect feedback(tab, "Load height") == (`Write it like 15' 6" or 15 6`, true)
+  expect feedback(tab, "Margin") == (`Read as 12"`, false)
+  expect tab.texts(css(".load-form .danger")) == [`Write it like 15' 6" or 15 6`]
+}
+
+test "with no load, the slider starts from 15 feet" {
+  tab = open_notebook(three_bridges())
+  for load in ["16 9", ""] { tab.type("Load height", load) }
+  tab.press_in("Try other heights", "right")
+  expect tab.value("Load height") == `15' 1"`
+  expect verdict(tab) == "Previously cleared all the way"
 }
 
 test "a refusal needs no more storage than the figure before it" (height: Height, margin: Margin) {

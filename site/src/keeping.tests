@@ -1,6 +1,7 @@
 import test_tabs { BrowserTab, css, open_tab, role }
 import ./driving { choose_file, log_trip, open_notebook, orders, question, store_text, stored_text }
-import ./samples { day, one_bridge, trip }
+import ./records { Settings }
+import ./samples { ash, day, on, one_bridge, three_bridges, trip }
 
 with test_tabs
 
@@ -27,6 +28,21 @@ test "starting an empty notebook counts what the example has" {
     "Start an empty notebook?",
     "It replaces the one that's here, which has 7 trips and 10 obstacles.",
   ]
+}
+
+test "an empty notebook keeps the settings, and nothing else" {
+  var book = three_bridges()
+  book.settings = Settings { units: :meters, rigid_days: 30 }
+  tab = open_notebook(book)
+  for control in ["Settings", "Start an empty notebook", "Replace"] { tab.click(control) }
+  expect tab.texts(css("h1")) == ["Three steps to your first crib sheet"]
+  tab.click("Settings")
+  expect tab.value("Units") == "meters"
+  expect tab.value("Days until a bridge or gantry goes stale") == "30"
+  tab.visit("/trips/{on("2026-12-31")}")
+  expect tab.is_visible("This trip isn't in the notebook.")
+  tab.visit("/obstacles/{ash}")
+  expect tab.is_visible("This obstacle isn't in the notebook.")
 }
 
 test "every way to replace a notebook counts the one that will be lost" {

@@ -1,5 +1,6 @@
 import test_tabs { css, open_tab, role }
-import ./driving { orders }
+import ./driving { open_notebook, orders }
+import ./samples { three_bridges }
 
 with test_tabs
 
@@ -37,6 +38,20 @@ test "a repaving can be logged with no pole, and leaves the conflict on show" {
   tab.click("Save trip")
   expect orders(tab)[5] == "Survey first"
   expect tab.count(css(".conflict.settled")) == 1
+}
+
+test "a finding is logged for that obstacle alone, and needs no name or pole" {
+  tab = open_notebook(three_bridges())
+  for link in ["Birch", "Log a finding here"] { tab.click(link) }
+  expect tab.value("Name of trip") == "Visit to Birch"
+  expect tab.texts(css(".visit h3")) == ["Birch"]
+  tab.type("Name of trip", "")
+  tab.click("Add measurements at Birch")
+  tab.type("Measured in lane 1 at Birch", "17 2")
+  tab.click("Save trip")
+  expect tab.texts(css("tbody tr:first-child td"))[..3] == ["Trip", "Mar 1, 2027", "No pole"]
+  tab.click("Crib sheet")
+  expect tab.texts(css(".bounds"))[1] == `17' 2"`
 }
 
 test "an obstacle can gain a lane, but can't lose one that has notes" {

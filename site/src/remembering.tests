@@ -1,8 +1,9 @@
 // What the crib sheet's fields come back with. `type` goes key by key, over what was there.
 import test_tabs { BrowserTab, css, open_tab }
 import ./driving { open_notebook, verdict }
+import ./notebook { Notebook }
 import ./records { Route, RouteId }
-import ./samples { route, three_bridges }
+import ./samples { ash, route, three_bridges }
 
 with test_tabs
 
@@ -44,6 +45,38 @@ test "a refused margin comes back empty, even after a change of units" {
   expect verdict(tab) == "Previously cleared all the way"
 }
 
+// A second route passes under Ash alone.
+fn with_spur() -> Notebook {
+  var book = three_bridges()
+  book.save_route(Route { ..route([ash]), id: RouteId(2), name: "Spur" })
+  book
+}
+
+test "once the chosen route is deleted, the sheet is the first route's, for the same load" {
+  tab = open_notebook(with_spur())
+  tab.type("Route", "Spur")
+  tab.type("Load height", "16 9")
+  expect verdict(tab) == "Survey 1 place before you go"
+  for control in ["Routes", "Delete Spur", "Delete", "Crib sheet"] { tab.click(control) }
+  expect (tab.value("Route"), tab.value("Load height")) == ("1", `16' 9"`)
+  expect verdict(tab) == "Survey 3 places before you go"
+}
+
+test "the fields are read from what earlier versions of the page have stored" {
+  figures = `"route":2,"height":51054,"margin":1016,"since":"2026-12-01"`
+  (flags, load, margin) = each(
+    ("", `16' 9"`, `4"`),
+    (`,"is_height_blank":true,"is_margin_blank":false`, "", `4"`),
+    (`,"is_height_blank":false,"is_margin_blank":true`, `16' 9"`, ""),
+  )
+
+  tab = open_notebook(with_spur())
+  tab.click("Trips")
+  tab.store(:local, "plan", "\{{figures}{flags}}")
+  tab.visit("/")
+  expect fields(tab) == [load, margin, "2026-12-01"] and tab.value("Route") == "2"
+}
+
 // What's typed, and what should come back. Most of the refused ones begin like a good one.
 table TypedLoad | typed: Str | kept: Str {
   whole         | "16"       | `16' 0"`
@@ -72,9 +105,7 @@ type Visits = List<Visit> where it.size <= 3
 
 test "each field comes back as it was left, or empty if it was refused" (visits: Visits) {
   set_time_limit(120s)
-  var book = three_bridges()
-  book.save_route(Route { ..route([1]), id: RouteId(2), name: "Spur" })
-  var tab = open_notebook(book)
+  var tab = open_notebook(with_spur())
   var load = `15' 0"`, margin = `6"`, since = "", stops = 3
   for visit in visits {
     for entry in visit.entries {

@@ -1,4 +1,6 @@
 import test_tabs { css, open_tab }
+import ./driving { open_notebook, verdict }
+import ./samples { ash, cedar, on, three_bridges, trip }
 
 with test_tabs
 
@@ -28,4 +30,15 @@ test "the survey list gives the pole's height, and a reason for each lane" {
     "7. Quarry conveyor Lane 1: Pass has gone stale Lane 2: Needs a higher pole",
   ]
   expect tab.texts(css(".optional li")) == ["4. Exit 14 sign Lane 1: Pass has gone stale"]
+}
+
+test "two blocked places are named, and so is one that has no pass that counts" {
+  var book = three_bridges()
+  book.save_trip(trip(on("2027-02-19"), 186, [(ash, 1, :strike), (cedar, 1, :strike)]))
+  tab = open_notebook(book)
+  expect verdict(tab) == "No lane fits at Ash and Cedar"
+  expect tab.texts(css(".sign p")) == [
+    "1 of 3 obstacles previously cleared, with 2 conflicts on record. Ash has no pass that counts, for any load.",
+  ]
+  expect tab.texts(css(".order")) == ["Go around", "Take lane 1", "Go around"]
 }

@@ -60,6 +60,30 @@ test "a tab that couldn't save shows no sheet after another's strike, until it h
   }
 }
 
+test "a tab that's behind says why it has no sheet, and won't replace the notebook" {
+  (a, b) = after_failed_save()
+  log(b, "Strike", "15", "Touched lane 1 at Birch")
+  saved = stored_text(b)
+  expect a.is_visible("There's no crib sheet, since this tab may be missing a strike.")
+  for control in ["Settings", each("Start an empty notebook", "Open the example"), "Replace"] {
+    a.click(control)
+  }
+
+  expect a.is_visible("Nothing was replaced. {warning}")
+  expect a.address() == "/settings" and stored_text(a) == saved
+}
+
+test "a tab is no longer behind once the other has undone its change" {
+  (a, b) = after_failed_save()
+  b.click("Settings")
+  b.type("Units", "Meters")
+  expect notices(a) == [warning]
+  b.type("Units", "Feet and inches")
+  expect verdict(a) == "Previously cleared all the way"
+  log(a, "Second", "16", "Cleared lane 1 at Birch")
+  expect notices(a) == [] and saved_titles(a) == ["Day 364", "Pass", "Second"]
+}
+
 test "if no other tab has changed the notebook, a tab saves everything once there's room" {
   (a, b) = after_failed_save()
   b.type("Margin", "4")
