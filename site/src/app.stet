@@ -11,6 +11,7 @@ import ./merge { Merge }
 import ./notebook { Notebook }
 import ./obstacle_screen
 import ./obstacles_screen
+import ./remembering
 import ./routes_screen
 import ./settings_screen
 import ./store
@@ -47,7 +48,7 @@ claim never uses Storage.set except [
   store.remove_route,
   store.replace_notebook,
   store.merge_notebook,
-  crib_screen.remember_plan,
+  remembering.keep,
   unsaved.keep,
   unsaved.forget,
   unsaved.forget_all,

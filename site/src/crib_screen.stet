@@ -1,59 +1,19 @@
 // The first screen: a load and a route go in, and the crib sheet comes out.
 import icons { Icon }
-import json { Json }
 import locale
-import storage
 import time { Date }
 import ./crib
 import ./crib_rows { CribRows }
-import ./height_field { HeightField }
 import ./frame { Frame }
-import ./heights { Height, Margin, Units, foot, inch, min_height, read_height, read_margin }
+import ./load_form { LoadFields, LoadForm }
 import ./outlook
 import ./profile { Profile }
-import ./records { Route, RouteId }
+import ./records { Route }
+import ./remembering
 import ./store
 import ./summary { Sign, SurveyList }
 import ./verdicts { Load }
 import ./words
-
-// The fields as they were last left. A figure that was refused is kept as a blank.
-data Plan {
-  route: RouteId? = none,
-  height: Height = 15 * foot,
-  margin: Margin = 6 * inch,
-  since: Date? = none,
-  is_height_blank: Bool = false,
-  is_margin_blank: Bool = false,
-}
-
-Plan is Json
-
-// A blank takes less room than any figure, so it replaces a piece of one even if storage is full.
-fn Plan.of(route: RouteId?, height: Height?, margin: Margin?, since: Date?) -> Plan {
-  Plan {
-    route,
-    height: height else min_height,
-    margin: margin else 0,
-    since,
-    is_height_blank: height is none,
-    is_margin_blank: margin is none,
-  }
-}
-
-fn Plan.height_text(self, units: Units) -> Text {
-  if @is_height_blank { "" } else { units.show_exactly(@height) }
-}
-
-fn Plan.margin_text(self, units: Units) -> Text {
-  if @is_margin_blank { "" } else { units.show_margin(@margin) }
-}
-
-live last_plan = storage.slot("plan", Plan {})
-
-pub fn remember_plan(route: RouteId?, height: Height?, margin: Margin?, since: Date?) {
-  @last_plan.set(Plan.of(route, height, margin, since))
-}
 
 view CribScreen() at "/" in Frame {
   <title>"Crib sheet · Bridge Clearance Notebook"</title>
@@ -86,28 +46,9 @@ view Welcome() {
 }
 
 view Planner() {
-  var route_id = @last_plan.value.route
-  var height_text = @last_plan.value.height_text(store.units)
-  var margin_text = @last_plan.value.margin_text(store.units)
-  var since = @last_plan.value.since
+  var fields = remembering.last_fields(store.units)
 
-  live routes = store.book.routes.values()
-  live route = @routes.first_where(it => @route_id == it.id) else @routes.first()
-  live height = read_height(@height_text, store.units)
-  live margin = read_margin(@margin_text, store.units)
-  live load = if @height is some(height) and @margin is some(margin) {
-    some(Load { height, margin })
-  } else {
-    none
-  }
-
-  live is_in_future = @since is some(day) and day > store.today
-
-  task remember {
-    restart on @route_id, @height, @margin, @since
-
-    remember_plan(@route_id, @height, @margin, @since)
-  }
+  live memory = remembering.remember(@fields, store.units)
 
   <header>
     <hgroup>
@@ -120,70 +61,27 @@ view Planner() {
       <Icon name={icons.printer}/>"Print"
     </button>
   </header>
-  <div class="load-form screen-only">
-    <label>
-      "Route"
-      <select value={@route?.id} on.change={@route_id = value}>
-        for choice in @routes { <option value="{Int(choice.id)}">{choice.name}</option> }
-      </select>
-    </label>
-    <HeightField label="Load height" units={store.units} text={edit @height_text}/>
-    <Slider height={@height else (15 * foot)} text={edit @height_text}/>
-    <label>
-      "Margin"
-      <input
-        autocomplete="off"
-        aria-label="Margin"
-        aria-invalid={@margin is none}
-        value={edit @margin_text}
-      />
-      if @margin is some(margin) {
-        <small>"Read as {store.units.show_margin(margin)}"</small>
-      } else {
-        <small class="danger">
-          "Write it like {store.units.show_margin(6 * store.units.step)}"
-        </small>
-      }
-    </label>
-    <div class="since">
-      <label>
-        "Trips since"
-        <input type="date" max={store.today} aria-invalid={@is_in_future} value={edit @since}/>
-      </label>
-      // A phone's date picker may have no way to empty the field.
-      <button aria-label="Clear the date" on.click={@since = none}>"Clear"</button>
-    </div>
-  </div>
+  <LoadForm fields={edit @fields}/>
+  <Answer fields={@fields}/>
+}
+
+// The crib sheet, or why there isn't one.
+view Answer(fields: LoadFields) {
+  live route = fields.route_among(store.book.routes.values())
+  live load = fields.load(store.units)
+
   if store.is_behind {
-    <p class="empty" role="status">
-      "There's no crib sheet, since this tab may be missing a strike."
-    </p>
-  } else if @is_in_future {
-    <p class="empty" role="status">"Choose today or an earlier day."</p>
+    <NoSheet why="There's no crib sheet, since this tab may be missing a strike."/>
+  } else if fields.is_dated_after(store.today) {
+    <NoSheet why="Choose today or an earlier day."/>
   } else if @route is some(route) and @load is some(load) {
-    <Sheet route={route} load={load} since={@since}/>
+    <Sheet route={route} load={load} since={fields.since}/>
   } else {
-    <p class="empty" role="status">"Enter the load's height and a margin to see its crib sheet."</p>
+    <NoSheet why="Enter the load's height and a margin to see its crib sheet."/>
   }
 }
 
-// A slider jumps to where a finger lands, even if it has only come to scroll. So this one heeds
-// just a mouse and keys, and the style sheet leaves it off a phone.
-view Slider(height: Height, edit text: Text) {
-  var is_touched = false
-
-  <input
-    type="range"
-    aria-label="Try other heights"
-    aria-valuetext={@text}
-    min={store.units.steps_down(12 * foot)}
-    max={store.units.steps_down(19 * foot)}
-    value={store.units.steps_up(height)}
-    on.pointerdown={@is_touched = event.touch or event.pen}
-    on.keydown={@is_touched = false}
-    on.input={if not @is_touched { @text = store.units.show(value * store.units.step) }}
-  />
-}
+view NoSheet(why: Str) { <p class="empty" role="status">{why}</p> }
 
 view Sheet(route: Route, load: Load, since: Date?) {
   live stops = crib.sheet(store.book, route, load, store.today, since: since)

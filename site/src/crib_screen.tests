@@ -1,5 +1,4 @@
 // The example's answers were worked out by hand from the trips in example.stet.
-import json
 import test_tabs { BrowserTab, css, open_tab }
 import ./driving { open_notebook, verdict }
 import ./model { Tile, World }
@@ -109,12 +108,6 @@ test "with no load, the slider starts from 15 feet" {
   tab.press_in("Try other heights", "right")
   expect tab.value("Load height") == `15' 1"`
   expect verdict(tab) == "Previously cleared all the way"
-}
-
-test "a refusal needs no more storage than the figure before it" (height: Height, margin: Margin) {
-  room = json.encode(Plan.of(none, height, margin, none)).size
-  expect json.encode(Plan.of(none, none, margin, none)).size <= room
-  expect json.encode(Plan.of(none, height, none, none)).size <= room
 }
 
 test "in meters, a load that's typed as 5 10 isn't taken for five feet ten" {

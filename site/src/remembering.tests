@@ -77,6 +77,15 @@ test "the fields are read from what earlier versions of the page have stored" {
   expect fields(tab) == [load, margin, "2026-12-01"] and tab.value("Route") == "2"
 }
 
+fn room_for(height: Height?, margin: Margin?) -> Int {
+  json.encode(Remembered.of(none, height, margin, none)).size
+}
+
+test "a refusal needs no more storage than the figure before it" (height: Height, margin: Margin) {
+  expect room_for(none, margin) <= room_for(height, margin)
+  expect room_for(height, none) <= room_for(height, margin)
+}
+
 // What's typed, and what should come back. Most of the refused ones begin like a good one.
 table TypedLoad | typed: Str | kept: Str {
   whole         | "16"       | `16' 0"`
