@@ -1,5 +1,6 @@
 // The lane-by-lane part of the crib sheet.
 import time { Date }
+import ./calendar
 import ./crib { Call, Stop }
 import ./marks { ConflictNote, StatusIcon, StructureIcon }
 import ./store
@@ -41,6 +42,6 @@ view LaneTile(call: Call, is_picked: Bool, since: Date?) {
       <span class="bounds">{words.bounds(call.bracket, store.units)}</span>
     </div>
     <strong><StatusIcon status={call.status()}/>{call.status().label}</strong>
-    <small>{words.reason(call, store.units, store.today, since)}</small>
+    <small>{words.reason(call, store.units, calendar.today, since)}</small>
   </li>
 }

@@ -2,6 +2,7 @@
 import icons { Icon }
 import locale
 import time { Date }
+import ./calendar
 import ./crib
 import ./crib_rows { CribRows }
 import ./frame { Frame }
@@ -72,7 +73,7 @@ view Answer(fields: LoadFields) {
 
   if store.is_behind {
     <NoSheet why="There's no crib sheet, since this tab may be missing a strike."/>
-  } else if fields.is_dated_after(store.today) {
+  } else if fields.is_dated_after(calendar.today) {
     <NoSheet why="Choose today or an earlier day."/>
   } else if @route is some(route) and @load is some(load) {
     <Sheet route={route} load={load} since={fields.since}/>
@@ -84,14 +85,14 @@ view Answer(fields: LoadFields) {
 view NoSheet(why: Str) { <p class="empty" role="status">{why}</p> }
 
 view Sheet(route: Route, load: Load, since: Date?) {
-  live stops = crib.sheet(store.book, route, load, store.today, since: since)
+  live stops = crib.sheet(store.book, route, load, calendar.today, since: since)
 
   <p class="print-only">
     <b>{route.name}</b>
     " · load {store.units.show_exactly(load.height)}"
     " · margin {store.units.show_margin(load.margin)}"
     if since is some(day) { " · {words.trips_since(day)}" }
-    " · as of {locale.date(store.today)}"
+    " · as of {locale.date(calendar.today)}"
   </p>
   if outlook.route_status(@stops) is some(status) {
     <Sign stops={@stops} status={status} load={load} since={since}/>

@@ -6,6 +6,7 @@ import router
 import widgets/dialog
 import widgets/toasts
 import ./backup
+import ./calendar
 import ./example { example_notebook }
 import ./notebook { Misdated, Notebook }
 import ./store
@@ -15,7 +16,7 @@ const behind_warning =
   "Another tab has changed the notebook. Download your changes, reload, and merge them."
 
 pub fn download_backup() {
-  Files.download(File([json.encode(store.book)], "clearance-notebook-{store.today}.json"))
+  Files.download(File([json.encode(store.book)], "clearance-notebook-{calendar.today}.json"))
 }
 
 pub fn download_unreadable() {
@@ -27,7 +28,7 @@ pub action restore_backup(file: File) {
   skip if running
 
   text = await Files.read_text(file)
-  book = backup.read_backup(text else "", store.today) catch problem {
+  book = backup.read_backup(text else "", calendar.today) catch problem {
     return toasts.show(problem.message(), kind: :error, duration: 12s)
   }
 
@@ -43,7 +44,7 @@ pub action start_empty() {
 pub action open_example() {
   skip if running
 
-  await replace_with(example_notebook(store.today), "Open the example notebook?")
+  await replace_with(example_notebook(calendar.today), "Open the example notebook?")
 }
 
 fn replace_with(book: Notebook, question: Str) {
@@ -89,7 +90,7 @@ pub view Notices() {
       }
     </div>
   }
-  if store.book.misdated(store.today) is some(found) { <MisdatedNotice found={found}/> }
+  if store.book.misdated(calendar.today) is some(found) { <MisdatedNotice found={found}/> }
   if store.book.is_example {
     <div class="notice">
       <span><b>"This is a made-up example."</b> " Try anything, but don't drive by it."</span>

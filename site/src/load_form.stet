@@ -1,5 +1,6 @@
 // The controls above a crib sheet.
 import time { Date }
+import ./calendar
 import ./height_field { HeightField, MarginField }
 import ./heights { Units, foot, read_height, read_margin }
 import ./records { Route, RouteId }
@@ -41,8 +42,8 @@ pub view LoadForm(edit fields: LoadFields) {
         "Trips since"
         <input
           type="date"
-          max={store.today}
-          aria-invalid={@fields.is_dated_after(store.today)}
+          max={calendar.today}
+          aria-invalid={@fields.is_dated_after(calendar.today)}
           value={edit @fields.since}
         />
       </label>

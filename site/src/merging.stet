@@ -5,6 +5,7 @@ import locale
 import uploads
 import widgets/toasts
 import ./backup
+import ./calendar
 import ./merge { Merge }
 import ./merge_preview { MergePreview }
 import ./notebook { Notebook }
@@ -28,7 +29,7 @@ pub view MergeButton() {
     skip if running
 
     text = await Files.read_text(file)
-    theirs = backup.read_backup(text else "", store.today) catch problem {
+    theirs = backup.read_backup(text else "", calendar.today) catch problem {
       return refuse(problem.message())
     }
 

@@ -1,5 +1,6 @@
 // One obstacle, lane by lane.
 import icons { Icon }
+import ./calendar
 import ./condition
 import ./crib
 import ./deleting
@@ -23,7 +24,7 @@ view ObstacleScreen(id: Int) at "/obstacles/{id}" in Frame {
 view Details(obstacle: Obstacle) {
   var is_editing = false
 
-  live states = condition.lane_states(store.book, obstacle, store.today)
+  live states = condition.lane_states(store.book, obstacle, calendar.today)
   live heights = @states.flat_map(state => state.evidence.notes.map(note => Int(note.height)))
   live axis = scale.around(@heights, store.units)
 
@@ -57,7 +58,10 @@ view Details(obstacle: Obstacle) {
   <div class="row muted"><GaugeKey/><HistoryKey/></div>
   <section>
     <h2>"Notes"</h2>
-    <NotesTable states={@states} shelf_life={crib.shelf_life(store.book, obstacle, store.today)}/>
+    <NotesTable
+      states={@states}
+      shelf_life={crib.shelf_life(store.book, obstacle, calendar.today)}
+    />
   </section>
   if @is_editing {
     <ObstacleDialog key={obstacle.id} start={obstacle} on.close={@is_editing = false}/>

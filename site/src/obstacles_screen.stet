@@ -4,11 +4,12 @@ import icons { Icon }
 import locale
 import time { Date }
 import extra/data_table { DataTable, FilterOption }
+import ./calendar
 import ./condition { Condition }
 import ./frame { Frame }
 import ./marks { Badge }
 import ./obstacle_dialog { ObstacleDialog }
-import ./records { Obstacle, ObstacleId }
+import ./records { Obstacle }
 import ./store
 import ./words
 
@@ -25,7 +26,7 @@ data Row {
 Row is fields.Fields
 
 fn row_of(obstacle: Obstacle) -> Row {
-  states = condition.lane_states(store.book, obstacle, store.today)
+  states = condition.lane_states(store.book, obstacle, calendar.today)
   Row {
     id: Int(obstacle.id),
     name: obstacle.name,

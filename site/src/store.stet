@@ -1,6 +1,6 @@
-// The notebook as it's kept in this browser, and today's date.
+// The notebook as it's kept in this browser.
 import storage
-import ./calendar { Calendar }
+import ./calendar
 import ./evidence { TripId }
 import ./example { example_notebook }
 import ./merge { Merge }
@@ -10,11 +10,9 @@ import ./unsaved
 
 const storage_key = "notebook"
 
-pub var today = Calendar.today()
-
 // Until it's saved, the example counts back from this day. That stays put while the page is open or
 // has a half-written trip, since a correction is refused if its trip has changed.
-pub var example_day = unsaved.example_day() else @today
+pub var example_day = unsaved.example_day() else calendar.today
 
 // The `:unsent` area is the one that outlasts a browser's crash.
 live slot =
@@ -42,15 +40,6 @@ fn compare_with_saved() {
 fn change_book<E>(change: pure fn(edit Notebook) fails E) fails E {
   compare_with_saved()
   @slot.change(change)
-}
-
-// Evidence goes on aging in a tab that's left open. No event says that the device has woken, and a
-// timer that's set for midnight would stop while it slept, so this keeps asking.
-task follow_calendar {
-  loop {
-    await sleep(1s)
-    @today = Calendar.today()
-  }
 }
 
 // Ids are random, so that two tabs don't hand out the same one.

@@ -4,6 +4,7 @@ import locale
 import router
 import widgets/dialog
 import widgets/toasts
+import ./calendar
 import ./deleting
 import ./draft { Draft }
 import ./evidence { TripId }
@@ -25,7 +26,7 @@ view NewTrip(route: Int? = none, obstacle: Int? = none) at "/trips/new" in Frame
 }
 
 fn new_draft(id: TripId, route: Int?, obstacle: Int?) -> Draft {
-  var draft = Draft { id, day: store.today, units: store.units }
+  var draft = Draft { id, day: calendar.today, units: store.units }
   if obstacle is some(number) and store.book.obstacles.get(ObstacleId(number)) is some(found) {
     draft.title = "Visit to {found.name}"
     draft.add(found)
@@ -82,7 +83,7 @@ view TripForm(start: Draft) {
   }
 
   fn save() {
-    trip = @draft.finish(store.today) catch lack {
+    trip = @draft.finish(calendar.today) catch lack {
       @problem = lack.message()
       return
     }
