@@ -9,11 +9,8 @@ import ./backup
 import ./calendar
 import ./example { example_notebook }
 import ./notebook { Misdated, Notebook }
-import ./store
+import ./store { TabRefusal }
 import ./unsaved
-
-const behind_warning =
-  "Another tab has changed the notebook. Download your changes, reload, and merge them."
 
 pub fn download_backup() {
   Files.download(File([json.encode(store.book)], "clearance-notebook-{calendar.today}.json"))
@@ -50,8 +47,8 @@ pub action open_example() {
 fn replace_with(book: Notebook, question: Str) {
   detail = "It replaces the one that's here, which has {contents(store.book)}."
   if await dialog.confirm(question, detail, accept: "Replace", is_destructive: true) {
-    if not store.replace_notebook(book) {
-      return toasts.show("Nothing was replaced. {behind_warning}", kind: :error, duration: 12s)
+    store.replace_notebook(book) catch refusal {
+      return toasts.show("Nothing was replaced. {refusal.message}", kind: :error, duration: 12s)
     }
 
     unsaved.forget_all()
@@ -77,7 +74,7 @@ pub view Notices() {
     <div class="notice urgent" role="alert">
       <span>
         if store.is_behind {
-          {behind_warning}
+          {TabRefusal.is_behind.message}
         } else {
           "This browser couldn't save your latest changes, so they'll be lost when you close the page."
         }

@@ -126,7 +126,7 @@ test "after another tab's change, Merge shows the preview afresh, and a half-wri
   expect tab.value("Remarks") == "Half written"
 }
 
-test "a tab that's behind doesn't merge over a change that it never heard of" {
+test "a tab that missed a change doesn't merge over it" {
   tab = open_needing_15_9(base_with([]))
   offer(tab, with_their_strike())
   store_book(tab, with_our_pass(), is_heard: false)

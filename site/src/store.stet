@@ -23,22 +23,24 @@ pub live units = @book.settings.units
 pub live has_save_failed = @slot.has_failed
 pub live is_unreadable = @slot.is_unreadable
 
-// A slot that couldn't save stops following other tabs. So this keeps the saved text that its
-// changes were made to, and the tab is behind once the saved text is any other.
+// A tab is behind if it has changes that it couldn't save, and the saved text is no longer the one
+// that they were made to. Until then, the slot follows other tabs by itself.
+pub live is_behind = @slot.has_failed and @saved_text != @base_text
+
+var saved_text: Text? = none
 var base_text: Text? = none
-var has_base_moved = false
-pub live is_behind = @slot.has_failed and @has_base_moved
 
-live other_tabs = storage.watch(storage_key, on.outside_change: compare_with_saved())
+live other_tabs = storage.watch(storage_key, on.outside_change: read_saved_text())
 
-fn compare_with_saved() {
-  text = Storage.get(:unsent, storage_key)
-  if not @slot.has_failed { @base_text = text }
-  @has_base_moved = text != @base_text
+fn read_saved_text() { @saved_text = Storage.get(:unsent, storage_key) }
+
+fn begin_save() {
+  read_saved_text()  // A tab that was frozen hasn't heard of the others' saves.
+  if not @slot.has_failed { @base_text = @saved_text }
 }
 
 fn change_book<E>(change: pure fn(edit Notebook) fails E) fails E {
-  compare_with_saved()
+  begin_save()
   @slot.change(change)
 }
 
@@ -73,12 +75,15 @@ pub fn change_settings(change: pure fn(edit Settings)) {
 
 pub fn merge_notebook(plan: Merge) { change_book(book => plan.apply(edit book)) }
 
-// Returns false if this tab is behind, since it would erase notes that it has never shown.
-pub fn replace_notebook(book: Notebook) -> Bool {
-  compare_with_saved()
-  if @is_behind { return false }
+pub table TabRefusal | message: Str {
+  is_behind          | "Another tab has changed the notebook. Download your changes, reload, and merge them."
+}
+
+// A tab that's behind would erase notes that it has never shown.
+pub fn replace_notebook(book: Notebook) {
+  begin_save()
+  if @is_behind { fail TabRefusal.is_behind }
   @slot.set(book)
-  true
 }
 
 // A notebook that can't be read stays in its place until the next save, which sets it aside.

@@ -21,7 +21,7 @@ test "renaming an obstacle doesn't undo another tab's change to it" {
   expect second.has_text(role(:alert), "changed in another tab")
 }
 
-test "a tab that's behind doesn't take a stop off a route" {
+test "a tab that missed a change doesn't take a stop off a route" {
   (name, picker) =
     (css(".route:first-child .heading input"), css(".route:first-child [role=combobox]"))
   tab = open_tab("/routes")
@@ -39,7 +39,7 @@ test "a tab that's behind doesn't take a stop off a route" {
   expect tab.is_visible("Take Quarry conveyor off Millbrook")
 }
 
-test "a tab that's behind doesn't erase a strike" {
+test "a tab that missed a change doesn't erase a strike" {
   tab = open_tab("/trips/18")
   miss_change(tab, "/trips/18", other => {
     other.click("Touched lane 1 at Ridge Road power line")
@@ -53,7 +53,7 @@ test "a tab that's behind doesn't erase a strike" {
   expect tab.has_text(role(:alert), "changed in another tab")
 }
 
-test "a tab that's behind doesn't put an age limit back" {
+test "a tab that missed a change doesn't put an age limit back" {
   limit = "Days until a wire or signal goes stale"
   tab = open_tab("/settings")
   miss_change(tab, "/settings", other => {

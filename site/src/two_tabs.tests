@@ -84,6 +84,19 @@ test "a tab is no longer behind once the other has undone its change" {
   expect notices(a) == [] and saved_titles(a) == ["Day 364", "Pass", "Second"]
 }
 
+test "a tab is no longer behind once it has undone its own unsaved change" {
+  (a, b) = (open_notebook(three_bridges()), open_tab("/settings"))
+  a.click("Settings")
+  a.set_storage_full(true)
+  a.type("Units", "Meters")
+  a.set_storage_full(false)
+  log(b, "Strike", "15", "Touched lane 1 at Birch")
+  expect notices(a) == [warning]
+  a.type("Units", "Feet and inches")
+  a.click("Crib sheet")
+  expect notices(a) == [] and verdict(a) == "No lane fits at Birch"
+}
+
 test "if no other tab has changed the notebook, a tab saves everything once there's room" {
   (a, b) = after_failed_save()
   b.type("Margin", "4")
