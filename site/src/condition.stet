@@ -3,6 +3,7 @@ import time { Date }
 import ./crib { Status }
 import ./evidence { Bracket, Conflict, Evidence, Note, ShelfLife }
 import ./heights { Height, Length }
+import ./lane_facts { LaneFacts }
 import ./logged
 import ./notebook { Notebook }
 import ./records { Lane, Obstacle, Route }
@@ -21,10 +22,7 @@ pub table Condition | label: Str      | tone: Status {
 pub data LaneState {
   key lane: Lane,
   evidence: Evidence,
-  bracket: Bracket,
-  fresh_floor: Height?,
-  conflicts: List<Conflict>,
-  highest_pass: Height?,
+  facts: LaneFacts,
   highest_fresh_pass: Height?,
 }
 
@@ -61,9 +59,7 @@ pub fn lane_states(book: Notebook, obstacle: Obstacle, today: Date) -> List<Lane
   claim every index, state in result {
     state.lane == index + 1
       and state.evidence.notes == logged.notes(book, obstacle.id, state.lane)
-      and logged.is_bracket(book, obstacle.id, state.lane, state.bracket, none, 0)
-      and logged.is_fresh_floor(book, obstacle, state.lane, today, state.fresh_floor, none)
-      and logged.are_conflicts(book, obstacle.id, state.lane, state.conflicts)
+      and logged.are_facts(book, obstacle, state.lane, today, state.facts, none, 0)
   }
 
   claim every state in result { is_rated(book, obstacle, state, today) }
@@ -72,14 +68,15 @@ pub fn lane_states(book: Notebook, obstacle: Obstacle, today: Date) -> List<Lane
 }
 
 fn lane_state(book: Notebook, obstacle: Obstacle, lane: Lane, today: Date) -> LaneState {
+  claim logged.are_facts(book, obstacle, lane, today, result.facts, none, 0)
   claim is_rated(book, obstacle, result, today)
 
-  state = state_of(lane, book.evidence(obstacle.id, lane), crib.shelf_life(book, obstacle, today))
+  state = state_of(lane, book.evidence(obstacle.id, lane), book.shelf_life(obstacle, today))
 
   // The two highest passes say which loads are cleared, and which are freshly so.
   prove every need: Length {
     logged.is_borne_out(book, obstacle.id, lane, need, none)
-      == (state.highest_pass is some(most) and need <= most)
+      == (state.facts.highest_pass is some(most) and need <= most)
   }
 
   prove every need: Length {
@@ -87,12 +84,13 @@ fn lane_state(book: Notebook, obstacle: Obstacle, lane: Lane, today: Date) -> La
       == (state.highest_fresh_pass is some(most) and need <= most)
   }
 
-  prove logged.is_borne_out(book, obstacle.id, lane, 0, none) == (state.highest_pass is not none)
+  prove logged.is_borne_out(book, obstacle.id, lane, 0, none)
+    == (state.facts.highest_pass is not none)
   prove logged.is_freshly_passed(book, obstacle, lane, 0, today, none)
     == (state.highest_fresh_pass is not none)
   prove (state.condition() == :conflict)
     == state.evidence.notes.any(it => logged.opens_conflict(book, obstacle.id, lane, it))
-  prove if state.condition() == :partly_stale and state.highest_pass is some(most) {
+  prove if state.condition() == :partly_stale and state.facts.highest_pass is some(most) {
     logged.is_borne_out(book, obstacle.id, lane, most, none)
       and not logged.is_freshly_passed(book, obstacle, lane, most, today, none)
   }
@@ -114,10 +112,7 @@ fn state_of(lane: Lane, found: Evidence, shelf_life: ShelfLife) -> LaneState {
   LaneState {
     lane,
     evidence: found,
-    bracket: found.bracket(),
-    fresh_floor: found.fresh_floor(shelf_life),
-    conflicts: found.conflicts(),
-    highest_pass: verdicts.highest_pass(found),
+    facts: LaneFacts.of(found, shelf_life),
     highest_fresh_pass: verdicts.highest_fresh_pass(found, shelf_life),
   }
 }
@@ -125,10 +120,10 @@ fn state_of(lane: Lane, found: Evidence, shelf_life: ShelfLife) -> LaneState {
 // It goes by the passes and not the floor, since a measurement never clears a lane.
 pub fn LaneState.condition(self) -> Condition {
   // Nothing hides an open conflict.
-  claim (result == :conflict) == @conflicts.any(conflict => not conflict.is_settled)
+  claim (result == :conflict) == @facts.conflicts.any(conflict => not conflict.is_settled)
 
-  if @conflicts.any(conflict => not conflict.is_settled) { return :conflict }
-  match (@highest_pass, @highest_fresh_pass) {
+  if @facts.conflicts.any(conflict => not conflict.is_settled) { return :conflict }
+  match (@facts.highest_pass, @highest_fresh_pass) {
     (none, _) if @evidence.notes.any(it => it.kind == :pass and @evidence.is_canceled(it)) =>
       :repaved
     (none, _) => :no_pass

@@ -1,7 +1,6 @@
 // The crib sheet: a call for every lane along a route, and the lane to take.
 import time { Date }
-import ./evidence { Bracket, Conflict, Note, ShelfLife }
-import ./heights { Height, Length }
+import ./lane_facts { LaneFacts }
 import ./logged
 import ./notebook { Notebook }
 import ./records { Lane, Obstacle, ObstacleId, Route }
@@ -16,15 +15,7 @@ pub table Status | label: Str           | is_cleared: Bool {
   too_low        | "Too low"            | false
 }
 
-pub data Call {
-  key lane: Lane,
-  verdict: Verdict,
-  doubt: Doubt?,
-  bracket: Bracket,
-  fresh_floor: Height?,
-  conflicts: List<Conflict>,
-  highest_pass: Height?,
-}
+pub data Call { key lane: Lane, verdict: Verdict, doubt: Doubt?, facts: LaneFacts }
 
 pub fn Call.status(self) -> Status {
   claim result.is_cleared == (@verdict is :cleared(_))
@@ -83,19 +74,11 @@ spec fn is_doubted(
   has_reason and (call.status() == :sure) == is_sure
 }
 
-// The highest pass is the most that a load and its margin can come to in this lane.
-spec fn is_topped(book: Notebook, id: ObstacleId, call: Call, since: Date?) -> Bool {
-  every need: Length {
-    logged.is_borne_out(book, id, call.lane, need, since)
-      == (call.highest_pass is some(most) and need <= most)
-  }
-}
-
 // The harm: a permit is asked for on a note that's too old for it.
 spec fn rests_on_trips_since(call: Call, since: Date?) -> Bool {
   day = since else return true
   (if call.verdict is :cleared(note) | :measured(note) { note.day >= day })
-    and (if call.bracket.floor is some(floor) { floor.day >= day })
+    and (if call.facts.bracket.floor is some(floor) { floor.day >= day })
 }
 
 // The harm: a date hides the note that would have kept the load out of a lane. Whatever the date,
@@ -113,14 +96,6 @@ spec fn hides_no_danger(
     and (if logged.is_ruled_out(book, id, lane, need) { call.status() == :too_low })
 }
 
-pub fn shelf_life(book: Notebook, obstacle: Obstacle, today: Date) -> ShelfLife {
-  claim every note: Note {
-    result.is_fresh(note) == logged.is_fresh(book, obstacle, note, today)
-  }
-
-  ShelfLife { today, days: book.settings.fresh_days(obstacle.structure) }
-}
-
 fn call(
   book: Notebook,
   obstacle: Obstacle,
@@ -132,15 +107,20 @@ fn call(
   claim result.lane == lane
   claim is_judged(book, obstacle.id, result, load, since)
   claim is_doubted(book, obstacle, result, load, today, since)
-  claim is_topped(book, obstacle.id, result, since)
-  claim logged.is_bracket(book, obstacle.id, lane, result.bracket, since, load.height + load.margin)
-  claim logged.is_fresh_floor(book, obstacle, lane, today, result.fresh_floor, since)
-  claim logged.are_conflicts(book, obstacle.id, lane, result.conflicts)
+  claim logged.are_facts(
+    book,
+    obstacle,
+    lane,
+    today,
+    result.facts,
+    since,
+    load.height + load.margin,
+  )
   claim rests_on_trips_since(result, since)
   claim hides_no_danger(book, obstacle, result, load, today)
 
   found = book.evidence(obstacle.id, lane, since: since)
-  freshness = shelf_life(book, obstacle, today)
+  freshness = book.shelf_life(obstacle, today)
 
   // The verdict quotes the latest pass, so the lane is sure just if that one is.
   prove if verdicts.verdict(found, load) is :cleared(pass) {
@@ -178,10 +158,7 @@ fn call(
     lane,
     verdict: verdicts.verdict(found, load),
     doubt: verdicts.doubt(found, load, freshness),
-    bracket: found.bracket(need: load.need()),
-    fresh_floor: found.fresh_floor(freshness),
-    conflicts: found.conflicts(),
-    highest_pass: verdicts.highest_pass(found),
+    facts: LaneFacts.of(found, freshness, need: load.need()),
   }
 }
 
@@ -198,7 +175,9 @@ fn pick_lane(calls: [Call], current: Lane?) -> Lane? {
   }
 
   cleared = calls.filter(it => it.verdict is :cleared(_))
-  cleared.min_by(it => (Int(it.status()), current != it.lane, -(it.highest_pass else 0)))?.lane
+  cleared.min_by(
+    it => (Int(it.status()), current != it.lane, -(it.facts.highest_pass else 0))
+  )?.lane
 }
 
 // The number is its place on the route, from 1.
@@ -232,10 +211,15 @@ spec fn is_called(book: Notebook, stop: Stop, load: Load, today: Date, since: Da
     call.lane == index + 1
       and is_judged(book, id, call, load, since)
       and is_doubted(book, stop.obstacle, call, load, today, since)
-      and is_topped(book, id, call, since)
-      and logged.is_bracket(book, id, call.lane, call.bracket, since, load.height + load.margin)
-      and logged.is_fresh_floor(book, stop.obstacle, call.lane, today, call.fresh_floor, since)
-      and logged.are_conflicts(book, id, call.lane, call.conflicts)
+      and logged.are_facts(
+        book,
+        stop.obstacle,
+        call.lane,
+        today,
+        call.facts,
+        since,
+        load.height + load.margin,
+      )
       and rests_on_trips_since(call, since)
       and hides_no_danger(book, stop.obstacle, call, load, today)
   }

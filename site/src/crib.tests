@@ -1,7 +1,8 @@
-import ./evidence { Kind }
+import ./evidence { Bracket, Kind }
 import ./model { Clash, Since, Tile, World }
 import ./records { Structure, Trip }
 import ./samples { bridge, day, note, notebook_of, one_bridge, route, trip }
+import ./heights { Height }
 
 // It needs 186 inches.
 const load = Load { height: 180 * 254, margin: 6 * 254 }
@@ -37,10 +38,11 @@ test "a lane that's too low still has its bounds, and each of its conflicts" {
     trip(4, 190, [(1, 2, :measurement)]),
   ])
   [untried, low] = sheet(book, route([1]), load, day(4))[0].calls else panic("it has two lanes")
-  expect untried.bracket == Bracket { floor: none, ceiling: none } and untried.conflicts.is_empty()
+  expect untried.facts.bracket == Bracket { floor: none, ceiling: none }
+    and untried.facts.conflicts.is_empty()
   expect low.status() == :too_low
-  expect low.bracket == Bracket { floor: note(:pass, 170, 1), ceiling: note(:strike, 180, 3) }
-  expect low.conflicts.map(it => (it.lower.day, it.higher.map(higher => higher.day)))
+  expect low.facts.bracket == Bracket { floor: note(:pass, 170, 1), ceiling: note(:strike, 180, 3) }
+  expect low.facts.conflicts.map(it => (it.lower.day, it.higher.map(higher => higher.day)))
     == [(day(3), [day(2), day(4)]), (day(4), [day(2)])]
 }
 
@@ -112,11 +114,11 @@ fn tile_of(found: Call) -> Tile {
   Tile {
     status: found.status(),
     doubt: found.doubt,
-    floor: in_inches(found.bracket.floor?.height),
-    fresh_floor: in_inches(found.fresh_floor),
-    ceiling: in_inches(found.bracket.ceiling?.height),
-    highest_pass: in_inches(found.highest_pass),
-    clashes: found.conflicts.map(it => Clash {
+    floor: in_inches(found.facts.bracket.floor?.height),
+    fresh_floor: in_inches(found.facts.fresh_floor),
+    ceiling: in_inches(found.facts.bracket.ceiling?.height),
+    highest_pass: in_inches(found.facts.highest_pass),
+    clashes: found.facts.conflicts.map(it => Clash {
       lower: it.lower.height / 254,
       higher: it.higher.map(higher => higher.height / 254),
       quoted: it.quoted.height / 254,
@@ -149,7 +151,7 @@ test "a date gives the sheet that deleting the older trips would" (world: World,
   dated = sheet(book, route([1]), load, today, since: first_day)[0].calls
   wanted = sheet(trimmed, route([1]), load, today)[0].calls
   for index, whole in sheet(book, route([1]), load, today)[0].calls {
-    if whole.conflicts.is_empty() and whole.status() != :too_low {
+    if whole.facts.conflicts.is_empty() and whole.status() != :too_low {
       expect dated[index] == wanted[index]
     }
   }
@@ -165,7 +167,7 @@ test "a pass or a measurement shows room from the date's own day on" {
     expect recent_call([trip(50, 190, [(1, 1, kind)])]).status() == status
     older = recent_call([trip(49, 190, [(1, 1, kind)])])
     expect (older.status(), older.doubt) == (:unproven, some(:no_pass))
-    expect older.bracket == Bracket { floor: none, ceiling: none }
+    expect older.facts.bracket == Bracket { floor: none, ceiling: none }
   }
 }
 
@@ -175,19 +177,19 @@ test "an older strike or measurement that rules out the load still does" {
     expect recent_call([older]).verdict == :too_low(note(kind, height, 10))
 
     passed_since = recent_call([older, trip(90, 200, [(1, 1, :pass)])])
-    expect passed_since.status() == :too_low and passed_since.conflicts.size == 1
-    expect passed_since.bracket == Bracket { floor: none, ceiling: note(kind, height, 10) }
+    expect passed_since.status() == :too_low and passed_since.facts.conflicts.size == 1
+    expect passed_since.facts.bracket == Bracket { floor: none, ceiling: note(kind, height, 10) }
   }
 }
 
 test "an older strike above the load is left out, unless it contradicts a pass" {
   strike = trip(10, 195, [(1, 1, :strike)])
   under = recent_call([strike, trip(90, 194, [(1, 1, :pass)])])
-  expect under.status() == :sure and under.bracket.ceiling is none
+  expect under.status() == :sure and under.facts.bracket.ceiling is none
 
   over = recent_call([strike, trip(90, 195, [(1, 1, :pass)])])
   expect (over.status(), over.doubt) == (:unproven, some(:conflict))
-  expect over.bracket.ceiling == note(:strike, 195, 10)
+  expect over.facts.bracket.ceiling == note(:strike, 195, 10)
 }
 
 test "a strike that contradicts an older pass still calls for a recheck" {
@@ -197,5 +199,5 @@ test "a strike that contradicts an older pass still calls for a recheck" {
     trip(70, 195, [(1, 1, :strike)]),
   ])
   expect (found.status(), found.doubt) == (:doubtful, some(:conflict))
-  expect found.conflicts.map(it => it.quoted) == [note(:pass, 200, 10)]
+  expect found.facts.conflicts.map(it => it.quoted) == [note(:pass, 200, 10)]
 }

@@ -28,7 +28,7 @@ view StopRow(stop: Stop, since: Date?) {
       }
     </ul>
     for call in stop.calls {
-      for index, found in call.conflicts key index {
+      for index, found in call.facts.conflicts key index {
         <ConflictNote lane={call.lane} conflict={found}/>
       }
     }
@@ -39,7 +39,7 @@ view LaneTile(call: Call, is_picked: Bool, since: Date?) {
   <li class="lane" class.picked={is_picked} data-status={call.status()}>
     <div class="lane-head">
       <span>"Lane {call.lane}"</span>
-      <span class="bounds">{words.bounds(call.bracket, store.units)}</span>
+      <span class="bounds">{words.bounds(call.facts.bracket, store.units)}</span>
     </div>
     <strong><StatusIcon status={call.status()}/>{call.status().label}</strong>
     <small>{words.reason(call, store.units, calendar.today, since)}</small>

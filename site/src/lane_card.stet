@@ -17,7 +17,7 @@ pub view LaneCard(state: LaneState, structure: Structure, axis: Scale) {
       <h2>"Lane {state.lane}"</h2>
       <Badge tone={state.condition().tone}>{state.condition().label}</Badge>
     </header>
-    <p class="figure">{words.bounds(state.bracket, store.units)}</p>
+    <p class="figure">{words.bounds(state.facts.bracket, store.units)}</p>
     <div
       class="history"
       role="img"
@@ -30,8 +30,8 @@ pub view LaneCard(state: LaneState, structure: Structure, axis: Scale) {
       <div class="step now">
         <div class="bar">
           <Gauge
-            bracket={state.bracket}
-            fresh_floor={state.fresh_floor}
+            bracket={state.facts.bracket}
+            fresh_floor={state.facts.fresh_floor}
             scale={axis}
             structure={structure}
           />
@@ -39,7 +39,7 @@ pub view LaneCard(state: LaneState, structure: Structure, axis: Scale) {
         <small>"Now"</small>
       </div>
     </div>
-    for index, found in state.conflicts key index {
+    for index, found in state.facts.conflicts key index {
       <ConflictNote lane={state.lane} conflict={found}/>
     }
   </article>

@@ -4,7 +4,8 @@
 // can't change them too. `since` is the crib sheet's date, which is none on every other screen.
 import time { Date }
 import ./evidence { Bracket, Conflict, Note }
-import ./heights { Height }
+import ./heights { Height, Length }
+import ./lane_facts { LaneFacts }
 import ./notebook { Notebook }
 import ./records { Lane, Obstacle, ObstacleId }
 
@@ -85,7 +86,7 @@ spec fn is_limit(here: [Note], note: Note, since: Date?, need: Int) -> Bool {
 
 // The floor is the highest note that shows room, and the ceiling is the lowest limit. A bound is
 // missing only if there's no such note.
-pub spec fn is_bracket(
+spec fn is_bracket(
   book: Notebook,
   id: ObstacleId,
   lane: Lane,
@@ -170,7 +171,7 @@ pub spec fn is_freshly_passed(
 }
 
 // The highest note that shows room and is fresh.
-pub spec fn is_fresh_floor(
+spec fn is_fresh_floor(
   book: Notebook,
   obstacle: Obstacle,
   lane: Lane,
@@ -191,6 +192,34 @@ pub spec fn is_fresh_floor(
         and shows_room(book, id, lane, note, since)
         and is_fresh(book, obstacle, note, today)
     }))
+}
+
+// The highest pass is the most that a load and its margin can come to in this lane.
+spec fn is_topped(
+  book: Notebook,
+  id: ObstacleId,
+  lane: Lane,
+  highest: Height?,
+  since: Date?,
+) -> Bool {
+  every need: Length {
+    is_borne_out(book, id, lane, need, since) == (highest is some(most) and need <= most)
+  }
+}
+
+pub spec fn are_facts(
+  book: Notebook,
+  obstacle: Obstacle,
+  lane: Lane,
+  today: Date,
+  facts: LaneFacts,
+  since: Date?,
+  need: Int,
+) -> Bool {
+  is_bracket(book, obstacle.id, lane, facts.bracket, since, need)
+    and is_fresh_floor(book, obstacle, lane, today, facts.fresh_floor, since)
+    and are_conflicts(book, obstacle.id, lane, facts.conflicts)
+    and is_topped(book, obstacle.id, lane, facts.highest_pass, since)
 }
 
 // A strike or a measurement from this pass's day or later is in a conflict that's still open.

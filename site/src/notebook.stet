@@ -1,7 +1,7 @@
 // The notebook, and every way to change it.
 import json { Json }
 import time { Date }
-import ./evidence { Evidence, Note, Repaving, TripId }
+import ./evidence { Evidence, Note, Repaving, ShelfLife, TripId }
 import ./logged
 import ./merged
 import ./records {
@@ -410,6 +410,14 @@ pub fn Notebook.evidence(self, id: ObstacleId, lane: Lane, since: Date? = none) 
   }
 
   Evidence { notes, repavings, since }
+}
+
+pub fn Notebook.shelf_life(self, obstacle: Obstacle, today: Date) -> ShelfLife {
+  claim every note: Note {
+    result.is_fresh(note) == logged.is_fresh(self, obstacle, note, today)
+  }
+
+  ShelfLife { today, days: @settings.fresh_days(obstacle.structure) }
 }
 
 // The latest of the trips that are dated after today, and how many others there are.

@@ -2,7 +2,6 @@
 import icons { Icon }
 import ./calendar
 import ./condition
-import ./crib
 import ./deleting
 import ./frame { Frame }
 import ./gauge { GaugeKey }
@@ -58,10 +57,7 @@ view Details(obstacle: Obstacle) {
   <div class="row muted"><GaugeKey/><HistoryKey/></div>
   <section>
     <h2>"Notes"</h2>
-    <NotesTable
-      states={@states}
-      shelf_life={crib.shelf_life(store.book, obstacle, calendar.today)}
-    />
+    <NotesTable states={@states} shelf_life={store.book.shelf_life(obstacle, calendar.today)}/>
   </section>
   if @is_editing {
     <ObstacleDialog key={obstacle.id} start={obstacle} on.close={@is_editing = false}/>

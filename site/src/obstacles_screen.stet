@@ -32,7 +32,7 @@ fn row_of(obstacle: Obstacle) -> Row {
     name: obstacle.name,
     place: obstacle.place,
     kind: obstacle.structure.label,
-    bounds: states.map(state => words.bounds(state.bracket, store.units)),
+    bounds: states.map(state => words.bounds(state.facts.bracket, store.units)),
     condition: condition.worst(states),
     last_noted: states.flat_map(state => state.evidence.notes.map(note => note.day)).max(),
   }

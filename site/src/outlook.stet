@@ -60,9 +60,9 @@ pub fn lanes_to_survey(stop: Stop) -> List<Call> {
 // Whether the sheet shows a note from before this day, as a limit or in a conflict.
 pub fn quotes_older(stops: [Stop], day: Date) -> Bool {
   stops.any(stop => stop.calls.any(call => {
-    (call.bracket.ceiling is some(ceiling) and ceiling.day < day)
+    (call.facts.bracket.ceiling is some(ceiling) and ceiling.day < day)
       or (call.verdict is :too_low(limit) and limit.day < day)
-      or call.conflicts.any(it => it.lower.day < day or it.higher.any(note => note.day < day))
+      or call.facts.conflicts.any(it => it.lower.day < day or it.higher.any(note => note.day < day))
   }))
 }
 
@@ -70,7 +70,7 @@ pub fn quotes_older(stops: [Stop], day: Date) -> Bool {
 pub data Bottleneck { stop: Stop, pass: Height? }
 
 spec fn covers(stop: Stop, need: Int) -> Bool {
-  stop.calls.any(it => it.highest_pass is some(most) and need <= most)
+  stop.calls.any(it => it.facts.highest_pass is some(most) and need <= most)
 }
 
 pub fn bottleneck(stops: [Stop]) -> Bottleneck? {
@@ -90,6 +90,6 @@ pub fn bottleneck(stops: [Stop]) -> Bottleneck? {
 }
 
 fn best_pass(stop: Stop) -> Height? {
-  passes: List<Height> = stop.calls.filter_map(it => it.highest_pass)
+  passes: List<Height> = stop.calls.filter_map(it => it.facts.highest_pass)
   passes.max()
 }

@@ -8,7 +8,9 @@ import ./verdicts { Load }
 
 pub view Profile(stops: List<Stop>, load: Load) {
   live heights = stops.flat_map(
-    stop => stop.calls.flat_map(call => scale.heights_in(call.bracket, call.fresh_floor))
+    stop => stop.calls.flat_map(
+      call => scale.heights_in(call.facts.bracket, call.facts.fresh_floor)
+    )
   )
   live axis = scale.around(@heights + [load.height, load.need()], store.units)
   live load_top = @axis.percent(load.height)
@@ -46,8 +48,8 @@ view Span(stop: Stop, axis: Scale) {
       for call in stop.calls {
         <div class="column">
           <Gauge
-            bracket={call.bracket}
-            fresh_floor={call.fresh_floor}
+            bracket={call.facts.bracket}
+            fresh_floor={call.facts.fresh_floor}
             scale={axis}
             structure={stop.obstacle.structure}
           />

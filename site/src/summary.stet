@@ -11,7 +11,7 @@ import ./words
 
 pub view Sign(stops: List<Stop>, status: Status, load: Load, since: Date?) {
   live cleared = stops.count(stop => stop.status().is_cleared)
-  live conflicts = stops.sum(stop => stop.calls.sum(call => call.conflicts.size))
+  live conflicts = stops.sum(stop => stop.calls.sum(call => call.facts.conflicts.size))
 
   <div class="sign" data-status={status}>
     <div class="headline" role="status">
