@@ -7,7 +7,7 @@ import ./crib_screen
 import ./draft { Draft }
 import ./example
 import ./frame { Frame }
-import ./merge { Merge }
+import ./merging/merge { Merge }
 import ./notebook { Notebook }
 import ./obstacle_screen
 import ./obstacles_screen

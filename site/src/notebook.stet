@@ -3,7 +3,7 @@ import json { Json }
 import time { Date }
 import ./evidence { Evidence, Note, Repaving, ShelfLife, TripId }
 import ./logged
-import ./merged
+import ./merging/merge_rules
 import ./records {
   Lane, Obstacle, ObstacleId, Reading, Renumbering, Route, RouteId, Settings, Trip,
 }
@@ -212,27 +212,27 @@ pub fn Notebook.remove_obstacle(edit self, id: ObstacleId) {
 pub fn Notebook.renumbered(self, ids: Renumbering) -> Notebook {
   proved require every id, _ in @obstacles {
     every other, _ in @obstacles {
-      id == other or merged.home(id, ids) != merged.home(other, ids)
+      id == other or merge_rules.home(id, ids) != merge_rules.home(other, ids)
     }
   }
 
   claim every id, it in @obstacles {
-    result.obstacles.get(merged.home(id, ids)) is some(moved)
-      and merged.is_moved_obstacle(moved, it, ids)
+    result.obstacles.get(merge_rules.home(id, ids)) is some(moved)
+      and merge_rules.is_moved_obstacle(moved, it, ids)
   }
 
   claim every new_id, _ in result.obstacles {
-    any id, _ in @obstacles { merged.home(id, ids) == new_id }
+    any id, _ in @obstacles { merge_rules.home(id, ids) == new_id }
   }
 
   claim every id, _ in result.routes { @routes.has(id) }
   claim every id, it in @routes {
-    result.routes.get(id) is some(moved) and merged.is_moved_route(moved, it, ids)
+    result.routes.get(id) is some(moved) and merge_rules.is_moved_route(moved, it, ids)
   }
 
   claim every id, _ in result.trips { @trips.has(id) }
   claim every id, it in @trips {
-    result.trips.get(id) is some(moved) and merged.is_moved_trip(moved, it, ids)
+    result.trips.get(id) is some(moved) and merge_rules.is_moved_trip(moved, it, ids)
   }
 
   var obstacles = Map<ObstacleId, Obstacle>()
@@ -241,8 +241,8 @@ pub fn Notebook.renumbered(self, ids: Renumbering) -> Notebook {
   for _, obstacle in @obstacles {
     invariant every id, it in @obstacles {
       _rest.has(id)
-        or (obstacles.get(merged.home(id, ids)) is some(done)
-          and merged.is_moved_obstacle(done, it, ids))
+        or (obstacles.get(merge_rules.home(id, ids)) is some(done)
+          and merge_rules.is_moved_obstacle(done, it, ids))
     }
 
     moved = obstacle.renumbered(ids)
@@ -251,7 +251,7 @@ pub fn Notebook.renumbered(self, ids: Renumbering) -> Notebook {
 
   for id, route in @routes {
     moved = route.renumbered(ids)
-    prove route.stops.all(stop => obstacles.has(merged.home(stop, ids)))
+    prove route.stops.all(stop => obstacles.has(merge_rules.home(stop, ids)))
     prove has_stops(obstacles, moved)
     routes[id] = moved
   }
@@ -260,7 +260,7 @@ pub fn Notebook.renumbered(self, ids: Renumbering) -> Notebook {
     moved = trip.renumbered(ids)
 
     // Each obstacle took its lanes to its new id, so the trip's notes still have their places.
-    prove trip.repaved.all(it => obstacles.has(merged.home(it, ids)))
+    prove trip.repaved.all(it => obstacles.has(merge_rules.home(it, ids)))
     prove has_place_for(obstacles, moved)
     trips[id] = moved
   }
@@ -270,7 +270,7 @@ pub fn Notebook.renumbered(self, ids: Renumbering) -> Notebook {
 
 spec fn absorbs_obstacle(after: Obstacle?, ours: Obstacle?, theirs: Obstacle?) -> Bool {
   match (ours, theirs) {
-    (some(our), some(their)) => after is some(it) and merged.is_joined_obstacle(it, our, their)
+    (some(our), some(their)) => after is some(it) and merge_rules.is_joined_obstacle(it, our, their)
     (none, _) => after == theirs
     (_, none) => after == ours
   }
@@ -279,10 +279,12 @@ spec fn absorbs_obstacle(after: Obstacle?, ours: Obstacle?, theirs: Obstacle?) -
 spec fn absorbs_route(after: Route?, ours: Map<RouteId, Route>, their: Route) -> Bool {
   it = after else return false
   match ours.get(their.id) {
-    some(our) => merged.is_joined_route(it, our, their.stops)
+    some(our) => merge_rules.is_joined_route(it, our, their.stops)
     none => it.id == their.id
       and it.stops == their.stops
-      and merged.is_named_apart(it.name, their.name, any _, our in ours { our.name == their.name })
+      and merge_rules.is_named_apart(it.name, their.name, any _, our in ours {
+        our.name == their.name
+      })
   }
 }
 

@@ -3,7 +3,7 @@ import json { Json }
 import time { Date }
 import ./evidence { Kind, TripId }
 import ./heights { Height, Units }
-import ./merged
+import ./merging/merge_rules
 
 pub type ObstacleId = distinct Int
 pub type RouteId = distinct Int
@@ -40,15 +40,17 @@ fn Obstacle.is_known_as(self, id: ObstacleId) -> Bool { id == @id or @aliases.ha
 
 // Whether the two come from one original, or from two that someone has paired.
 pub fn Obstacle.is_shared_with(self, other: Obstacle) -> Bool {
-  claim result == any id: ObstacleId { merged.has_id(self, id) and merged.has_id(other, id) }
+  claim result == any id: ObstacleId {
+    merge_rules.has_id(self, id) and merge_rules.has_id(other, id)
+  }
 
-  prove merged.has_id(other, other.id)
+  prove merge_rules.has_id(other, other.id)
   @is_known_as(other.id) or other.aliases.any(id => @is_known_as(id))
 }
 
 // Takes in another driver's copy, and is known by all of its ids from then on.
 pub fn Obstacle.joined(self, other: Obstacle) -> Obstacle {
-  claim merged.is_joined_obstacle(result, self, other)
+  claim merge_rules.is_joined_obstacle(result, self, other)
 
   learned = ([other.id] + other.aliases).filter(id => not @is_known_as(id))
   Obstacle { ..self, lanes: max(@lanes, other.lanes), aliases: @aliases + learned }
@@ -60,7 +62,7 @@ pub type Renumbering = Map<ObstacleId, ObstacleId>
 fn new_id_of(id: ObstacleId, ids: Renumbering) -> ObstacleId { ids.get(id) else id }
 
 pub fn Obstacle.renumbered(self, ids: Renumbering) -> Obstacle {
-  claim merged.is_moved_obstacle(result, self, ids)
+  claim merge_rules.is_moved_obstacle(result, self, ids)
 
   id = new_id_of(@id, ids)
   if id == @id { self } else { Obstacle { ..self, id, aliases: [@id] + @aliases } }
@@ -92,18 +94,18 @@ pub fn Route.without(self, id: ObstacleId) -> Route {
 }
 
 pub fn Route.renumbered(self, ids: Renumbering) -> Route {
-  claim merged.is_moved_route(result, self, ids)
+  claim merge_rules.is_moved_route(result, self, ids)
 
   Route { ..self, stops: @stops.map(stop => new_id_of(stop, ids)) }
 }
 
 // Each stop that's missing goes straight after the one before it on the other route, or else first.
 pub fn Route.joined(self, other: Route) -> Route {
-  claim merged.is_joined_route(result, self, other.stops)
+  claim merge_rules.is_joined_route(result, self, other.stops)
 
   var route = self, place: Size = 0
   for at, stop in other.stops {
-    invariant merged.is_joined_route(route, self, other.stops[..at])
+    invariant merge_rules.is_joined_route(route, self, other.stops[..at])
 
     spec before = route.stops
     spec cut = min(place, before.size)
@@ -158,7 +160,7 @@ pub fn Trip.without(self, id: ObstacleId) -> Trip {
 }
 
 pub fn Trip.renumbered(self, ids: Renumbering) -> Trip {
-  claim merged.is_moved_trip(result, self, ids)
+  claim merge_rules.is_moved_trip(result, self, ids)
 
   Trip {
     ..self,

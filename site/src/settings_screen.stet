@@ -5,7 +5,7 @@ import ./frame { Frame }
 import ./heights { Units }
 import ./keeping
 import ./leaving
-import ./merging { MergeButton }
+import ./merging/merge_button { MergeButton }
 import ./records { Settings }
 import ./store
 

@@ -3,7 +3,7 @@ import storage
 import ./calendar
 import ./evidence { TripId }
 import ./example { example_notebook }
-import ./merge { Merge }
+import ./merging/merge { Merge }
 import ./notebook { Notebook }
 import ./records { Obstacle, ObstacleId, Route, RouteId, Settings, Trip }
 import ./unsaved

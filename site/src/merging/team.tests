@@ -1,13 +1,13 @@
 // Three drivers edit their notebooks and swap backups at random. Each merge is compared with a
 // plain version of README.md's rules, which calls none of the page's.
 import json
+import ../evidence { Kind }
+import ../notebook { Notebook }
+import ../records { Obstacle, ObstacleId, Route, RouteId, Trip }
+import ../samples { named, notebook_of, route, trip }
 import ./dispute { Side }
-import ./evidence { Kind }
 import ./merge { Merge }
-import ./notebook { Notebook }
 import ./pairing { Pairing }
-import ./records { Obstacle, ObstacleId, Route, RouteId, Trip }
-import ./samples { named, notebook_of, route, trip }
 
 type Driver = Int where 0 <= it <= 2
 type Pick = Int where 0 <= it <= 5

@@ -1,11 +1,11 @@
 // The two kinds of question that a merge's preview asks.
 import icons { Icon }
 import locale
+import ../notebook { Notebook }
+import ../records { Obstacle, ObstacleId, Trip }
+import ../words
 import ./dispute { Dispute, Side }
-import ./notebook { Notebook }
 import ./pairing { Pairing }
-import ./records { Obstacle, ObstacleId, Trip }
-import ./words
 
 pub view ObstacleChoices(edit pairing: Pairing) {
   live ours = @pairing.our_unshared()

@@ -1,12 +1,12 @@
 import json
 import test_tabs { css, open_tab, role }
-import ./driving {
+import ../driving {
   choose_file, log_trip, open_needing_15_9, orders, store_book, stored_book, stored_text,
 }
-import ./evidence { TripId }
-import ./example { example_notebook }
-import ./records { Settings, Trip }
-import ./samples { ash, birch, day, named, named_trip, notebook_of, on, route, trip }
+import ../evidence { TripId }
+import ../example { example_notebook }
+import ../records { Settings, Trip }
+import ../samples { ash, birch, day, named, named_trip, notebook_of, on, route, trip }
 import ./swapping { additions, base_with, offer, offer_text, upsets }
 
 with test_tabs

@@ -1,12 +1,12 @@
 // The dialog that shows what a merge would do, and asks for its choices.
 import icons { Icon }
 import widgets/dialog
+import ../notebook { Notebook }
+import ../words
 import ./gains { Gains }
 import ./merge { Merge }
 import ./merge_choices { ObstacleChoices, TripChoice }
-import ./notebook { Notebook }
 import ./pairing { Pairing }
-import ./words
 
 pub view MergePreview(start: Pairing, is_afresh: Bool, on.merge: Merge, on.close) {
   var plan = Merge { pairing: start }

@@ -2,12 +2,12 @@
 //
 // Only claims use these. They call none of the code that merges, so that a slip there can't change
 // them too.
+import ../evidence { TripId }
+import ../notebook { Notebook }
+import ../records { Obstacle, ObstacleId, Reading, Renumbering, Route, RouteId, Trip }
 import ./dispute { Side }
-import ./evidence { TripId }
 import ./merge { Merge }
-import ./notebook { Notebook }
 import ./pairing { Pairing }
-import ./records { Obstacle, ObstacleId, Reading, Renumbering, Route, RouteId, Trip }
 
 // Where an obstacle's notes and stops belong: with its partner, if it has one.
 pub spec fn home(id: ObstacleId, partners: Renumbering) -> ObstacleId { partners.get(id) else id }

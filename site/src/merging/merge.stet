@@ -1,10 +1,10 @@
-// Merging another driver's notebook into ours.
-import ./dispute { Dispute, Side, are_alike, differ }
-import ./evidence { TripId }
-import ./merged { is_disputed, is_outcome, is_settled }
-import ./notebook { Notebook }
+// Merging another driver's notebook into ours. This does the work, merge_rules.stet says what its
+// claims mean, and merge_button.stet is where a driver begins.
+import ../evidence { TripId }
+import ../notebook { Notebook }
+import ./dispute { Dispute, Side, differ }
+import ./merge_rules { is_disputed, is_outcome, is_settled }
 import ./pairing { Pairing }
-import ./records { ObstacleId, Reading, RouteId, Trip }
 
 // The two notebooks as the preview shows them, and all that has been chosen so far.
 pub data Merge { pairing: Pairing, choices: Map<TripId, Side> = Map() }
@@ -17,7 +17,7 @@ pub fn disputes(pairing: Pairing) -> List<Dispute> {
   claim every it in result {
     pairing.ours.trips.get(it.id) == it.ours
       and pairing.theirs.trips.get(it.id) is some(their)
-      and merged.is_moved_trip(it.theirs, their, pairing.partners)
+      and merge_rules.is_moved_trip(it.theirs, their, pairing.partners)
   }
 
   var found = List<Dispute>()
@@ -45,9 +45,9 @@ pub fn Merge.outcome(self) -> Notebook {
 
   var book = @pairing.ours
   book.absorb(@pairing.theirs.renumbered(@pairing.partners), taken)
-  prove merged.has_trips(book, self)
-  prove merged.has_obstacles(book, @pairing)
-  prove merged.has_routes(book, @pairing)
+  prove merge_rules.has_trips(book, self)
+  prove merge_rules.has_obstacles(book, @pairing)
+  prove merge_rules.has_routes(book, @pairing)
   book
 }
 

@@ -1,5 +1,5 @@
-import ./example { example_notebook }
-import ./samples { day, named, notebook_of }
+import ../example { example_notebook }
+import ../samples { day, named, notebook_of }
 
 fn pairing_of(ours: [Obstacle], theirs: [Obstacle]) -> Pairing {
   Pairing(notebook_of(ours), notebook_of(theirs))

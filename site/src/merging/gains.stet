@@ -1,8 +1,8 @@
 // What a merge would bring, found by comparing our notebook before and after it.
-import ./evidence { Note }
-import ./logged
-import ./notebook { Notebook }
-import ./records { Lane, Obstacle, ObstacleId, Route, Trip }
+import ../evidence { Note }
+import ../logged
+import ../notebook { Notebook }
+import ../records { Lane, Obstacle, ObstacleId, Route, Trip }
 
 pub data LaneAt { obstacle: Obstacle, lane: Lane }
 pub data StopOn { route: Route, obstacle: Obstacle }

@@ -1,7 +1,7 @@
 // Which of another driver's obstacles are which of ours.
 import unicode
-import ./notebook { Notebook }
-import ./records { Obstacle, ObstacleId }
+import ../notebook { Notebook }
+import ../records { Obstacle, ObstacleId }
 
 // An obstacle that's shared with several in the other notebook.
 pub data Tangle { one: Obstacle, several: List<Obstacle> }

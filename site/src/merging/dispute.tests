@@ -1,5 +1,5 @@
-import ./evidence { Kind }
-import ./samples { day, inches, trip }
+import ../evidence { Kind }
+import ../samples { day, inches, trip }
 
 test "the order of a trip's notes is no difference" {
   one = trip(1, 190, [(1, 1, :pass), (2, 1, :strike)], repaved: [1, 2])

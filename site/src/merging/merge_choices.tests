@@ -1,7 +1,7 @@
 import test_tabs { BrowserTab, css, role }
-import ./driving { open_needing_15_9, orders, store_book, stored_book }
-import ./records { Reading }
-import ./samples { ash, birch, day, main_route, named, named_trip, notebook_of, on }
+import ../driving { open_needing_15_9, orders, store_book, stored_book }
+import ../records { Reading }
+import ../samples { ash, birch, day, main_route, named, named_trip, notebook_of, on }
 import ./swapping { additions, base_trip, base_with, offer, offer_text, upsets }
 
 with test_tabs

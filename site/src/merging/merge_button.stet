@@ -4,13 +4,13 @@ import icons { Icon }
 import locale
 import uploads
 import widgets/toasts
-import ./backup
-import ./calendar
+import ../backup
+import ../calendar
+import ../notebook { Notebook }
+import ../store
 import ./merge { Merge }
 import ./merge_preview { MergePreview }
-import ./notebook { Notebook }
 import ./pairing { Pairing, Tangle, Unmergeable }
-import ./store
 
 pub view MergeButton() {
   // It holds our notebook as it was, so that the preview doesn't change under anyone's finger.

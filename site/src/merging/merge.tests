@@ -1,5 +1,5 @@
-import ./records { ObstacleId, Trip }
-import ./samples { named, notebook_of, route, trip }
+import ../records { ObstacleId, Trip }
+import ../samples { named, notebook_of, route, trip }
 
 fn merged(ours: Notebook, theirs: Notebook, choices: [(Int, Side)] = []) -> Notebook {
   var book = ours

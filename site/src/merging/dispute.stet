@@ -1,6 +1,6 @@
 // A shared trip whose two versions differ.
-import ./evidence { TripId }
-import ./records { ObstacleId, Reading, Trip }
+import ../evidence { TripId }
+import ../records { ObstacleId, Reading, Trip }
 
 pub table Side | label: Str {
   ours         | "Keep ours"

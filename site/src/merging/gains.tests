@@ -1,5 +1,5 @@
-import ./records { RouteId }
-import ./samples { bridge, day, notebook_of, one_bridge, route, trip }
+import ../records { RouteId }
+import ../samples { bridge, day, notebook_of, one_bridge, route, trip }
 
 test "only what our notebook lacked is a gain" {
   passes = [1, 2].map(on_day => trip(on_day, 192, [(1, 1, :pass)]))

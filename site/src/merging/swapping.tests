@@ -1,10 +1,10 @@
 // What the page tests of merging share. Today is March 1, 2027.
 import json
 import test_tabs { BrowserTab, css }
-import ./driving { choose_file }
-import ./notebook { Notebook }
-import ./records { Trip }
-import ./samples { ash, birch, main_route, named, named_trip, notebook_of }
+import ../driving { choose_file }
+import ../notebook { Notebook }
+import ../records { Trip }
+import ../samples { ash, birch, main_route, named, named_trip, notebook_of }
 
 pub fn base_trip() -> Trip {
   named_trip("Base", "2027-01-10", 192, [(ash, 1, :pass), (birch, 1, :pass)])
