@@ -21,14 +21,22 @@ pub fn download_unreadable() {
   Files.download(File([text], "unreadable-notebook.json"))
 }
 
+// It stays long enough to be read.
+pub fn refuse(why: Str) { toasts.show(why, kind: :error, duration: 12s) }
+
+// If the file isn't a backup that can be used, this tells the driver why.
+pub fn read_or_refuse(file: File) -> Notebook? {
+  text = await Files.read_text(file)
+  backup.read_backup(text else "", calendar.today) catch problem {
+    refuse(problem.message())
+    return none
+  }
+}
+
 pub action restore_backup(file: File) {
   skip if running
 
-  text = await Files.read_text(file)
-  book = backup.read_backup(text else "", calendar.today) catch problem {
-    return toasts.show(problem.message(), kind: :error, duration: 12s)
-  }
-
+  book = await read_or_refuse(file) else return
   await replace_with(book, "Open this backup, which has {contents(book)}?")
 }
 
@@ -48,7 +56,7 @@ fn replace_with(book: Notebook, question: Str) {
   detail = "It replaces the one that's here, which has {contents(store.book)}."
   if await dialog.confirm(question, detail, accept: "Replace", is_destructive: true) {
     store.replace_notebook(book) catch refusal {
-      return toasts.show("Nothing was replaced. {refusal.message}", kind: :error, duration: 12s)
+      return refuse("Nothing was replaced. {refusal.message}")
     }
 
     unsaved.forget_all()

@@ -4,8 +4,7 @@ import icons { Icon }
 import locale
 import uploads
 import widgets/toasts
-import ../backup
-import ../calendar
+import ../keeping { read_or_refuse, refuse }
 import ../notebook { Notebook }
 import ../store
 import ./merge { Merge }
@@ -28,11 +27,7 @@ pub view MergeButton() {
   action open(file: File) {
     skip if running
 
-    text = await Files.read_text(file)
-    theirs = backup.read_backup(text else "", calendar.today) catch problem {
-      return refuse(problem.message())
-    }
-
+    theirs = await read_or_refuse(file) else return
     show_preview(theirs)
   }
 
@@ -59,8 +54,6 @@ pub view MergeButton() {
     />
   }
 }
-
-fn refuse(why: Str) { toasts.show(why, kind: :error, duration: 12s) }
 
 fn reason(problem: Unmergeable) -> Text {
   match problem {
