@@ -106,3 +106,10 @@ test "an entry that can't be saved isn't lost without a warning" {
     expect tab.browser_messages() == ["Leave site?"]
   }
 }
+
+test "the browser doesn't ask about an entry that was saved" {
+  field = each(Field.all)
+  tab = start_typing(field.screen, field.label, "30")
+  tab.reload()
+  expect tab.browser_messages() == [] and saved_values(tab).has("30")
+}

@@ -4,7 +4,7 @@ import extra/sortable { Sortable }
 import widgets/toasts
 import ./deleting
 import ./frame { Frame }
-import ./leaving
+import ./leaving { SaveOnLeaving }
 import ./marks { StructureIcon }
 import ./obstacle_picker { ObstaclePicker }
 import ./records { Obstacle, ObstacleId, Route, RouteId }
@@ -38,8 +38,6 @@ view RoutesScreen() at "/routes" in Frame {
 }
 
 view RouteCard(route: Route) {
-  live entry = leaving.save_on_leaving()
-
   fn reorder(move: sortable.Move<ObstacleId>) {
     var stops = route.stops
     move.apply(edit stops, id => id)
@@ -47,12 +45,7 @@ view RouteCard(route: Route) {
   }
 
   <article class="route panel" aria-label={route.name}>
-    <div
-      class="heading"
-      on.input={@entry.begin()}
-      on.change={@entry.end()}
-      on.focusout={@entry.end()}
-    >
+    <SaveOnLeaving class="heading">
       <input
         aria-label="Name of {route.name}"
         value={route.name}
@@ -65,7 +58,7 @@ view RouteCard(route: Route) {
       >
         <Icon name={icons.trash}/>
       </button>
-    </div>
+    </SaveOnLeaving>
     <Sortable
       items={store.book.obstacles_on(route)}
       id={obstacle => obstacle.id}

@@ -4,7 +4,7 @@ import uploads
 import ./frame { Frame }
 import ./heights { Units }
 import ./keeping
-import ./leaving
+import ./leaving { SaveOnLeaving }
 import ./merging/merge_button { MergeButton }
 import ./records { Settings }
 import ./store
@@ -20,32 +20,32 @@ view SettingsScreen() at "/settings" in Frame {
 }
 
 view Preferences(settings: Settings) {
-  live entry = leaving.save_on_leaving()
-
-  <section on.input={@entry.begin()} on.change={@entry.end()} on.focusout={@entry.end()}>
+  <section>
     <h2>"Heights and ages"</h2>
-    <label>
-      "Units"
-      <select value={settings.units} on.change={store.change_settings(it => it.units = value)}>
-        for units in Units.all { <option value={units.name}>{units.label}</option> }
-      </select>
-    </label>
-    <label>
-      "Days until a bridge or gantry goes stale"
-      <input
-        inputmode="numeric"
-        value={settings.rigid_days}
-        on.change={store.change_settings(it => it.rigid_days = value)}
-      />
-    </label>
-    <label>
-      "Days until a wire or signal goes stale"
-      <input
-        inputmode="numeric"
-        value={settings.sagging_days}
-        on.change={store.change_settings(it => it.sagging_days = value)}
-      />
-    </label>
+    <SaveOnLeaving class="preferences">
+      <label>
+        "Units"
+        <select value={settings.units} on.change={store.change_settings(it => it.units = value)}>
+          for units in Units.all { <option value={units.name}>{units.label}</option> }
+        </select>
+      </label>
+      <label>
+        "Days until a bridge or gantry goes stale"
+        <input
+          inputmode="numeric"
+          value={settings.rigid_days}
+          on.change={store.change_settings(it => it.rigid_days = value)}
+        />
+      </label>
+      <label>
+        "Days until a wire or signal goes stale"
+        <input
+          inputmode="numeric"
+          value={settings.sagging_days}
+          on.change={store.change_settings(it => it.sagging_days = value)}
+        />
+      </label>
+    </SaveOnLeaving>
   </section>
 }
 
