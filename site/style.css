@@ -31,6 +31,9 @@ h1 { font-weight: 800; letter-spacing: -0.02em }
 .shell > header { border-bottom: 3px solid var(--sign-yellow) }
 .brand img { width: 2rem; height: 2rem }
 
+/* On a small tablet, the tabs leave so little room that the title takes three lines. */
+@media screen and (pointer: coarse) and (48rem < width < 52rem) { .brand { line-height: 1.05 } }
+
 .titled { display: grid }
 .titled small { color: var(--muted-foreground); font-weight: 400 }
 

@@ -1,4 +1,4 @@
-import test_tabs { css, open_tab }
+import test_tabs { css, open_blank_tab, open_tab }
 import ./driving { open_notebook }
 import ./samples { bridge, notebook_of, route, trip }
 
@@ -30,6 +30,20 @@ test "every screen fits a phone" {
   for address in screens {
     tab.visit(address)
     expect not tab.overflows_horizontally(css("html"))
+  }
+}
+
+test "all of the title is inside the header, with a touch screen or without" {
+  set_time_limit(120s)
+  tab = open_blank_tab()
+  if each(false, true) { tab.add_touch_screen() }
+  tab.visit("/")
+  for width in [360, 768, 769, 780, 810, 820, 832, 1024] {
+    tab.resize(width, 900)
+    (title, header) = (tab.bounding_box(css(".brand")), tab.bounding_box(css(".shell > header")))
+    expect header.y <= title.y and title.y + title.height <= header.y + header.height
+    expect header.x <= title.x and title.x + title.width <= header.x + header.width
+    expect not tab.overflows_horizontally(css(".brand"))
   }
 }
 
