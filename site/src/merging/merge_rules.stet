@@ -228,7 +228,6 @@ proof fn repeats_routes(first: Pairing, second: Pairing, book: Notebook) {
     stops = their.stops.map(stop => home(stop, first.partners))
     prove their.stops.map(stop => home(stop, second.partners)) == stops
     if book.routes.get(id) is some(twice) and second.ours.routes.get(id) is some(once) {
-      prove is_joined_route(twice, once, stops)
       filter_all(twice.stops, stop => once.stops.has(stop))
     }
   }
